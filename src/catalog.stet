@@ -1,0 +1,67 @@
+// The movements that have been loaded, which is all that's kept through a restart.
+// server/state_machine runs the commands one at a time, and answers once they're on disk.
+import bytes { Bytes }
+import server/state_machine
+import ./refusal { Refusal }
+import ./score { Score, Word }
+
+// A Frozen lets a query share a score without copying it.
+pub data Movement { name: Word, score: Frozen<Score> }
+pub Movement is Bytes
+
+// The movements are in the order that they were loaded.
+pub type Catalog { movements: Map<Word, Movement> = Map() }
+
+pub Catalog is state_machine.InRows {
+  Row = Movement
+
+  fn each_row(self, save: fn(take Movement)) {
+    for _, movement in @movements { save(movement) }
+  }
+
+  fn restore(edit self, row: Movement) { @movements[row.name] = row }
+}
+
+pub type Command = load(name: Word, score: Frozen<Score>)
+pub Command is Bytes
+
+pub type Query = all
+pub data Saved {}
+
+pub shared port Engine =
+  state_machine.Machine<Catalog, Command, Query, Saved, Refusal, List<Movement>>
+
+// Opens the catalog in `folder`, and keeps it open while `serve` runs.
+pub fn run(folder: Path, serve: concurrent fn()) {
+  state_machine.run(
+    Engine,
+    folder,
+    () => Catalog {},
+    execute: (catalog, command) => catalog.execute(command),
+    look_up: (catalog, query) => catalog.look_up(query),
+    serve: serve,
+  )
+}
+
+pub fn load(name: Word, take score: Score) {
+  _ = state_machine.execute(Engine, :load(name, Frozen.of(score)))
+}
+
+pub fn all() -> List<Movement> { state_machine.look_up(Engine, :all) }
+
+fn Catalog.execute(edit self, command: Command) -> Saved {
+  match command {
+    :load(name, score) => {
+      if @movements.has(name) { fail Refusal.exists }
+      @movements[name] = Movement { name, score }
+    }
+  }
+
+  Saved {}
+}
+
+fn Catalog.look_up(self, query: Query) -> List<Movement> {
+  match query {
+    :all => @movements.values()
+  }
+}

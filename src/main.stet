@@ -1,0 +1,35 @@
+// A server that hands a score's movements to workers, and keeps the parts that they extract.
+// README.md describes the protocol.
+import cli
+import net
+import system
+import tasks
+import server/listener
+import server/state_machine
+import ./catalog
+import ./talk
+
+data Options is cli.Cli {
+  listen: net.Address,  // where the librarian and the workers connect
+  data: cli.File,       // the folder that holds the movements and their parts
+}
+
+fn main() {
+  system.private_file_modes()  // so that this machine's other users can't read what it saves
+  options = cli.read<Options>("extractor")
+  with catalog.Engine = state_machine.new() {
+    catalog.run(options.data.path(), () => listen(options.listen))
+  }
+}
+
+fn listen(address: net.Address) {
+  has_listened = listener.serve(
+    address.host,
+    address.port,
+    talk.options,
+    port => Console.line("listening on {address.line_with_port(port)}"),
+    connection => talk.handle_connection(edit connection),
+    talk.send_goodbye,
+  )
+  if not has_listened { tasks.quit(1) }
+}

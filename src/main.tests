@@ -1,0 +1,93 @@
+// These tests run the real main on a simulated network, disk and clock.
+import server/scenarios { close, power_loss, send_sigterm, set_disk_fault, start, write_bytes }
+
+with scenarios
+
+const bars = """
+  key=C meter=4/4 | c1 |
+  | d1 |
+  | |
+  mark=A | |
+  | |
+  | e1 | g1
+
+  """
+
+fn with_server(scenario: fn()) {
+  scenarios.run(main, settings: ["--listen", "127.0.0.1:8090", "--data", "data"], scenario)
+}
+
+// Sends text on the named connection, which stays open, and returns what arrives within a second.
+fn send(connection: Str, text: Str) -> Text {
+  write_bytes(connection, text, 1s).bytes().utf8_lossy()
+}
+
+// Sends one request as the librarian, on a new connection.
+fn ask(request: Str) -> Text {
+  reply = send("librarian", "{request}\n")
+  close("librarian")
+  reply
+}
+
+fn load(name: Str) -> Text { ask("LOAD {name} flute horn\n{bars}END") }
+
+fn status() -> List<Text> {
+  lines = ask("STATUS").lines().map(line => copy line)
+  expect lines.first() == "OK" and lines.last() == "END"
+  copy lines[1..lines.size - 1]
+}
+
+// ## Loading
+
+test "movements are listed in the order that they were loaded, and a name is used once" {
+  with_server(() => {
+    expect status().is_empty()
+    for name in ["scherzo", "adagio"] { expect load(name) == "OK\n" }
+    expect load("scherzo") == "ERR exists a movement already has that name\n"
+    expect status() == ["scherzo queued", "adagio queued"]
+  })
+}
+
+test "a bad movement is refused whole, and the connection carries on" {
+  with_server(() => {
+    expect ask("LOAD adagio flute\n| c1\nSTATUS\n| d1\nEND\nSTATUS")
+      == "ERR syntax line 2: a bar needs one | for each instrument\nOK\nEND\n"
+  })
+}
+
+test "a movement that's cut off isn't loaded" {
+  with_server(() => {
+    expect ask("LOAD adagio flute\n| c1") == ""
+    expect status().is_empty()
+  })
+}
+
+test "a line that isn't a command, or is too long, closes the connection" {
+  with_server(() => {
+    expect ask("HELLO\nSTATUS") == "ERR unknown that isn't a command\n"
+    expect ask("LOAD adagio flute\n|{"c".repeat(64 << 10)}\nEND\nSTATUS")
+      == "ERR too_long that line or block is too large\n"
+  })
+}
+
+test "movements outlast a shutdown and a power failure" {
+  with_server(() => {
+    expect load("scherzo") == "OK\n"
+    send_sigterm()
+    start([])
+    expect load("adagio") == "OK\n"
+    power_loss()
+    start([])
+    expect status() == ["scherzo queued", "adagio queued"]
+  })
+}
+
+test "a movement that can't be saved is refused, and can be loaded later" {
+  with_server(() => {
+    set_disk_fault(:full)
+    expect load("adagio").starts_with("ERR unavailable")
+    expect status().is_empty()
+    set_disk_fault(:ok)
+    expect load("adagio") == "OK\n"
+  })
+}

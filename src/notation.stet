@@ -1,0 +1,93 @@
+// How music is written in the protocol. A bar of a score is one line, with its signs first and then
+// each instrument's notes:
+//
+//     mark=A key=Eb meter=3/4 | c4 d4 e4 | | g2.
+import unicode
+import ./refusal { Refusal }
+import ./score { Bar, Score, Signs, Word, max_word_size }
+
+pub const max_bars = 5_000
+pub const max_instruments = 128
+
+// What's wrong with a line, before it's known which line that is.
+data Problem { message: Text }
+
+pub fn parse_word(text: Str) -> Word {
+  Word.of(text)
+    else fail Refusal.syntax("a name is 1 to {max_word_size} printable bytes, with no |")
+}
+
+pub fn parse_score(names: [Text], lines: [List<u8>]) -> Score {
+  if not 1 <= names.size <= max_instruments {
+    fail Refusal.syntax("a movement has 1 to {max_instruments} instruments")
+  }
+
+  if not 1 <= lines.size <= max_bars { fail Refusal.syntax("a movement has 1 to {max_bars} bars") }
+
+  var instruments = List<Word>()
+  for name in names {
+    instrument = parse_word(name)
+    if instruments.has(instrument) { fail Refusal.syntax("{instrument} is listed twice") }
+    instruments.push(instrument)
+  }
+
+  bars = parse_lines(lines, line => parse_bar(line, instruments.size))
+  Score { instruments, bars }
+}
+
+fn parse_lines<T: Owned>(lines: [List<u8>], parse: fn(Str) -> T fails Problem) -> List<T> {
+  var items = List<T>()
+  for index, line in lines {
+    item = parse(printable_text(line)) catch problem {
+      fail Refusal.syntax("line {index + 1}: {problem.message}")
+    }
+
+    items.push(item)
+  }
+
+  items
+}
+
+// What one client sends is shown to others, so it mustn't be able to control their terminals.
+fn printable_text(line: [u8]) -> Str {
+  text = line.utf8() else fail Problem { message: "it isn't UTF-8" }
+  if text.chars.any(c => c.is_unsafe_to_print()) {
+    fail Problem { message: "it has a tab or another control character" }
+  }
+
+  text
+}
+
+fn parse_bar(line: Str, instrument_count: Size) -> Bar {
+  cells = line.split('|').list()
+  if cells.size != instrument_count + 1 {
+    fail Problem { message: "a bar needs one | for each instrument" }
+  }
+
+  Bar { signs: parse_signs(cells[0].words().list()), notes: cells[1..].map(parse_notes) }
+}
+
+fn parse_notes(cell: Str) -> Text { unicode.trim(cell) }
+
+fn parse_signs(words: [Str]) -> Signs {
+  var signs = Signs {}
+  for word in words {
+    match word.cut('=') {
+      ("mark", some(value)) => set_sign(edit signs.mark, value)
+      ("key", some(value)) => set_sign(edit signs.key, value)
+      ("meter", some(value)) => set_sign(edit signs.meter, value)
+      else => fail Problem { message: "a sign starts with mark=, key= or meter=" }
+    }
+  }
+
+  signs
+}
+
+fn set_sign(edit sign: Word?, value: Str) {
+  if sign is not none {
+    fail Problem { message: "a bar has at most one sign of each kind" }
+  }
+
+  sign = Word.of(value)
+    else fail Problem { message: "a sign's value is 1 to {max_word_size} bytes" }
+}

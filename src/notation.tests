@@ -1,0 +1,44 @@
+fn lines_of(text: Str) -> List<List<u8>> { text.lines().map(line => copy line.bytes) }
+
+fn duet(text: Str) -> Score { parse_score(["flute", "horn"], lines_of(text)) }
+
+test "a bar has its signs, and then each instrument's notes" {
+  expect duet("meter=3/4  mark=A key=E♭ | c4  d4 |\n|\u{a0}|g2.").bars == [
+    Bar { signs: Signs { mark: "A", key: "E♭", meter: "3/4" }, notes: ["c4  d4", ""] },
+    Bar { signs: Signs {}, notes: ["", "g2."] },
+  ]
+}
+
+test "a bad bar is refused, with its line number" {
+  (bar, problem) = each(
+    ("| c1", "a bar needs one | for each instrument"),
+    ("| c1 | |", "a bar needs one | for each instrument"),
+    ("tempo=60 | |", "a sign starts with mark=, key= or meter="),
+    ("mark | |", "a sign starts with mark=, key= or meter="),
+    ("mark= | |", "a sign's value is 1 to 64 bytes"),
+    ("key=C key=D | |", "a bar has at most one sign of each kind"),
+    ("| c1\u{1b}[2J |", "it has a tab or another control character"),
+  )
+  expect duet("| |\n{bar}") fails e and e == :syntax("line 2: {problem}")
+}
+
+expect parse_score(["flute"], [['|', 0xff]]) fails :syntax("line 1: it isn't UTF-8")
+expect parse_score(["horn", "horn"], lines_of("| |")) fails :syntax("horn is listed twice")
+expect parse_score(["a|b"], lines_of("|")) fails :syntax(_)
+expect parse_word("a".repeat(64)).size == 64
+expect parse_word("a".repeat(65)) fails :syntax(_)
+
+test "a movement has 1 to 5,000 bars" {
+  expect duet("| |\n".repeat(5_000)).bars.size == 5_000
+  expect duet("| |\n".repeat(each(0, 5_001))) fails :syntax("a movement has 1 to 5000 bars")
+}
+
+test "a movement has 1 to 128 instruments" {
+  players = List.filled_by(129, i => "player-{i}")
+  expect parse_score(players[..128], lines_of("|".repeat(128))).instruments.size == 128
+
+  count = each(0, 129)
+  expect parse_score(players[..count], lines_of("|".repeat(count))) fails :syntax(
+    "a movement has 1 to 128 instruments"
+  )
+}

@@ -1,0 +1,11 @@
+// Why a request was refused. A refused request changes nothing.
+pub type Refusal = unknown | syntax(problem: Text) | exists
+
+// The reply: "ERR", a word for programs, and an explanation for people.
+pub fn Refusal.reply(self) -> Text {
+  match self {
+    :unknown => "ERR unknown that isn't a command"
+    :syntax(problem) => "ERR syntax {problem}"
+    :exists => "ERR exists a movement already has that name"
+  }
+}

@@ -1,0 +1,23 @@
+// A movement's score: its instruments, and a list of bars.
+import bytes { Bytes }
+
+pub const max_word_size = 64
+
+// The name of a movement or an instrument, or the value of a sign.
+pub type Word = Text where is_word(it)
+
+fn is_word(text: Str) -> Bool {
+  1 <= text.size <= max_word_size
+    and text.chars.all(c => not (c.is_space() or c.is_unsafe_to_print() or c == '|'))
+}
+
+// The rehearsal mark, key signature and meter that start at a bar.
+pub data Signs { mark: Word? = none, key: Word? = none, meter: Word? = none }
+
+// `notes` has a text for each instrument, which is empty if the instrument rests for the whole bar.
+pub data Bar { signs: Signs, notes: List<Text> }
+
+pub data Score { instruments: List<Word>, bars: List<Bar> }
+  where every bar in bars { bar.notes.size == instruments.size }
+
+pub Score is Bytes

@@ -1,0 +1,56 @@
+// Handles one connection: it reads each request, and turns each failure into a reply.
+import error
+import net
+import server/listener { Connection }
+import ./librarian
+import ./refusal { Refusal }
+import ./wire
+
+const max_request_size = 16 << 10
+
+pub const options: listener.Options = listener.Options { shutdown_timeout: 4s }
+
+pub fn handle_connection(edit connection: Connection) {
+  answer_requests(edit connection, (client, request) => librarian.respond(edit client, request))
+}
+
+fn answer_requests(
+  edit connection: Connection,
+  respond: fn(edit Connection, [Text]) fails Refusal | error.Error | listener.EndReason,
+) {
+  loop {
+    connection.mark_idle()  // A shutdown doesn't wait for a connection that is between requests.
+    request = wire.read_words(edit connection, max_request_size)
+    respond(edit connection, request) catch e {
+      match e {
+        Refusal(refusal) => {
+          connection.send("{refusal.reply()}\n")
+
+          // The client may be speaking another protocol, so its later lines mustn't run as
+          // commands.
+          if refusal is :unknown { return }
+        }
+        error.Error(failure) => connection.send(report_storage_failure(failure))
+        listener.EndReason(reason) => fail reason
+      }
+    }
+  }
+}
+
+// Logs the failure, and returns the reply.
+fn report_storage_failure(failure: error.Error) -> Str {
+  Log.line("the catalog failed: {failure}")
+  if failure.had_no_effect() {
+    "ERR unavailable the server is out of room or can't use its disk, so try again later\n"
+  } else {
+    "ERR unsure that may or may not have been saved\n"
+  }
+}
+
+pub fn send_goodbye(socket: net.Conn, reason: listener.EndReason) {
+  match reason {
+    :full => _ = Net.write(socket, "ERR busy the server is full, so try again later\n")
+    :too_long => _ = Net.write(socket, "ERR too_long that line or block is too large\n")
+    :draining | :idle | :stopped(_) | :closed | :aborted => {}
+  }
+}

@@ -1,0 +1,26 @@
+// The protocol's framing. A request or a reply is one line of words, and some are followed by a
+// block, which is any number of lines and then END.
+import server/listener { Connection }
+
+// The most bytes in one line and in one block, with a byte counted for each of a block's line ends.
+pub data Limits { line: Size, block: Size }
+
+pub const score_limits = Limits { line: 64 << 10, block: 16 << 20 }
+
+// Each line takes memory, even if it's empty.
+const max_block_lines = 100_000
+
+pub fn read_words(edit connection: Connection, max_size: Size) -> List<Text> {
+  connection.read_line(max_size).utf8_lossy().words().map(word => copy word)
+}
+
+pub fn read_block(edit connection: Connection, limits: Limits) -> List<List<u8>> {
+  var lines = List<List<u8>>(), size = 0
+  loop {
+    line = connection.read_line(limits.line)
+    if line == "END" { return lines }
+    size += line.size + 1
+    if size > limits.block or lines.size == max_block_lines { fail listener.EndReason.too_long }
+    lines.push(line)
+  }
+}
