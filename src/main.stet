@@ -4,9 +4,11 @@ import cli
 import net
 import system
 import tasks
+import server/config
 import server/listener
 import server/state_machine
 import ./catalog
+import ./sign_in
 import ./talk
 
 data Options is cli.Cli {
@@ -17,18 +19,19 @@ data Options is cli.Cli {
 fn main() {
   system.private_file_modes()  // so that this machine's other users can't read what it saves
   options = cli.read<Options>("extractor")
+  tokens = sign_in.tokens_from_env()
   with catalog.Engine = state_machine.new() {
-    catalog.run(options.data.path(), () => listen(options.listen))
+    catalog.run(options.data.path(), () => listen(options.listen, tokens))
   }
 }
 
-fn listen(address: net.Address) {
+fn listen(address: net.Address, tokens: config.Tokens) {
   has_listened = listener.serve(
     address.host,
     address.port,
     talk.options,
     port => Console.line("listening on {address.line_with_port(port)}"),
-    connection => talk.handle_connection(edit connection),
+    connection => talk.handle_connection(edit connection, tokens),
     talk.send_goodbye,
   )
   if not has_listened { tasks.quit(1) }

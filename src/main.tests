@@ -14,8 +14,15 @@ const bars = """
   """
 
 fn with_server(scenario: fn()) {
-  scenarios.run(main, settings: ["--listen", "127.0.0.1:8090", "--data", "data"], scenario)
+  tokens = ["librarian", "ann", "bo", "cy"].map(name => "{name}:{token_of(name)}").join(",")
+  scenarios.run(
+    main,
+    settings: ["--listen", "127.0.0.1:8090", "--data", "data", "TOKENS={tokens}"],
+    scenario,
+  )
 }
+
+fn token_of(name: Str) -> Text { "{name}-0123456789abcdef" }
 
 // Sends text on the named connection, which stays open, and returns what arrives within a second.
 fn send(connection: Str, text: Str) -> Text {
@@ -24,9 +31,14 @@ fn send(connection: Str, text: Str) -> Text {
 
 // Sends one request as the librarian, on a new connection.
 fn ask(request: Str) -> Text {
-  reply = send("librarian", "{request}\n")
+  reply = send("librarian", "AUTH {token_of("librarian")}\n{request}\n")
   close("librarian")
-  reply
+  reply.trim_prefix("OK librarian\n")
+}
+
+// Opens a connection that's named after the worker.
+fn sign_in_worker(worker: Str) {
+  expect send(worker, "AUTH {token_of(worker)}\n") == "OK worker\n"
 }
 
 fn load(name: Str) -> Text { ask("LOAD {name} flute horn\n{bars}END") }
@@ -35,6 +47,27 @@ fn status() -> List<Text> {
   lines = ask("STATUS").lines().map(line => copy line)
   expect lines.first() == "OK" and lines.last() == "END"
   copy lines[1..lines.size - 1]
+}
+
+// ## Signing in
+
+test "a client without a token is turned away" {
+  with_server(() => {
+    first_line = each("STATUS", "AUTH", "AUTH librarian", "AUTH {token_of("stranger")}")
+    reply = write_bytes("stranger", "{first_line}\nLOAD adagio flute\n| c1\nEND\n", 1s)
+    expect reply.bytes() == "ERR denied begin with AUTH and a valid token\n"
+    expect reply.is_closed()
+    expect status().is_empty()
+  })
+}
+
+test "a worker can't use the librarian's commands" {
+  with_server(() => {
+    sign_in_worker("ann")
+    request = each("STATUS", "LOAD adagio flute\n| c1\nEND")
+    expect send("ann", "{request}\n") == "ERR unknown that isn't one of your commands\n"
+    expect status().is_empty()
+  })
 }
 
 // ## Loading
@@ -64,7 +97,7 @@ test "a movement that's cut off isn't loaded" {
 
 test "a line that isn't a command, or is too long, closes the connection" {
   with_server(() => {
-    expect ask("HELLO\nSTATUS") == "ERR unknown that isn't a command\n"
+    expect ask("HELLO\nSTATUS") == "ERR unknown that isn't one of your commands\n"
     expect ask("LOAD adagio flute\n|{"c".repeat(64 << 10)}\nEND\nSTATUS")
       == "ERR too_long that line or block is too large\n"
   })

@@ -4,7 +4,7 @@ pub type Refusal = unknown | syntax(problem: Text) | exists
 // The reply: "ERR", a word for programs, and an explanation for people.
 pub fn Refusal.reply(self) -> Text {
   match self {
-    :unknown => "ERR unknown that isn't a command"
+    :unknown => "ERR unknown that isn't one of your commands"
     :syntax(problem) => "ERR syntax {problem}"
     :exists => "ERR exists a movement already has that name"
   }

@@ -1,17 +1,26 @@
 // Handles one connection: it reads each request, and turns each failure into a reply.
 import error
 import net
+import server/config
 import server/listener { Connection }
 import ./librarian
 import ./refusal { Refusal }
+import ./sign_in
 import ./wire
 
 const max_request_size = 16 << 10
 
-pub const options: listener.Options = listener.Options { shutdown_timeout: 4s }
+pub const options: listener.Options = listener.Options { read_timeout: 60s, shutdown_timeout: 4s }
 
-pub fn handle_connection(edit connection: Connection) {
-  answer_requests(edit connection, (client, request) => librarian.respond(edit client, request))
+pub fn handle_connection(edit connection: Connection, tokens: config.Tokens) {
+  admitted = sign_in.admit(edit connection, tokens) else return
+  match admitted {
+    :librarian => {
+      connection.idle_timeout = 1h
+      answer_requests(edit connection, (client, request) => librarian.respond(edit client, request))
+    }
+    :worker(_) => answer_requests(edit connection, (_, _) => fail Refusal.unknown)
+  }
 }
 
 fn answer_requests(
