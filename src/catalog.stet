@@ -25,7 +25,7 @@ pub Catalog is state_machine.InRows {
 pub type Command = load(name: Word, score: Frozen<Score>)
 pub Command is Bytes
 
-pub type Query = all
+pub type Query = loaded_after(count: Size) | named(Word)
 pub data Saved {}
 
 pub shared port Engine =
@@ -47,7 +47,14 @@ pub fn load(name: Word, take score: Score) {
   _ = state_machine.execute(Engine, :load(name, Frozen.of(score)))
 }
 
-pub fn all() -> List<Movement> { state_machine.look_up(Engine, :all) }
+// Returns the movements in the order that they were loaded, leaving out the first `count`.
+pub fn loaded_after(count: Size) -> List<Movement> {
+  state_machine.look_up(Engine, :loaded_after(count))
+}
+
+pub fn all() -> List<Movement> { loaded_after(0) }
+
+pub fn find(name: Word) -> Movement? { state_machine.look_up(Engine, :named(name)).first() }
 
 fn Catalog.execute(edit self, command: Command) -> Saved {
   match command {
@@ -62,6 +69,8 @@ fn Catalog.execute(edit self, command: Command) -> Saved {
 
 fn Catalog.look_up(self, query: Query) -> List<Movement> {
   match query {
-    :all => @movements.values()
+    :loaded_after(count) =>
+      List.filled_by(@movements.size - count, i => @movements.value_at(count + i))
+    :named(name) => if @movements.get(name) is some(movement) { [movement] } else { [] }
   }
 }

@@ -1,6 +1,7 @@
 // The librarian's commands.
 import server/listener { Connection }
-import ./catalog
+import ./catalog { Movement }
+import ./dispatch { Dispatch }
 import ./notation
 import ./refusal { Refusal }
 import ./wire
@@ -21,6 +22,10 @@ fn load(edit connection: Connection, name: Str, instruments: [Text]) {
 }
 
 fn send_status(edit connection: Connection) {
-  lines = catalog.all().map(movement => "{movement.name} queued\n")
+  lines = catalog.all().map(movement => "{movement.name} {progress(movement)}\n")
   connection.send("OK\n{lines.join("")}END\n")
+}
+
+fn progress(movement: Movement) -> Text {
+  if Dispatch.holder(movement.name) is some(worker) { "held {worker}" } else { "queued" }
 }

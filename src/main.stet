@@ -8,6 +8,7 @@ import server/config
 import server/listener
 import server/state_machine
 import ./catalog
+import ./dispatch
 import ./sign_in
 import ./talk
 
@@ -20,7 +21,7 @@ fn main() {
   system.private_file_modes()  // so that this machine's other users can't read what it saves
   options = cli.read<Options>("extractor")
   tokens = sign_in.tokens_from_env()
-  with catalog.Engine = state_machine.new() {
+  with catalog.Engine = state_machine.new(), dispatch.Dispatch = dispatch.new() {
     catalog.run(options.data.path(), () => listen(options.listen, tokens))
   }
 }
@@ -33,6 +34,7 @@ fn listen(address: net.Address, tokens: config.Tokens) {
     port => Console.line("listening on {address.line_with_port(port)}"),
     connection => talk.handle_connection(edit connection, tokens),
     talk.send_goodbye,
+    background: dispatch.follow_catalog,
   )
   if not has_listened { tasks.quit(1) }
 }

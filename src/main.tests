@@ -1,5 +1,8 @@
 // These tests run the real main on a simulated network, disk and clock.
-import server/scenarios { close, power_loss, send_sigterm, set_disk_fault, start, write_bytes }
+import tasks
+import server/scenarios {
+  checkpoint, close, power_loss, send_sigterm, set_disk_fault, start, wait, write_bytes,
+}
 
 with scenarios
 
@@ -48,6 +51,16 @@ fn status() -> List<Text> {
   expect lines.first() == "OK" and lines.last() == "END"
   copy lines[1..lines.size - 1]
 }
+
+fn receive(connection: Str) -> Text { send(connection, "") }
+
+// Signs a worker in, and returns the reply to its TAKE, which is empty if it has to wait.
+fn join(worker: Str) -> Text {
+  sign_in_worker(worker)
+  send(worker, "TAKE\n")
+}
+
+fn handout(movement: Str) -> Text { "OK {movement} flute horn\n{bars}END\n" }
 
 // ## Signing in
 
@@ -122,5 +135,70 @@ test "a movement that can't be saved is refused, and can be loaded later" {
     expect status().is_empty()
     set_disk_fault(:ok)
     expect load("adagio") == "OK\n"
+  })
+}
+
+// ## Taking movements
+
+test "a worker holds one movement at a time, for as long as it needs" {
+  with_server(() => {
+    for name in ["scherzo", "adagio"] { expect load(name) == "OK\n" }
+    expect join("ann") == handout("scherzo")
+    wait(3h)
+    expect send("ann", "TAKE\n") == "ERR holding you already hold a movement\n"
+    expect status() == ["scherzo held ann", "adagio queued"]
+    expect ask("TAKE").starts_with("ERR unknown")
+  })
+}
+
+test "workers wait, and get movements in the order that they asked" {
+  with_server(() => {
+    for worker in ["cy", "ann", "bo"] { expect join(worker) == "" }
+    wait(3h)
+    simulate(only: [], () => {
+      _ = ask("LOAD scherzo flute horn\n{bars}END\nLOAD adagio flute horn\n{bars}END")
+    })
+
+    expect status() == ["scherzo held cy", "adagio held ann"]
+    expect ["cy", "ann", "bo"].map(receive) == [handout("scherzo"), handout("adagio"), ""]
+  })
+}
+
+test "a worker's movement goes to the next in line when it disconnects" {
+  with_server(() => {
+    expect load("adagio") == "OK\n"
+    expect join("ann") == handout("adagio")
+    for worker in ["cy", "bo"] { expect join(worker) == "" }
+
+    close("ann")
+    expect write_bytes("cy", "", 50ms).bytes() == handout("adagio")
+    expect join("ann") == ""
+
+    close("cy")
+    expect ["ann", "bo"].map(receive) == ["", handout("adagio")]
+  })
+}
+
+test "a worker who leaves the line is passed over" {
+  with_server(() => {
+    for worker in ["ann", "bo"] { expect join(worker) == "" }
+    simulate(only: [], () => { _ = tasks.all(() => close("ann"), () => load("adagio")) })
+    expect receive("bo") == handout("adagio")
+  })
+}
+
+test "a shutdown doesn't wait for workers, and a held movement is queued again after it" {
+  with_server(() => {
+    expect load("adagio") == "OK\n"
+    expect ["ann", "bo"].map(join) == [handout("adagio"), ""]
+    since = checkpoint()
+    send_sigterm()
+    expect since.exit_codes() == [0]
+
+    // server/waiters looks for a shutdown once a second.
+    expect checkpoint().at - since.at < 1_100
+
+    start([])
+    expect join("cy") == handout("adagio")
   })
 }

@@ -9,6 +9,8 @@ import ./score { Bar, Score, Signs, Word, max_word_size }
 pub const max_bars = 5_000
 pub const max_instruments = 128
 
+// ## Reading
+
 // What's wrong with a line, before it's known which line that is.
 data Problem { message: Text }
 
@@ -90,4 +92,29 @@ fn set_sign(edit sign: Word?, value: Str) {
 
   sign = Word.of(value)
     else fail Problem { message: "a sign's value is 1 to {max_word_size} bytes" }
+}
+
+// ## Writing
+
+pub fn write_bars(bars: [Bar]) -> Text {
+  var text = ""
+  for bar in bars {
+    var words = sign_words(bar.signs)
+    for notes in bar.notes {
+      words.push("|")
+      if notes != "" { words.push(notes) }
+    }
+
+    text.add("{words.join(" ")}\n")
+  }
+
+  text
+}
+
+fn sign_words(signs: Signs) -> List<Text> {
+  var words = List<Text>()
+  if signs.mark is some(mark) { words.push("mark={mark}") }
+  if signs.key is some(key) { words.push("key={key}") }
+  if signs.meter is some(meter) { words.push("meter={meter}") }
+  words
 }

@@ -42,3 +42,13 @@ test "a movement has 1 to 128 instruments" {
     "a movement has 1 to 128 instruments"
   )
 }
+
+test "any bar that's accepted reads back the same once it's written" (
+  signs: Signs,
+  flute: Text,
+  horn: Text,
+) {
+  score = duet("{sign_words(signs).join(" ")}|{flute}|{horn}") catch _ { return }
+  expect score.bars[0].signs == signs
+  expect duet(write_bars(score.bars)) == score
+}

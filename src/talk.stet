@@ -7,6 +7,7 @@ import ./librarian
 import ./refusal { Refusal }
 import ./sign_in
 import ./wire
+import ./worker_session
 
 const max_request_size = 16 << 10
 
@@ -19,7 +20,12 @@ pub fn handle_connection(edit connection: Connection, tokens: config.Tokens) {
       connection.idle_timeout = 1h
       answer_requests(edit connection, (client, request) => librarian.respond(edit client, request))
     }
-    :worker(_) => answer_requests(edit connection, (_, _) => fail Refusal.unknown)
+    :worker(name) => {
+      // A worker may take as long as it needs. TCP keepalive notices if its machine has gone.
+      connection.idle_timeout = forever
+      var session = worker_session.Session.new(name)
+      answer_requests(edit connection, (client, request) => session.respond(edit client, request))
+    }
   }
 }
 

@@ -1,0 +1,97 @@
+// Hands the catalog's movements to workers, in the order that the workers asked.
+import error
+import tasks
+import server/listener { Connection }
+import server/state_machine
+import server/waiters
+import ./catalog
+import ./queue { Lease, Queue }
+import ./score { Score, Word }
+
+// All the workers wait in one line.
+const line = "movements"
+
+pub shared port Dispatch = Dispatcher { add, grant, release, honors, holder, answer_waiter }
+
+pub type Dispatcher { queue: Queue, waiting: waiters.Waiters }
+
+pub fn new() -> Dispatcher {
+  Dispatcher { queue: Queue.new(), waiting: waiters.Waiters.new() }
+}
+
+pub fn Dispatcher.add(edit self, movement: Word) {
+  @queue.add(movement)
+  @waiting.wake(line, @openings())
+}
+
+pub fn Dispatcher.grant(edit self, worker: Str) -> Hold? {
+  Hold { lease: try @queue.grant(worker) }
+}
+
+pub fn Dispatcher.release(edit self, lease: Lease) {
+  @queue.release(lease)
+  @waiting.wake(line, @openings())
+}
+
+pub fn Dispatcher.honors(self, lease: Lease) -> Bool { @queue.honors(lease) }
+
+pub fn Dispatcher.holder(self, movement: Word) -> Text? { @queue.holder(movement) }
+
+pub fn Dispatcher.answer_waiter(edit self, query: waiters.Query) -> waiters.Reply {
+  openings = @openings()
+  @waiting.answer(query, _ => openings)
+}
+
+// This is never more than 1, since waiters who are let through together may pass each other.
+fn Dispatcher.openings(self) -> Size {
+  if @queue.next() is none { 0 } else { 1 }
+}
+
+// However a worker's connection ends, its Hold is dropped, and that gives the movement back.
+pub unique type Hold { pub readonly lease: Lease } cleanup Dispatch.release(lease)
+
+pub data Assignment { hold: Hold, score: Frozen<Score> }
+
+type Turn = assigned(Assignment) | failed(error.Error)
+
+// Waits behind the workers who asked earlier, until there's a movement for this one.
+pub fn wait_for_movement(edit connection: Connection, worker: Str) -> Assignment {
+  turn = waiters.wait_in_queue(
+    edit connection,
+    [line],
+    forever,
+    waiters.WaitOptions {},
+    query => Dispatch.answer_waiter(query),
+    _ => take_turn(worker),
+  ) else fail listener.EndReason.draining
+
+  match take turn {
+    :assigned(assignment) => assignment
+    :failed(failure) => fail failure
+  }
+}
+
+fn take_turn(worker: Str) -> Turn? {
+  hold = try Dispatch.grant(worker)
+  found = catalog.find(hold.lease.movement) catch failure { return :failed(failure) }
+  movement = found else panic("a movement is queued only once it's saved, and is never removed")
+  :assigned(Assignment { hold, score: movement.score })
+}
+
+// Queues the catalog's movements, and then each new one once it's on disk. The librarian's own
+// connection can't do that, as it may end, or get no clear answer, while a movement is being saved.
+pub fn follow_catalog() {
+  var seen: Size = 0
+  while not tasks.is_canceled() {
+    state_machine.on_change().watch(watch => {
+      movements = catalog.loaded_after(seen) catch _ {
+        _ = tasks.sleep(1s)  // The disk is failing, which the engine has logged.
+        return
+      }
+
+      for movement in movements { Dispatch.add(movement.name) }
+      seen += movements.size
+      _ = watch.wait()
+    })
+  }
+}
