@@ -2,12 +2,9 @@
 // server/state_machine runs the commands one at a time, and answers once they're on disk.
 import bytes { Bytes }
 import server/state_machine
+import ./movement { Movement, Part }
 import ./refusal { Refusal }
 import ./score { Score, Word }
-
-// A Frozen lets a query share a score without copying it.
-pub data Movement { name: Word, score: Frozen<Score> }
-pub Movement is Bytes
 
 // The movements are in the order that they were loaded.
 pub type Catalog { movements: Map<Word, Movement> = Map() }
@@ -22,7 +19,7 @@ pub Catalog is state_machine.InRows {
   fn restore(edit self, row: Movement) { @movements[row.name] = row }
 }
 
-pub type Command = load(name: Word, score: Frozen<Score>)
+pub type Command = load(name: Word, score: Frozen<Score>) | finish(name: Word, parts: List<Part>)
 pub Command is Bytes
 
 pub type Query = loaded_after(count: Size) | named(Word)
@@ -47,6 +44,10 @@ pub fn load(name: Word, take score: Score) {
   _ = state_machine.execute(Engine, :load(name, Frozen.of(score)))
 }
 
+pub fn finish(name: Word, take parts: List<Part>) {
+  _ = state_machine.execute(Engine, :finish(name, parts))
+}
+
 // Returns the movements in the order that they were loaded, leaving out the first `count`.
 pub fn loaded_after(count: Size) -> List<Movement> {
   state_machine.look_up(Engine, :loaded_after(count))
@@ -60,7 +61,11 @@ fn Catalog.execute(edit self, command: Command) -> Saved {
   match command {
     :load(name, score) => {
       if @movements.has(name) { fail Refusal.exists }
-      @movements[name] = Movement { name, score }
+      @movements[name] = Movement.new(name, score)
+    }
+    :finish(name, parts) => {
+      edit movement = @movements.get(name) else fail Refusal.missing
+      movement.finish(parts)
     }
   }
 

@@ -11,7 +11,7 @@ import ./score { Score, Word }
 // All the workers wait in one line.
 const line = "movements"
 
-pub shared port Dispatch = Dispatcher { add, grant, release, honors, holder, answer_waiter }
+pub shared port Dispatch = Dispatcher { add, grant, release, retire, honors, holder, answer_waiter }
 
 pub type Dispatcher { queue: Queue, waiting: waiters.Waiters }
 
@@ -32,6 +32,8 @@ pub fn Dispatcher.release(edit self, lease: Lease) {
   @queue.release(lease)
   @waiting.wake(line, @openings())
 }
+
+pub fn Dispatcher.retire(edit self, movement: Word) { @queue.retire(movement) }
 
 pub fn Dispatcher.honors(self, lease: Lease) -> Bool { @queue.honors(lease) }
 
@@ -75,10 +77,17 @@ fn take_turn(worker: Str) -> Turn? {
   hold = try Dispatch.grant(worker)
   found = catalog.find(hold.lease.movement) catch failure { return :failed(failure) }
   movement = found else panic("a movement is queued only once it's saved, and is never removed")
+
+  // Its last worker may have left without learning that its parts were saved.
+  if movement.is_done() {
+    Dispatch.retire(movement.name)
+    return none
+  }
+
   :assigned(Assignment { hold, score: movement.score })
 }
 
-// Queues the catalog's movements, and then each new one once it's on disk. The librarian's own
+// Queues the unfinished movements, and then each new one once it's on disk. The librarian's own
 // connection can't do that, as it may end, or get no clear answer, while a movement is being saved.
 pub fn follow_catalog() {
   var seen: Size = 0
@@ -89,7 +98,10 @@ pub fn follow_catalog() {
         return
       }
 
-      for movement in movements { Dispatch.add(movement.name) }
+      for movement in movements {
+        if not movement.is_done() { Dispatch.add(movement.name) }
+      }
+
       seen += movements.size
       _ = watch.wait()
     })

@@ -1,7 +1,8 @@
 // The librarian's commands.
 import server/listener { Connection }
-import ./catalog { Movement }
+import ./catalog
 import ./dispatch { Dispatch }
+import ./movement { Movement }
 import ./notation
 import ./refusal { Refusal }
 import ./wire
@@ -27,5 +28,6 @@ fn send_status(edit connection: Connection) {
 }
 
 fn progress(movement: Movement) -> Text {
+  if movement.is_done() { return "done" }
   if Dispatch.holder(movement.name) is some(worker) { "held {worker}" } else { "queued" }
 }

@@ -16,6 +16,11 @@ const bars = """
 
   """
 
+const flute_part =
+  "PART flute\nPLAY key=C meter=4/4 | c1\nPLAY | d1\nREST 1\nREST 2 mark=A\nPLAY | e1\nEND\n"
+
+const horn_part = "PART horn\nREST 3 key=C meter=4/4\nREST 2 mark=A\nPLAY | g1\nEND\n"
+
 fn with_server(scenario: fn()) {
   tokens = ["librarian", "ann", "bo", "cy"].map(name => "{name}:{token_of(name)}").join(",")
   scenarios.run(
@@ -61,6 +66,13 @@ fn join(worker: Str) -> Text {
 }
 
 fn handout(movement: Str) -> Text { "OK {movement} flute horn\n{bars}END\n" }
+
+// Loads the adagio, and has ann take it and send its parts, but not acknowledge.
+fn have_ann_send_parts() {
+  expect load("adagio") == "OK\n"
+  expect join("ann") == handout("adagio")
+  expect send("ann", horn_part + flute_part) == "OK\nOK\n"
+}
 
 // ## Signing in
 
@@ -200,5 +212,75 @@ test "a shutdown doesn't wait for workers, and a held movement is queued again a
 
     start([])
     expect join("cy") == handout("adagio")
+  })
+}
+
+// ## Sending parts
+
+test "a movement is done once its worker acknowledges, and is never handed out again" {
+  with_server(() => {
+    have_ann_send_parts()
+    expect status() == ["adagio held ann"]
+    expect send("ann", "ACK\nTAKE\n") == "OK\n"
+    expect status() == ["adagio done"]
+
+    power_loss()
+    start([])
+    expect join("bo") == ""
+    expect status() == ["adagio done"]
+  })
+}
+
+test "a wrong part is refused, and a movement isn't done without it" {
+  with_server(() => {
+    expect load("adagio") == "OK\n"
+    expect join("ann") == handout("adagio")
+    expect send("ann", flute_part) == "OK\n"
+
+    (part, reply) = each(
+      ("horn\nREST 5 key=C meter=4/4\nPLAY | g1", "wrong bar 1 should be REST 3 key=C meter=4/4"),
+      ("horn\nREST 3 key=C meter=4/4\nREST 2 mark=A", "wrong bar 6 should be PLAY | g1"),
+      (
+        "horn\nREST 3 key=C meter=4/4\nREST 2 mark=A\nPLAY | g1\nREST 1",
+        "wrong the movement has no bar 7",
+      ),
+      ("horn\nREST 0\nACK", "syntax line 1: a rest needs a count of 1 or more bars"),
+      ("tuba\nREST 6", "missing the movement has no such instrument"),
+    )
+    expect send("ann", "PART {part}\nEND\n") == "ERR {reply}\n"
+    expect send("ann", "ACK\n") == "ERR incomplete horn has no part yet\n"
+    expect send("ann", "{horn_part}ACK\n") == "OK\nOK\n"
+  })
+}
+
+test "a worker who holds nothing can't send parts or acknowledge" {
+  with_server(() => {
+    have_ann_send_parts()
+    sign_in_worker("bo")
+    expect send("bo", "{horn_part}ACK\n") == "ERR not_held you don't hold a movement\n".repeat(2)
+    expect status() == ["adagio held ann"]
+  })
+}
+
+test "if a worker leaves before acknowledging, the next one starts afresh" {
+  with_server(() => {
+    have_ann_send_parts()
+    expect join("bo") == ""
+    close("ann")
+    expect receive("bo") == handout("adagio")
+    expect send("bo", "ACK\n") == "ERR incomplete flute has no part yet\n"
+  })
+}
+
+test "parts that can't be saved can be acknowledged later" {
+  with_server(() => {
+    have_ann_send_parts()
+    set_disk_fault(:full)
+    expect send("ann", "ACK\n").starts_with("ERR unavailable")
+    expect status() == ["adagio held ann"]
+    set_disk_fault(:ok)
+    wait(5s)
+    expect send("ann", "ACK\n") == "OK\n"
+    expect status() == ["adagio done"]
   })
 }

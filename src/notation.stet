@@ -2,7 +2,13 @@
 // each instrument's notes:
 //
 //     mark=A key=Eb meter=3/4 | c4 d4 e4 | | g2.
+//
+// A line of a part is either a bar with notes, or a multirest with its count:
+//
+//     PLAY mark=A | c4 d4 e4
+//     REST 24 meter=2/2
 import unicode
+import ./parts { Entry, RestLength }
 import ./refusal { Refusal }
 import ./score { Bar, Score, Signs, Word, max_word_size }
 
@@ -37,6 +43,8 @@ pub fn parse_score(names: [Text], lines: [List<u8>]) -> Score {
   Score { instruments, bars }
 }
 
+pub fn parse_part(lines: [List<u8>]) -> List<Entry> { parse_lines(lines, parse_entry) }
+
 fn parse_lines<T: Owned>(lines: [List<u8>], parse: fn(Str) -> T fails Problem) -> List<T> {
   var items = List<T>()
   for index, line in lines {
@@ -68,6 +76,25 @@ fn parse_bar(line: Str, instrument_count: Size) -> Bar {
 
   Bar { signs: parse_signs(cells[0].words().list()), notes: cells[1..].map(parse_notes) }
 }
+
+fn parse_entry(line: Str) -> Entry {
+  (head, cell) = line.cut('|')
+  words = head.words().list()
+  match (words[..], cell) {
+    (["PLAY", ..], some(notes)) => Entry {
+      signs: parse_signs(words[1..]),
+      music: :play(parse_notes(notes)),
+    }
+    (["REST", count, ..], none) => {
+      bars = parse_count(count)
+        else fail Problem { message: "a rest needs a count of 1 or more bars" }
+      Entry { signs: parse_signs(words[2..]), music: :rest(bars) }
+    }
+    else => fail Problem { message: "expected PLAY signs | notes, or REST count signs" }
+  }
+}
+
+fn parse_count(text: Str) -> RestLength? { RestLength.of(try text.parse_digits(10)) }
 
 fn parse_notes(cell: Str) -> Text { unicode.trim(cell) }
 
@@ -109,6 +136,16 @@ pub fn write_bars(bars: [Bar]) -> Text {
   }
 
   text
+}
+
+pub fn write_part(part: [Entry]) -> Text { part.map(entry => "{write_entry(entry)}\n").join("") }
+
+pub fn write_entry(entry: Entry) -> Text {
+  signs = sign_words(entry.signs).map(sign => " {sign}").join("")
+  match entry.music {
+    :play(notes) => "PLAY{signs} | {notes}"
+    :rest(bars) => "REST {bars}{signs}"
+  }
 }
 
 fn sign_words(signs: Signs) -> List<Text> {

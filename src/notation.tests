@@ -43,12 +43,17 @@ test "a movement has 1 to 128 instruments" {
   )
 }
 
-test "any bar that's accepted reads back the same once it's written" (
-  signs: Signs,
-  flute: Text,
-  horn: Text,
-) {
+test "a bar, and a part made from it, read back the same" (signs: Signs, flute: Text, horn: Text) {
   score = duet("{sign_words(signs).join(" ")}|{flute}|{horn}") catch _ { return }
   expect score.bars[0].signs == signs
   expect duet(write_bars(score.bars)) == score
+
+  part = parts.extract(score, each(0, 1))
+  expect parse_part(lines_of(write_part(part))) == part
+}
+
+test "a bad line of a part is refused" {
+  line =
+    each("", "PLAY c1", "REST", "REST 0", "REST -1", "REST 4294967296", "REST 2 | c1", "REST 2 A")
+  expect parse_part([copy line.bytes]) fails :syntax(_)
 }

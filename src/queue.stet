@@ -65,3 +65,14 @@ pub fn Queue.release(edit self, lease: Lease) {
 
   if @honors(lease) { @leases.swap_remove(lease.movement) }
 }
+
+// Removes a movement that's done.
+pub fn Queue.retire(edit self, movement: Word) {
+  claim @movements == (old @movements).filter(other => other != movement)
+  claim every lease: Lease {
+    @honors(lease) == ((old self).honors(lease) and lease.movement != movement)
+  }
+
+  @movements.retain(other => other != movement)
+  @leases.swap_remove(movement)
+}

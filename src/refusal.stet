@@ -1,5 +1,14 @@
 // Why a request was refused. A refused request changes nothing.
-pub type Refusal = unknown | syntax(problem: Text) | exists | holding
+pub type Refusal =
+  | unknown
+  | syntax(problem: Text)
+  | exists
+  | missing
+  | no_instrument
+  | holding
+  | not_held
+  | wrong(problem: Text)
+  | incomplete(problem: Text)
 
 // The reply: "ERR", a word for programs, and an explanation for people.
 pub fn Refusal.reply(self) -> Text {
@@ -7,6 +16,11 @@ pub fn Refusal.reply(self) -> Text {
     :unknown => "ERR unknown that isn't one of your commands"
     :syntax(problem) => "ERR syntax {problem}"
     :exists => "ERR exists a movement already has that name"
+    :missing => "ERR missing there's no such movement"
+    :no_instrument => "ERR missing the movement has no such instrument"
     :holding => "ERR holding you already hold a movement"
+    :not_held => "ERR not_held you don't hold a movement"
+    :wrong(problem) => "ERR wrong {problem}"
+    :incomplete(problem) => "ERR incomplete {problem}"
   }
 }

@@ -21,3 +21,8 @@ pub data Score { instruments: List<Word>, bars: List<Bar> }
   where every bar in bars { bar.notes.size == instruments.size }
 
 pub Score is Bytes
+
+// An instrument's position in `instruments`, and in each bar's `notes`.
+pub fn Score.player(self, instrument: Str) -> Size? {
+  @instruments.find_where(name => name == instrument)
+}

@@ -7,6 +7,9 @@ pub data Limits { line: Size, block: Size }
 
 pub const score_limits = Limits { line: 64 << 10, block: 16 << 20 }
 
+// For what's made from a score, which may have spaces and words that the librarian didn't send.
+pub const derived_limits = Limits { line: 2 * score_limits.line, block: 2 * score_limits.block }
+
 // Each line takes memory, even if it's empty.
 const max_block_lines = 100_000
 

@@ -1,25 +1,61 @@
 // A worker's commands, and what the server remembers about its connection.
 import server/listener { Connection }
-import ./dispatch { Assignment }
+import ./catalog
+import ./dispatch { Assignment, Dispatch }
+import ./movement { Part }
 import ./notation
 import ./refusal { Refusal }
+import ./wire
 
-pub unique type Session { worker: Text, assignment: Assignment? = none }
+// The parts stay here until the worker acknowledges, so one who leaves has saved none of them.
+data Job { assignment: Assignment, parts: Map<Text, Part> = Map() }
+
+pub type Session { worker: Text, job: Job? = none }
 
 pub fn Session.new(worker: Str) -> Session { Session { worker } }
 
 pub fn Session.respond(edit self, edit connection: Connection, request: [Text]) {
   match request {
     ["TAKE"] => @take_movement(edit connection)
+    ["PART", instrument] => @receive_part(edit connection, instrument)
+    ["ACK"] => @acknowledge(edit connection)
     else => fail Refusal.unknown
   }
 }
 
 fn Session.take_movement(edit self, edit connection: Connection) {
-  if @assignment is not none { fail Refusal.holding }
+  if @job is not none { fail Refusal.holding }
   assignment = dispatch.wait_for_movement(edit connection, @worker)
   score = assignment.score
   connection.send("OK {assignment.hold.lease.movement} {score.instruments.join(" ")}\n")
   connection.send("{notation.write_bars(score.bars)}END\n")
-  @assignment = assignment
+  @job = Job { assignment }
+}
+
+fn Session.receive_part(edit self, edit connection: Connection, instrument: Str) {
+  lines = wire.read_block(edit connection, wire.derived_limits)
+  edit job = @job else fail Refusal.not_held
+  score = job.assignment.score
+  player = score.player(instrument) else fail Refusal.no_instrument
+  part = notation.parse_part(lines)
+  movement.check_part(part, score.value, player)
+  job.parts[instrument] = Frozen.of(part)
+  connection.send("OK\n")
+}
+
+// If the parts can't be saved, the worker still holds the movement, and may acknowledge again.
+fn Session.acknowledge(edit self, edit connection: Connection) {
+  job = @job else fail Refusal.not_held
+  var parts = List<Part>()
+  for instrument in job.assignment.score.instruments {
+    parts.push(
+      job.parts.get(instrument) else fail Refusal.incomplete("{instrument} has no part yet")
+    )
+  }
+
+  name = job.assignment.hold.lease.movement
+  catalog.finish(name, parts)
+  Dispatch.retire(name)
+  @job = none
+  connection.send("OK\n")
 }

@@ -1,0 +1,57 @@
+// A movement as it's saved. It can't hold a wrong part, or only some of its parts.
+import bytes { Bytes }
+import ./notation
+import ./parts { Entry }
+import ./refusal { Refusal }
+import ./score { Score, Word }
+
+// Scores and parts are Frozen so that connections can share them with the catalog.
+pub type Part = Frozen<List<Entry>>
+
+pub type Movement {
+  pub readonly name: Word,
+  pub readonly score: Frozen<Score>,
+  pub readonly parts: List<Part>? = none,  // in the order of the instruments, once it's done
+}
+
+pub Movement is Bytes
+
+pub fn Movement.new(name: Word, score: Frozen<Score>) -> Movement {
+  claim not result.is_done()
+
+  Movement { name, score }
+}
+
+pub fn Movement.is_done(self) -> Bool { @parts is not none }
+
+// It's harmless to finish a movement twice, as a worker does if it repeats an ACK.
+pub fn Movement.finish(edit self, finished: [Part]) {
+  spec score = (old @score).value
+  spec is_complete = finished.size == score.instruments.size
+    and every player in 0..finished.size { parts.is_part(finished[player].value, score, player) }
+
+  claim succeeds == is_complete
+  claim if succeeds { @parts == finished } else { @parts == old @parts }
+  claim @name == old @name and @score == old @score
+
+  if finished.size != @score.instruments.size {
+    fail Refusal.incomplete("it needs one part for each instrument")
+  }
+
+  for player, part in finished { check_part(part.value, @score.value, player) }
+  @parts = copy finished
+}
+
+pub fn check_part(part: [Entry], score: Score, player: Size) {
+  require player < score.instruments.size
+  claim succeeds == parts.is_part(part, score, player)
+
+  mistake = parts.find_mistake(part, score, player) else return
+  fail Refusal.wrong(
+    if mistake.expected is some(entry) {
+      "bar {mistake.bar_number} should be {notation.write_entry(entry)}"
+    } else {
+      "the movement has no bar {mistake.bar_number}"
+    }
+  )
+}
