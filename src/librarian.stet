@@ -11,6 +11,8 @@ pub fn respond(edit connection: Connection, request: [Text]) {
   match request {
     ["LOAD", name, ..] => load(edit connection, name, request[2..])
     ["STATUS"] => send_status(edit connection)
+    ["DOWNLOAD", name] => download(edit connection, name, none)
+    ["DOWNLOAD", name, instrument] => download(edit connection, name, instrument)
     else => fail Refusal.unknown
   }
 }
@@ -30,4 +32,26 @@ fn send_status(edit connection: Connection) {
 fn progress(movement: Movement) -> Text {
   if movement.is_done() { return "done" }
   if Dispatch.holder(movement.name) is some(worker) { "held {worker}" } else { "queued" }
+}
+
+// Sends one instrument's part, or else all of them.
+fn download(edit connection: Connection, name: Str, instrument: Str?) {
+  movement = find(name)
+  finished = movement.parts else fail Refusal.not_done
+  if instrument is some(wanted) and movement.score.player(wanted) is none {
+    fail Refusal.no_instrument
+  }
+
+  connection.send("OK\n")
+  for player, owner in movement.score.instruments {
+    if instrument is none or instrument == owner {
+      connection.send("PART {owner}\n{notation.write_part(finished[player].value)}")
+    }
+  }
+
+  connection.send("END\n")
+}
+
+fn find(name: Str) -> Movement {
+  catalog.find(notation.parse_word(name)) else fail Refusal.missing
 }

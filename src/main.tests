@@ -21,6 +21,8 @@ const flute_part =
 
 const horn_part = "PART horn\nREST 3 key=C meter=4/4\nREST 2 mark=A\nPLAY | g1\nEND\n"
 
+const all_parts = "OK\n{(flute_part + horn_part).replace("END\n", "")}END\n"
+
 fn with_server(scenario: fn()) {
   tokens = ["librarian", "ann", "bo", "cy"].map(name => "{name}:{token_of(name)}").join(",")
   scenarios.run(
@@ -282,5 +284,22 @@ test "parts that can't be saved can be acknowledged later" {
     wait(5s)
     expect send("ann", "ACK\n") == "OK\n"
     expect status() == ["adagio done"]
+  })
+}
+
+// ## Downloading
+
+test "finished parts can be downloaded together or singly, even after a restart" {
+  with_server(() => {
+    have_ann_send_parts()
+    expect ask("DOWNLOAD adagio") == "ERR not_done the movement's parts aren't finished\n"
+    expect send("ann", "ACK\n") == "OK\n"
+
+    if each(true, false) { send_sigterm() } else { power_loss() }
+    start([])
+    expect ask("DOWNLOAD adagio") == all_parts
+    expect ask("DOWNLOAD adagio horn") == "OK\n{horn_part}"
+    expect ask("DOWNLOAD adagio tuba") == "ERR missing the movement has no such instrument\n"
+    expect ask("DOWNLOAD finale") == "ERR missing there's no such movement\n"
   })
 }

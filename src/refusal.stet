@@ -5,6 +5,7 @@ pub type Refusal =
   | exists
   | missing
   | no_instrument
+  | not_done
   | holding
   | not_held
   | wrong(problem: Text)
@@ -18,6 +19,7 @@ pub fn Refusal.reply(self) -> Text {
     :exists => "ERR exists a movement already has that name"
     :missing => "ERR missing there's no such movement"
     :no_instrument => "ERR missing the movement has no such instrument"
+    :not_done => "ERR not_done the movement's parts aren't finished"
     :holding => "ERR holding you already hold a movement"
     :not_held => "ERR not_held you don't hold a movement"
     :wrong(problem) => "ERR wrong {problem}"
