@@ -5,13 +5,24 @@ import server/listener { Connection }
 import server/state_machine
 import server/waiters
 import ./catalog
-import ./queue { Lease, Queue }
+import ./queue { Lease, Queue, Revocation }
 import ./score { Score, Word }
 
 // All the workers wait in one line.
 const line = "movements"
 
-pub shared port Dispatch = Dispatcher { add, grant, release, retire, honors, holder, answer_waiter }
+pub shared port Dispatch = Dispatcher {
+  add,
+  grant,
+  release,
+  revoke,
+  begin_saving,
+  end_saving,
+  retire,
+  honors,
+  holder,
+  answer_waiter,
+}
 
 pub type Dispatcher { queue: Queue, waiting: waiters.Waiters }
 
@@ -32,6 +43,16 @@ pub fn Dispatcher.release(edit self, lease: Lease) {
   @queue.release(lease)
   @waiting.wake(line, @openings())
 }
+
+pub fn Dispatcher.revoke(edit self, movement: Word) -> Revocation {
+  outcome = @queue.revoke(movement)
+  @waiting.wake(line, @openings())
+  outcome
+}
+
+pub fn Dispatcher.begin_saving(edit self, lease: Lease) { @queue.begin_saving(lease) }
+
+pub fn Dispatcher.end_saving(edit self, lease: Lease) { @queue.end_saving(lease) }
 
 pub fn Dispatcher.retire(edit self, movement: Word) { @queue.retire(movement) }
 

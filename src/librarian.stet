@@ -11,6 +11,7 @@ pub fn respond(edit connection: Connection, request: [Text]) {
   match request {
     ["LOAD", name, ..] => load(edit connection, name, request[2..])
     ["STATUS"] => send_status(edit connection)
+    ["REQUEUE", name] => requeue(edit connection, name)
     ["DOWNLOAD", name] => download(edit connection, name, none)
     ["DOWNLOAD", name, instrument] => download(edit connection, name, instrument)
     else => fail Refusal.unknown
@@ -32,6 +33,16 @@ fn send_status(edit connection: Connection) {
 fn progress(movement: Movement) -> Text {
   if movement.is_done() { return "done" }
   if Dispatch.holder(movement.name) is some(worker) { "held {worker}" } else { "queued" }
+}
+
+fn requeue(edit connection: Connection, name: Str) {
+  movement = find(name)
+  if movement.is_done() { fail Refusal.done }
+  match Dispatch.revoke(movement.name) {
+    :revoked => connection.send("OK\n")
+    :not_held => fail Refusal.no_holder
+    :saving => fail Refusal.saving
+  }
 }
 
 // Sends one instrument's part, or else all of them.

@@ -91,7 +91,7 @@ test "a client without a token is turned away" {
 test "a worker can't use the librarian's commands" {
   with_server(() => {
     sign_in_worker("ann")
-    request = each("STATUS", "LOAD adagio flute\n| c1\nEND")
+    request = each("STATUS", "REQUEUE adagio", "DOWNLOAD adagio", "LOAD adagio flute\n| c1\nEND")
     expect send("ann", "{request}\n") == "ERR unknown that isn't one of your commands\n"
     expect status().is_empty()
   })
@@ -301,5 +301,74 @@ test "finished parts can be downloaded together or singly, even after a restart"
     expect ask("DOWNLOAD adagio horn") == "OK\n{horn_part}"
     expect ask("DOWNLOAD adagio tuba") == "ERR missing the movement has no such instrument\n"
     expect ask("DOWNLOAD finale") == "ERR missing there's no such movement\n"
+  })
+}
+
+// ## Requeuing
+
+const requeued = "ERR requeued the librarian has taken your movement back\n"
+
+test "a requeued movement goes to the next worker, and its old one can't touch it" {
+  with_server(() => {
+    have_ann_send_parts()
+    for worker in ["bo", "cy"] { expect join(worker) == "" }
+    expect ask("REQUEUE adagio") == "OK\n"
+    expect receive("bo") == handout("adagio")
+
+    expect send("ann", "{horn_part}ACK\n") == requeued.repeat(2)
+    close("ann")
+    expect receive("cy") == ""
+    expect status() == ["adagio held bo"]
+  })
+}
+
+test "a worker whose movement was requeued may take another" {
+  with_server(() => {
+    have_ann_send_parts()
+    expect ask("REQUEUE adagio") == "OK\n"
+    expect send("ann", "TAKE\n") == handout("adagio")
+    expect send("ann", "ACK\n") == "ERR incomplete flute has no part yet\n"
+  })
+}
+
+test "a movement can be requeued after its parts couldn't be saved" {
+  with_server(() => {
+    have_ann_send_parts()
+    set_disk_fault(:full)
+    expect send("ann", "ACK\n").starts_with("ERR unavailable")
+    expect ask("REQUEUE adagio") == "OK\n"
+  })
+}
+
+test "only a held movement can be requeued" {
+  with_server(() => {
+    have_ann_send_parts()
+    expect send("ann", "ACK\n") == "OK\n"
+    expect load("finale") == "OK\n"
+    expect ask("REQUEUE adagio") == "ERR done the movement is already done\n"
+    expect ask("REQUEUE finale") == "ERR not_held no worker holds the movement\n"
+    expect ask("REQUEUE scherzo") == "ERR missing there's no such movement\n"
+    expect status() == ["adagio done", "finale queued"]
+  })
+}
+
+test "when an ACK and a REQUEUE cross, exactly one succeeds" {
+  with_server(() => {
+    have_ann_send_parts()
+    expect join("bo") == ""
+    expect send("desk", "AUTH {token_of("librarian")}\n") == "OK librarian\n"
+    set_disk_fault(:slow(200ms), optional: true)
+    replies = simulate(only: [], () => {
+      tasks.all(() => send("ann", "ACK\n"), () => send("desk", "REQUEUE adagio\n"))
+    })
+
+    if replies.0 == "OK\n" {
+      expect replies.1.words().get(1) is some("saving" | "done")
+      expect status() == ["adagio done"]
+      expect receive("bo") == ""
+    } else {
+      expect replies == (requeued, "OK\n")
+      expect receive("bo") == handout("adagio")
+    }
   })
 }

@@ -8,6 +8,7 @@ pub data Lease { movement: Word, worker: Text, number: Int }
 pub type Queue {
   pub readonly movements: List<Word> = [],  // oldest first, including those that are held
   leases: Map<Word, Lease> = Map(),
+  saving: Set<Lease> = Set(),
   leases_granted: Int = 0,
 }
   claim every _, lease in @leases { lease.number < @leases_granted }
@@ -64,6 +65,31 @@ pub fn Queue.release(edit self, lease: Lease) {
   claim @movements == old @movements
 
   if @honors(lease) { @leases.swap_remove(lease.movement) }
+  @saving.swap_remove(lease)
+}
+
+// A movement can't be revoked while its parts are on their way to the disk. Otherwise the
+// librarian and the worker could both be told that they had succeeded.
+pub fn Queue.begin_saving(edit self, lease: Lease) { @saving.add(lease) }
+
+pub fn Queue.end_saving(edit self, lease: Lease) { @saving.swap_remove(lease) }
+
+pub type Revocation = revoked | not_held | saving
+
+// Takes a movement back from whoever holds it.
+pub fn Queue.revoke(edit self, movement: Word) -> Revocation {
+  claim (result is :revoked)
+    == ((old @leases).get(movement) is some(held) and not @saving.has(held))
+  claim every lease: Lease {
+    @honors(lease)
+      == ((old self).honors(lease) and not (result is :revoked and lease.movement == movement))
+  }
+
+  claim @movements == old @movements
+
+  if @saving.has(@leases.get(movement) else return :not_held) { return :saving }
+  @leases.swap_remove(movement)
+  :revoked
 }
 
 // Removes a movement that's done.

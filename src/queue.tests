@@ -14,6 +14,16 @@ test "movements go out oldest first, and one that's given back keeps its place" 
   expect queue.grant("di") is none
 }
 
+test "a movement can't be revoked while it's being saved" {
+  var queue = queue_of(["adagio"])
+  lease = queue.lease_to("ann")
+  queue.begin_saving(lease)
+  expect queue.revoke("adagio") == :saving
+  queue.end_saving(lease)
+  expect queue.revoke("adagio") == :revoked
+  expect queue.revoke("adagio") == :not_held
+}
+
 test "an old lease can't free a movement, even if the same worker has taken it again" {
   var queue = queue_of(["adagio"])
   first = queue.lease_to("ann")

@@ -6,8 +6,12 @@ pub type Refusal =
   | missing
   | no_instrument
   | not_done
+  | done
+  | no_holder
+  | saving
   | holding
   | not_held
+  | requeued
   | wrong(problem: Text)
   | incomplete(problem: Text)
 
@@ -20,8 +24,12 @@ pub fn Refusal.reply(self) -> Text {
     :missing => "ERR missing there's no such movement"
     :no_instrument => "ERR missing the movement has no such instrument"
     :not_done => "ERR not_done the movement's parts aren't finished"
+    :done => "ERR done the movement is already done"
+    :no_holder => "ERR not_held no worker holds the movement"
+    :saving => "ERR saving its worker has acknowledged, and the parts are being saved"
     :holding => "ERR holding you already hold a movement"
     :not_held => "ERR not_held you don't hold a movement"
+    :requeued => "ERR requeued the librarian has taken your movement back"
     :wrong(problem) => "ERR wrong {problem}"
     :incomplete(problem) => "ERR incomplete {problem}"
   }

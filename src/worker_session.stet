@@ -10,6 +10,9 @@ import ./wire
 // The parts stay here until the worker acknowledges, so one who leaves has saved none of them.
 data Job { assignment: Assignment, parts: Map<Text, Part> = Map() }
 
+// The librarian can requeue a movement at any time, so each command has to ask.
+fn Job.is_held(self) -> Bool { Dispatch.honors(@assignment.hold.lease) }
+
 pub type Session { worker: Text, job: Job? = none }
 
 pub fn Session.new(worker: Str) -> Session { Session { worker } }
@@ -24,7 +27,9 @@ pub fn Session.respond(edit self, edit connection: Connection, request: [Text]) 
 }
 
 fn Session.take_movement(edit self, edit connection: Connection) {
-  if @job is not none { fail Refusal.holding }
+  if @job is some(job) and job.is_held() { fail Refusal.holding }
+  @job = none
+
   assignment = dispatch.wait_for_movement(edit connection, @worker)
   score = assignment.score
   connection.send("OK {assignment.hold.lease.movement} {score.instruments.join(" ")}\n")
@@ -35,6 +40,8 @@ fn Session.take_movement(edit self, edit connection: Connection) {
 fn Session.receive_part(edit self, edit connection: Connection, instrument: Str) {
   lines = wire.read_block(edit connection, wire.derived_limits)
   edit job = @job else fail Refusal.not_held
+  if not job.is_held() { fail Refusal.requeued }
+
   score = job.assignment.score
   player = score.player(instrument) else fail Refusal.no_instrument
   part = notation.parse_part(lines)
@@ -46,6 +53,8 @@ fn Session.receive_part(edit self, edit connection: Connection, instrument: Str)
 // If the parts can't be saved, the worker still holds the movement, and may acknowledge again.
 fn Session.acknowledge(edit self, edit connection: Connection) {
   job = @job else fail Refusal.not_held
+  if not job.is_held() { fail Refusal.requeued }
+
   var parts = List<Part>()
   for instrument in job.assignment.score.instruments {
     parts.push(
@@ -53,9 +62,15 @@ fn Session.acknowledge(edit self, edit connection: Connection) {
     )
   }
 
-  name = job.assignment.hold.lease.movement
-  catalog.finish(name, parts)
-  Dispatch.retire(name)
+  // Nothing has waited since the check above, so the movement is still this worker's.
+  lease = job.assignment.hold.lease
+  Dispatch.begin_saving(lease)
+  catalog.finish(lease.movement, parts) catch failure {
+    Dispatch.end_saving(lease)
+    fail failure
+  }
+
+  Dispatch.retire(lease.movement)
   @job = none
   connection.send("OK\n")
 }
