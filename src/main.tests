@@ -24,7 +24,7 @@ const horn_part = "PART horn\nREST 3 key=C meter=4/4\nREST 2 mark=A\nPLAY | g1\n
 const all_parts = "OK\n{(flute_part + horn_part).replace("END\n", "")}END\n"
 
 fn with_server(scenario: fn()) {
-  tokens = ["librarian", "ann", "bo", "cy"].map(name => "{name}:{token_of(name)}").join(",")
+  tokens = ["librarian", "ann", "bo", "cy", "di"].map(name => "{name}:{token_of(name)}").join(",")
   scenarios.run(
     main,
     settings: ["--listen", "127.0.0.1:8090", "--data", "data", "TOKENS={tokens}"],
@@ -370,5 +370,97 @@ test "when an ACK and a REQUEUE cross, exactly one succeeds" {
       expect replies == (requeued, "OK\n")
       expect receive("bo") == handout("adagio")
     }
+  })
+}
+
+// ## Many workers at once, and failures
+
+// The movements that workers have been handed and haven't let go of, as the workers see it.
+shared port Desks = DeskList { pick_up, put_down, has_no_duplicates }
+
+type DeskList { movements: List<Text> = [] }
+
+fn DeskList.pick_up(edit self, movement: Str) { @movements.push(movement) }
+
+fn DeskList.put_down(edit self, movement: Str) { @movements.retain(other => other != movement) }
+
+fn DeskList.has_no_duplicates(self) -> Bool { Set.of(@movements).size == @movements.size }
+
+// Takes a movement, works on it for a while, and then finishes it or disconnects. Returns the
+// movement if it was finished.
+fn work_once(worker: Str, finishes: Bool) -> Text? {
+  reply = write_bytes(worker, "TAKE\n", 10s).bytes().utf8_lossy()
+  movement = reply.words().get(1) else panic("{worker} was never served")
+  Desks.pick_up(movement)
+  _ = tasks.sleep(300ms)
+  if finishes {
+    expect send(worker, "{flute_part}{horn_part}ACK\n") == "OK\nOK\nOK\n"
+  }
+
+  Desks.put_down(movement)
+  close(worker)
+  if finishes { movement } else { none }
+}
+
+test "no movement is ever held by two workers, and each is finished once" with Desks = DeskList {} {
+  with_server(() => {
+    workers = ["ann", "bo", "cy", "di"]
+    for worker in workers { sign_in_worker(worker) }
+    (_, finished) = always(
+      () => Desks.has_no_duplicates(),
+      () => simulate(only: [], () => {
+        tasks.all(
+          () => {
+            for name in ["adagio", "finale"] { expect load(name) == "OK\n" }
+          },
+          () => {
+            // The two who finish come last, or they could leave nothing for the others to take.
+            tasks.map_index(workers.size, i => {
+              if i >= 2 { _ = tasks.sleep(100ms) }
+              work_once(workers[i], finishes: i >= 2)
+            })
+          },
+        )
+      }),
+    )
+
+    expect finished.filter_map(movement => movement).sorted() == ["adagio", "finale"]
+    expect status() == ["adagio done", "finale done"]
+  })
+}
+
+// These run many times, each with a crash, a power loss, a full disk or a failed sync at another
+// step.
+test "whatever fails, a confirmed movement is kept, and any that's kept reaches a worker" {
+  with_server(() => {
+    reply = simulate(() => load("adagio"))
+    wait(5s)
+
+    is_kept = status() == ["adagio queued"]
+    if reply == "OK\n" { expect is_kept }
+    if reply.starts_with("ERR unavailable") { expect not is_kept }
+    expect join("ann") == if is_kept { handout("adagio") } else { "" }
+  })
+}
+
+test "whatever fails, confirmed parts are kept, and otherwise the next worker can finish" {
+  with_server(() => {
+    have_ann_send_parts()
+    reply = simulate(() => send("ann", "ACK\n"))
+    close("ann")
+    wait(5s)
+
+    if status() == ["adagio done"] {
+      expect not reply.starts_with("ERR unavailable")
+      expect join("bo") == ""
+    } else {
+      expect reply != "OK\n"
+      expect join("bo") == handout("adagio")
+      expect send("bo", "{flute_part}{horn_part}ACK\n") == "OK\nOK\nOK\n"
+    }
+
+    power_loss()
+    start([])
+    expect ask("DOWNLOAD adagio") == all_parts
   })
 }
