@@ -5,3 +5,4 @@ limits src/main.stet
   may listen on $--listen
   may edit $--data
   may read $BACKUP_SENT
+  may connect to $--server

@@ -2,6 +2,7 @@
 // README.md describes the protocol.
 import cli
 import net
+import settings
 import system
 import tasks
 import server/config
@@ -11,15 +12,33 @@ import ./catalog
 import ./dispatch
 import ./sign_in
 import ./talk
+import ./worker
 
-data Options is cli.Cli {
+// Extracts an orchestra's parts from the movements of a score.
+type Program =
+  | serve(ServeOptions)  // run the server
+  | work(WorkOptions)    // extract parts for a server
+
+Program is cli.Cli
+
+data WorkOptions {
+  server: settings.Peer,  // the server's host and port
+}
+
+data ServeOptions {
   listen: net.Address,  // where the librarian and the workers connect
   data: cli.File,       // the folder that holds the movements and their parts
 }
 
 fn main() {
+  match cli.read<Program>("extractor") {
+    :serve(options) => serve(options)
+    :work(options) => worker.run(options.server)
+  }
+}
+
+fn serve(options: ServeOptions) {
   system.private_file_modes()  // so that this machine's other users can't read what it saves
-  options = cli.read<Options>("extractor")
   tokens = sign_in.tokens_from_env()
   with catalog.Engine = state_machine.new(), dispatch.Dispatch = dispatch.new() {
     catalog.run(options.data.path(), () => listen(options.listen, tokens))

@@ -1,7 +1,8 @@
 // These tests run the real main on a simulated network, disk and clock.
 import tasks
 import server/scenarios {
-  checkpoint, close, power_loss, send_sigterm, set_disk_fault, start, wait, write_bytes,
+  becomes_true, checkpoint, close, power_loss, send_sigterm, set_disk_fault, start, start_command,
+  wait, write_bytes,
 }
 
 with scenarios
@@ -23,13 +24,16 @@ const horn_part = "PART horn\nREST 3 key=C meter=4/4\nREST 2 mark=A\nPLAY | g1\n
 
 const all_parts = "OK\n{(flute_part + horn_part).replace("END\n", "")}END\n"
 
+const serve_command = "serve --listen 127.0.0.1:8090 --data data"
+
 fn with_server(scenario: fn()) {
-  tokens = ["librarian", "ann", "bo", "cy", "di"].map(name => "{name}:{token_of(name)}").join(",")
-  scenarios.run(
-    main,
-    settings: ["--listen", "127.0.0.1:8090", "--data", "data", "TOKENS={tokens}"],
-    scenario,
-  )
+  arguments = serve_command.words().map(word => copy word)
+  scenarios.run(main, settings: arguments + [tokens_setting()], scenario)
+}
+
+fn tokens_setting() -> Text {
+  names = ["librarian", "ann", "bo", "cy", "di"]
+  "TOKENS={names.map(name => "{name}:{token_of(name)}").join(",")}"
 }
 
 fn token_of(name: Str) -> Text { "{name}-0123456789abcdef" }
@@ -462,5 +466,44 @@ test "whatever fails, confirmed parts are kept, and otherwise the next worker ca
     power_loss()
     start([])
     expect ask("DOWNLOAD adagio") == all_parts
+  })
+}
+
+// ## The bundled worker
+
+const work_command = "work --server 127.0.0.1:8090"
+
+// The scene starts the server and the worker itself, so that it can stop one without the other.
+fn with_worker_token_of(owner: Str, scenario: fn()) {
+  variables = [tokens_setting(), "WORKER_TOKEN={token_of(owner)}"]
+  scenarios.run(main, autostart: false, settings: variables, scenario)
+}
+
+fn start_server() -> scenarios.HostProcess {
+  server = start_command(serve_command)
+  expect becomes_true(5s, () => server.stdout().contains("listening"))
+  server
+}
+
+test "the worker extracts each movement, and comes back after the server restarts" {
+  with_worker_token_of("ann", () => {
+    server = start_server()
+    _ = start_command(work_command)
+    expect load("adagio") == "OK\n"
+    expect becomes_true(5s, () => status() == ["adagio done"])
+
+    server.signal(:kill)
+    wait(10s)
+    _ = start_server()
+    expect load("finale") == "OK\n"
+    expect becomes_true(5s, () => status() == ["adagio done", "finale done"])
+    expect ask("DOWNLOAD finale") == all_parts
+  })
+}
+
+test "the worker gives up if its token isn't a worker's" {
+  with_worker_token_of(each("stranger", "librarian"), () => {
+    _ = start_server()
+    expect start_command(work_command).wait_for_exit(5s) == 2
   })
 }
