@@ -2,21 +2,36 @@
 // server/state_machine runs the commands one at a time, and answers once they're on disk.
 import bytes { Bytes }
 import server/state_machine
-import ./movement { Movement, Part }
+import ./movement { Movement, Part, Piece }
 import ./refusal { Refusal }
 import ./score { Score, Word }
 
 // The movements are in the order that they were loaded.
 pub type Catalog { movements: Map<Word, Movement> = Map() }
 
-pub Catalog is state_machine.InRows {
-  Row = Movement
+// Each movement is followed by its pieces. A row mustn't be a whole movement: the engine reads a
+// snapshot back to check it, and the server ends if there's no memory for a row.
+pub type SnapshotRow = movement(name: Word, instruments: List<Word>) | piece(Piece)
+pub SnapshotRow is Bytes
 
-  fn each_row(self, save: fn(take Movement)) {
-    for _, movement in @movements { save(movement) }
+pub Catalog is state_machine.InRows {
+  Row = SnapshotRow
+
+  fn each_row(self, save: fn(take SnapshotRow)) {
+    for name, movement in @movements {
+      save(:movement(name, movement.score.instruments))
+      movement.each_piece(piece => save(:piece(piece)))
+    }
   }
 
-  fn restore(edit self, row: Movement) { @movements[row.name] = row }
+  fn restore(edit self, row: SnapshotRow) {
+    match row {
+      :movement(name, instruments) => {
+        @movements[name] = Movement.new(name, Frozen.of(Score { instruments, bars: [] }))
+      }
+      :piece(piece) => @movements.value_at(@movements.size - 1).restore(piece)
+    }
+  }
 }
 
 pub type Command = load(name: Word, score: Frozen<Score>) | finish(name: Word, parts: List<Part>)

@@ -1,4 +1,6 @@
 // The librarian's commands.
+import error
+import server/config
 import server/listener { Connection }
 import ./catalog
 import ./dispatch { Dispatch }
@@ -6,6 +8,9 @@ import ./movement { Movement }
 import ./notation
 import ./refusal { Refusal }
 import ./wire
+
+// What one bar of one instrument takes, in the score and in its part, besides its notes.
+const memory_per_cell = 160
 
 pub fn respond(edit connection: Connection, request: [Text]) {
   match request {
@@ -21,8 +26,18 @@ pub fn respond(edit connection: Connection, request: [Text]) {
 fn load(edit connection: Connection, name: Str, instruments: [Text]) {
   // The whole block is read before anything is refused, so that no bar is taken for a command.
   lines = wire.read_block(edit connection, wire.score_limits)
+  if not config.has_memory_for_growth(memory_to_finish(instruments, lines)) {
+    fail error.new(507, "there's no memory for another movement")
+  }
+
   catalog.load(notation.parse_word(name), notation.parse_score(instruments, lines))
   connection.send("OK\n")
+}
+
+// Roughly what a score and its parts will take. The notes are in both, and in the log's buffer.
+fn memory_to_finish(instruments: [Text], lines: [List<u8>]) -> Int {
+  cells = min(instruments.size, notation.max_instruments) * min(lines.size, notation.max_bars)
+  3 * lines.sum(line => line.size) + memory_per_cell * cells
 }
 
 fn send_status(edit connection: Connection) {

@@ -143,6 +143,7 @@ test "movements outlast a shutdown and a power failure" {
     power_loss()
     start([])
     expect status() == ["scherzo queued", "adagio queued"]
+    expect ["ann", "bo"].map(join) == [handout("scherzo"), handout("adagio")]
   })
 }
 

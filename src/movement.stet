@@ -1,9 +1,8 @@
-// A movement as it's saved. It can't hold a wrong part, or only some of its parts.
-import bytes { Bytes }
+// A movement in the catalog. It can only be finished with a right part for every instrument.
 import ./notation
 import ./parts { Entry }
 import ./refusal { Refusal }
-import ./score { Score, Word }
+import ./score { Bar, Score, Word }
 
 // Scores and parts are Frozen so that connections can share them with the catalog.
 pub type Part = Frozen<List<Entry>>
@@ -13,8 +12,6 @@ pub type Movement {
   pub readonly score: Frozen<Score>,
   pub readonly parts: List<Part>? = none,  // in the order of the instruments, once it's done
 }
-
-pub Movement is Bytes
 
 pub fn Movement.new(name: Word, score: Frozen<Score>) -> Movement {
   claim not result.is_done()
@@ -54,4 +51,35 @@ pub fn check_part(part: [Entry], score: Score, player: Size) {
       "the movement has no bar {mistake.bar_number}"
     }
   )
+}
+
+// ## Snapshots
+
+// A snapshot has a movement's bars, and then the start and the entries of each part.
+pub type Piece = bar(Bar) | part | entry(Entry)
+
+pub fn Movement.each_piece(self, save: fn(take Piece)) {
+  for bar in @score.bars { save(:bar(bar)) }
+
+  finished = @parts else return
+  for part in finished {
+    save(:part)
+    for entry in part.value { save(:entry(entry)) }
+  }
+}
+
+// Rebuilds a movement from one with no bars. It's only for what `each_piece` saved, so it doesn't
+// check the parts again.
+pub fn Movement.restore(edit self, take piece: Piece) {
+  match take piece {
+    :bar(bar) => @score.edit_value(score => {
+      if bar.notes.size != score.instruments.size { panic("a saved bar fits its score") }
+      score.bars.push(bar)
+    })
+    :part => @parts = (@parts.take() else []) + [Frozen.of(List<Entry>())]
+    :entry(entry) => {
+      edit finished = @parts else panic("a part starts before its entries")
+      finished[finished.size - 1].edit_value(part => part.push(entry))
+    }
+  }
 }

@@ -20,9 +20,9 @@ def launch(arguments, **variables):
     return processes[-1]
 
 
-def start_server():
+def start_server(folder="data", **variables):
     tokens = f"librarian:{LIBRARIAN_TOKEN},ann:{WORKER_TOKEN}"
-    server = launch(["serve", "--listen", ADDRESS, "--data", "data"], TOKENS=tokens)
+    server = launch(["serve", "--listen", ADDRESS, "--data", folder], TOKENS=tokens, **variables)
     assert server.stdout.readline().startswith(b"listening"), "the server didn't start"
     return server
 
@@ -111,6 +111,27 @@ def check_a_long_line_of_workers(librarian, bars):
         worker.close()
 
 
+def wait_until_done(librarian, names):
+    deadline = time.monotonic() + 120
+    while librarian.ask_for_block("STATUS") != [f"{name} done" for name in names]:
+        assert time.monotonic() < deadline, "the workers didn't finish"
+        time.sleep(0.1)
+
+
+def check_full_memory(bars):
+    """A server that fills up refuses the next movement, and can still take a snapshot."""
+    server = start_server("small", STET_MEMORY="450M")
+    librarian = Client(LIBRARIAN_TOKEN)
+    names = []
+    while (reply := load(librarian, f"copy-{len(names)}", bars)) == "OK":
+        names.append(f"copy-{len(names)}")
+        wait_until_done(librarian, names)
+
+    assert names and reply.startswith("ERR unavailable"), reply
+    server.terminate()
+    assert server.wait(60) == 0
+
+
 def main():
     server = start_server()
     librarian = Client(LIBRARIAN_TOKEN)
@@ -125,10 +146,7 @@ def main():
     for _ in range(2):
         launch(["work", "--server", ADDRESS], WORKER_TOKEN=WORKER_TOKEN)
 
-    deadline = time.monotonic() + 120
-    while librarian.ask_for_block("STATUS") != [f"{name} done" for name in movements]:
-        assert time.monotonic() < deadline, "the workers didn't finish"
-        time.sleep(0.1)
+    wait_until_done(librarian, movements)
 
     # A kill leaves a log to replay, and a clean stop leaves a snapshot.
     for stop, exit_code in [(subprocess.Popen.kill, -9), (subprocess.Popen.terminate, 0)]:
@@ -138,6 +156,10 @@ def main():
         librarian = Client(LIBRARIAN_TOKEN)
         for name, bars in movements.items():
             assert librarian.ask_for_block(f"DOWNLOAD {name}") == expected_download(bars), name
+
+    server.terminate()
+    assert server.wait(60) == 0
+    check_full_memory(movements["tutti"])
 
 
 try:
