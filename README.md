@@ -1,2 +1,76 @@
 # Orchestral Part Extractor
-A server that hands a score's movements to workers, and keeps the parts that they extract.
+A server that turns a score into parts. The librarian loads movements, workers on other machines each take one and send back a part for every instrument, and the librarian downloads the parts. In a part, each run of empty bars is one multirest, and a rehearsal mark, key or meter starts a new run. The server refuses any part that isn't right for its score.
+
+## Running it
+Build it with `stet build`, which writes tmp/main. The same program is the server and a worker.
+
+    librarian=$(od -An -N16 -tx1 /dev/urandom | tr -d ' ')
+    ann=$(od -An -N16 -tx1 /dev/urandom | tr -d ' ')
+    TOKENS=librarian:$librarian,ann:$ann tmp/main serve --listen 127.0.0.1:7400 --data data &
+    WORKER_TOKEN=$ann tmp/main work --server 127.0.0.1:7400 &
+
+In TOKENS, the token named `librarian` is the librarian's, and any others are workers'. For workers on other machines, listen on an address that they can reach. Nothing is encrypted, so use a network that you trust, or a tunnel. Stop the server with SIGTERM before you start a new build on the same data.
+
+The librarian can use any TCP client. In bash, once the server is listening:
+
+    exec 3<> /dev/tcp/127.0.0.1/7400
+    cat >&3 <<EOF
+    AUTH $librarian
+    LOAD adagio flute horn
+    key=C meter=4/4 | c2 d2 |
+    | e1 |
+    | |
+    mark=A | |
+    | |
+    | f1 | g1
+    END
+    EOF
+    sleep 3
+    echo 'DOWNLOAD adagio horn' >&3
+    sed '/^END$/q' <&3
+
+That prints three lines of `OK`, and then:
+
+    PART horn
+    REST 3 key=C meter=4/4
+    REST 2 mark=A
+    PLAY | g1
+    END
+
+## The protocol
+Lines are UTF-8, and end with LF or CR LF. A *block* is any number of lines and then `END`. A connection begins with `AUTH token`, and gets `OK librarian` or `OK worker`.
+
+| Who | Request | Reply |
+|-|-|-|
+| librarian | `LOAD movement instrument…`, and a block of bars | `OK`, once it's on disk |
+| librarian | `STATUS` | `OK`, and a block with `movement queued`, `movement held worker` or `movement done` for each |
+| librarian | `REQUEUE movement` | `OK`, having taken it back from its worker |
+| librarian | `DOWNLOAD movement [instrument]` | `OK`, and a block with `PART instrument` before each part's lines |
+| worker | `TAKE` | When it's this worker's turn, `OK movement instrument…`, and a block of bars |
+| worker | `PART instrument`, and a block of the part's lines | `OK` if the part is right |
+| worker | `ACK`, after all the parts | `OK`, once they're on disk and the movement is done |
+
+- **A bar** is its signs, and then `| notes` for each instrument. The signs are any of `mark=…`, `key=…` and `meter=…`. Notes are any text without a `|`, and an instrument with none rests for the bar.
+- **A line of a part** is `PLAY signs | notes` or `REST count signs`.
+- **Limits.** A movement has up to 5,000 bars, 128 instruments, 64 KiB in a bar and 16 MiB in all. A name or a sign's value is one word of up to 64 bytes. The server keeps everything in memory, which is about 100 MB for a movement of that size.
+
+Any other reply is `ERR word explanation`. The request then changed nothing, unless the word is `unsure`.
+
+| Word | Meaning |
+|-|-|
+| `syntax`, `exists`, `missing` | The request is malformed, its name is taken, or there's no such movement or instrument |
+| `wrong`, `incomplete` | A part is wrong at the bar that's named, or one hasn't been sent |
+| `holding`, `not_held`, `requeued` | The worker already holds a movement, no movement is held, or the librarian took it back |
+| `not_done`, `done`, `saving` | It's too early to download, or too late to requeue |
+| `unavailable`, `unsure` | The disk or memory is full or failing. It's safe to send the request again |
+| `denied`, `unknown`, `too_long`, `busy` | The token or the command isn't known, a limit was passed, or the server is full. These close the connection |
+
+## What's proved
+- The worker's extraction always makes a right part, and the server's check accepts right parts and no others. A right part has exactly the movement's number of bars, with every note and sign in its bar. No multirest runs through a rehearsal mark, key or meter, and one follows another only at such a sign.
+- A movement is marked done only with a right part for every instrument. Reading it back from disk is only tested.
+- The queue never grants a movement that's held, and always grants one if any is free. When a worker gives up its hold, that frees its own movement and no other. A hold that has ended is never honored again.
+
+## What's only tested
+- Reading and writing the protocol's text, signing in, and that each command calls the proved code.
+- That workers are served in order of arrival, that a disconnect gives a movement back, and that no movement is with two workers when many act at once.
+- That confirmed movements and parts survive crashes, power failures and a full disk.
