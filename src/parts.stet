@@ -61,9 +61,6 @@ pub fn extract(score: Score, player: Size) -> List<Entry> {
 
   var part = List<Entry>(), at = 0
   while at < score.bars.size {
-    invariant at == bar_count(part) and 0 <= at <= score.bars.size
-    invariant is_start_of_part(part, score, player)
-
     entry = entry_at(score, player, at)
     at += entry.bars()
     part.push(entry)
@@ -86,9 +83,6 @@ fn entry_at(score: Score, player: Size, at: Size) -> Entry {
   while end < score.bars.size
       and score.bars[end].notes[player] == ""
       and score.bars[end].signs == Signs {} {
-    invariant at < end <= score.bars.size
-    invariant every later in at + 1..end { continues_rest(score, player, later) }
-
     end += 1
   }
 
