@@ -292,6 +292,24 @@ test "parts that can't be saved can be acknowledged later" {
   })
 }
 
+test "parts that are saved after their worker was told it's unsure aren't asked for again" {
+  with_server(() => {
+    have_ann_send_parts()
+    set_disk_fault(:error)
+    expect write_bytes("ann", "ACK\n", 5m).bytes().starts_with("ERR unsure")
+    set_disk_fault(:ok)
+    wait(1m)
+    expect status() == ["adagio done"]
+
+    if each(true, false) { expect send("ann", "ACK\n") == "OK\n" }
+    expect join("bo") == ""
+    close("ann")
+    expect receive("bo") == ""
+    expect load("finale") == "OK\n"
+    expect receive("bo") == handout("finale")
+  })
+}
+
 // ## Downloading
 
 test "finished parts can be downloaded together or singly, even after a restart" {
