@@ -52,7 +52,7 @@ Lines are UTF-8, and end with LF or CR LF. A *block* is any number of lines and 
 
 - **A bar** is its signs, and then `| notes` for each instrument. The signs are any of `mark=…`, `key=…` and `meter=…`. Notes are any text without a `|`, and an instrument with none rests for the bar.
 - **A line of a part** is `PLAY signs | notes` or `REST count signs`.
-- **Limits.** A movement has up to 5,000 bars, 128 instruments, 64 KiB in a bar and 16 MiB in all. A name or a sign's value is one word of up to 64 bytes. The server keeps everything in memory, which is about 100 MB for a movement of that size.
+- **Limits.** A movement has up to 5,000 bars, 128 instruments, 64 KiB in a bar and 16 MiB in all. A name or a sign's value is one word of up to 64 bytes. The server keeps everything in memory, and the largest movements take 100 to 250 MB each.
 
 Any other reply is `ERR word explanation`. The request then changed nothing, unless the word is `unsure`.
 
