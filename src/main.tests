@@ -1,8 +1,8 @@
 // These tests run the real main on a simulated network, disk and clock.
 import tasks
 import server/scenarios {
-  becomes_true, checkpoint, close, power_loss, send_sigterm, set_disk_fault, start, start_command,
-  wait, write_bytes,
+  becomes_true, checkpoint, close, listen_at, power_loss, send_sigterm, set_disk_fault, start,
+  start_command, wait, write_bytes,
 }
 
 with scenarios
@@ -53,6 +53,10 @@ fn ask(request: Str) -> Text {
 // Opens a connection that's named after the worker.
 fn sign_in_worker(worker: Str) {
   expect send(worker, "AUTH {token_of(worker)}\n") == "OK worker\n"
+}
+
+fn sign_in_librarian(connection: Str) {
+  expect send(connection, "AUTH {token_of("librarian")}\n") == "OK librarian\n"
 }
 
 fn load(name: Str) -> Text { ask("LOAD {name} flute horn\n{bars}END") }
@@ -379,7 +383,7 @@ test "when an ACK and a REQUEUE cross, exactly one succeeds" {
   with_server(() => {
     have_ann_send_parts()
     expect join("bo") == ""
-    expect send("desk", "AUTH {token_of("librarian")}\n") == "OK librarian\n"
+    sign_in_librarian("desk")
     set_disk_fault(:slow(200ms), optional: true)
     replies = simulate(only: [], () => {
       tasks.all(() => send("ann", "ACK\n"), () => send("desk", "REQUEUE adagio\n"))
@@ -392,6 +396,79 @@ test "when an ACK and a REQUEUE cross, exactly one succeeds" {
     } else {
       expect replies == (requeued, "OK\n")
       expect receive("bo") == handout("adagio")
+    }
+  })
+}
+
+// ## Time limits
+
+// Whether the server closes a silent connection within 5 seconds of the limit, and says nothing.
+fn is_dropped_after(connection: Str, limit: Duration) -> Bool {
+  wait(limit - 5s, jumps: 10)
+  if write_bytes(connection, "", 100ms).is_closed() { return false }
+  last_reply = write_bytes(connection, "", 10s)
+  last_reply.is_closed() and last_reply.bytes().is_empty()
+}
+
+test "a client has a minute to sign in" {
+  with_server(() => {
+    expect send("stranger", each("", "AUTH libr")) == ""
+    expect is_dropped_after("stranger", 1m)
+  })
+}
+
+test "a worker who stalls in a request for a minute loses its movement to the next in line" {
+  with_server(() => {
+    have_ann_send_parts()
+    expect join("bo") == ""
+    expect send("ann", each("AC", "PART horn\n", "PART horn\nREST 3 key=C meter=4/4\nRE")) == ""
+    expect is_dropped_after("ann", 1m)
+    expect receive("bo") == handout("adagio")
+  })
+}
+
+test "a librarian who stalls in a LOAD for a minute is dropped, and nothing is loaded" {
+  with_server(() => {
+    sign_in_librarian("desk")
+    expect send("desk", "LOAD adagio flute horn\n{bars}") == ""
+    expect is_dropped_after("desk", 1m)
+    expect status().is_empty()
+  })
+}
+
+test "a request may take longer than a minute, as long as it keeps arriving" {
+  with_server(() => {
+    expect load("adagio") == "OK\n"
+    expect join("ann") == handout("adagio")
+    for line in ["PART horn", "REST 3 key=C meter=4/4", "REST 2 mark=A", "PLAY | g1"] {
+      expect send("ann", "{line}\n") == ""
+      wait(50s)
+    }
+
+    expect send("ann", "END\n") == "OK\n"
+  })
+}
+
+test "a librarian may be idle for an hour since the last request" {
+  with_server(() => {
+    sign_in_librarian("desk")
+    wait(59m, jumps: 10)
+    expect send("desk", "STATUS\n") == "OK\nEND\n"
+    expect is_dropped_after("desk", 1h)
+  })
+}
+
+test "a worker may be idle for days, before it takes a movement and between its parts" {
+  with_server(() => {
+    expect load("adagio") == "OK\n"
+    sign_in_worker("ann")
+    for (request, reply) in [
+      (copy "TAKE\n", handout("adagio")),
+      (flute_part, "OK\n"),
+      ("{horn_part}ACK\n", "OK\nOK\n"),
+    ] {
+      wait(72h, jumps: 10)
+      expect send("ann", request) == reply
     }
   })
 }
@@ -517,6 +594,24 @@ test "the worker extracts each movement, and comes back after the server restart
     expect load("finale") == "OK\n"
     expect becomes_true(5s, () => status() == ["adagio done", "finale done"])
     expect ask("DOWNLOAD finale") == all_parts
+  })
+}
+
+test "the worker tries again 2 seconds after a refusal, a bad score or a lost connection" {
+  with_worker_token_of("ann", () => {
+    listen_at("server", 9000)
+    _ = start_command("work --server 127.0.0.1:9000")
+    greeting = "AUTH {token_of("ann")}\n"
+    expect receive("server") == greeting
+    expect send("server", "OK worker\n") == "TAKE\n"
+
+    if each("ERR busy\n", "OK\n", "OK adagio flute\n| |\nEND\n", none) is some(bad_reply) {
+      expect write_bytes("server", bad_reply, 10ms).is_closed()
+    }
+
+    listen_at("server", 9000)
+    expect write_bytes("server", "", 1_700ms).bytes() == ""
+    expect write_bytes("server", "", 500ms).bytes() == greeting
   })
 }
 
