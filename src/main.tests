@@ -264,6 +264,22 @@ test "a wrong part is refused, and a movement isn't done without it" {
   })
 }
 
+test "a refused request leaves the parts that were already accepted" {
+  with_server(() => {
+    have_ann_send_parts()
+    (request, word) = each(
+      ("PART horn\nREST 6 key=C meter=4/4\nEND", "wrong"),
+      ("PART horn\nEND", "wrong"),
+      ("PART horn\nREST 0\nEND", "syntax"),
+      ("PART tuba\nREST 6\nEND", "missing"),
+      ("TAKE", "holding"),
+    )
+    expect send("ann", "{request}\n").starts_with("ERR {word} ")
+    expect send("ann", "ACK\n") == "OK\n"
+    expect ask("DOWNLOAD adagio") == all_parts
+  })
+}
+
 test "a worker who holds nothing can't send parts or acknowledge" {
   with_server(() => {
     have_ann_send_parts()

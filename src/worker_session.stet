@@ -4,6 +4,7 @@ import ./catalog
 import ./dispatch { Assignment, Dispatch }
 import ./movement { Part }
 import ./notation
+import ./parts { is_part }
 import ./refusal { Refusal }
 import ./wire
 
@@ -18,6 +19,9 @@ pub type Session { worker: Text, job: Job? = none }
 pub fn Session.new(worker: Str) -> Session { Session { worker } }
 
 pub fn Session.respond(edit self, edit connection: Connection, request: [Text]) {
+  // A refused request leaves the worker with its movement, and the parts that it has sent.
+  claim if fails Refusal(_) { identical(self, old self) }
+
   match request {
     ["TAKE"] => @take_movement(edit connection)
     ["PART", instrument] => @receive_part(edit connection, instrument)
@@ -38,6 +42,19 @@ fn Session.take_movement(edit self, edit connection: Connection) {
 }
 
 fn Session.receive_part(edit self, edit connection: Connection, instrument: Str) {
+  // A part is kept only if it's right, and it leaves the other instruments' parts alone.
+  claim if succeeds {
+    old @job is some(was)
+      and @job is some(job)
+      and job.assignment.score.player(instrument) is some(player)
+      and job.parts.get(instrument) is some(part)
+      and is_part(part.value, job.assignment.score.value, player)
+      and identical(job.assignment, was.assignment)
+      and every other: Text {
+        other == instrument or job.parts.get(other) == was.parts.get(other)
+      }
+  }
+
   lines = wire.read_block(edit connection, wire.derived_limits)
   edit job = @job else fail Refusal.not_held
   if not job.is_held() { fail Refusal.requeued }
