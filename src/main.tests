@@ -395,6 +395,69 @@ test "only a held movement can be requeued" {
   })
 }
 
+// Sends text, and doesn't wait for the reply.
+fn begin(connection: Str, text: Str) {
+  expect write_bytes(connection, text, 10ms).bytes().is_empty()
+}
+
+fn await_reply(connection: Str) -> Text { write_bytes(connection, "", 30s).bytes().utf8_lossy() }
+
+const saving = "ERR saving its worker has acknowledged, and the parts are being saved\n"
+
+test "a REQUEUE that an ACK overtakes says `saving`, since that save may still fail" {
+  with_server(() => {
+    have_ann_send_parts()
+    for desk in ["desk", "other desk"] { sign_in_librarian(desk) }
+
+    // The REQUEUE looks at the catalog first, and its answer is held up by the LOAD's sync.
+    set_disk_fault(:slow(2s))
+    begin("other desk", "LOAD finale flute horn\n{bars}END\n")
+    begin("desk", "REQUEUE adagio\n")
+    has_room = each(true, false)
+    if not has_room { set_disk_fault(:full) }
+    begin("ann", "ACK\n")
+    expect await_reply("desk") == saving
+
+    if has_room {
+      expect await_reply("ann") == "OK\n"
+      expect status() == ["adagio done", "finale queued"]
+    } else {
+      expect await_reply("ann").starts_with("ERR unavailable")
+      expect status() == ["adagio held ann", "finale queued"]
+      expect ask("REQUEUE adagio") == "OK\n"
+    }
+  })
+}
+
+test "a REQUEUE that follows an ACK says `done` only once the parts are on disk" {
+  with_server(() => {
+    have_ann_send_parts()
+    sign_in_librarian("desk")
+    set_disk_fault(:slow(2s))
+    begin("ann", "ACK\n")
+    begin("desk", "REQUEUE adagio\n")
+    expect receive("desk") == ""
+    expect await_reply("desk") == "ERR done the movement is already done\n"
+
+    power_loss()
+    set_disk_fault(:ok)
+    start([])
+    expect ask("DOWNLOAD adagio") == all_parts
+  })
+}
+
+test "a movement whose worker leaves during the save isn't handed out again" {
+  with_server(() => {
+    have_ann_send_parts()
+    expect join("bo") == ""
+    set_disk_fault(:slow(2s))
+    begin("ann", "ACK\n")
+    close("ann")
+    expect await_reply("bo") == ""
+    expect status() == ["adagio done"]
+  })
+}
+
 test "when an ACK and a REQUEUE cross, exactly one succeeds" {
   with_server(() => {
     have_ann_send_parts()

@@ -69,6 +69,20 @@ fn Session.receive_part(edit self, edit connection: Connection, instrument: Str)
 
 // If the parts can't be saved, the worker still holds the movement, and may acknowledge again.
 fn Session.acknowledge(edit self, edit connection: Connection) {
+  // Only a movement's holder saves its parts, and it can't be requeued until that save has ended.
+  claim before catalog.finish(name, _) {
+    last Dispatch.honors(lease) returned true
+      and lease.movement == name
+      and Dispatch.begin_saving(lease) called
+      and Dispatch.end_saving never called
+  }
+
+  claim after catalog.finish(_, _) failed _ { Dispatch.end_saving called }
+
+  // It leaves the queue, and the worker is told OK, only once the parts are saved.
+  claim before Dispatch.retire(name) { catalog.finish(name, _) returned _ }
+  claim before Connection.send(_, _) { catalog.finish returned _ }
+
   job = @job else fail Refusal.not_held
   if not job.is_held() { fail Refusal.requeued }
 
