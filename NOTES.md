@@ -26,5 +26,5 @@
 - A worker that closes its sending side counts as disconnected. A machine that goes silent is noticed within a few minutes.
 - Parts count only when they're acknowledged. The next worker starts afresh, and a restart puts every held movement back in the queue.
 - A requeued worker stays connected, and finds out at its next PART or ACK. It may then TAKE again, from the back of the line.
-- The server disconnects a client that's silent for a minute before signing in or in the middle of a request, and a librarian who's idle for an hour.
+- The server disconnects a client that's silent for a minute before signing in or in the middle of a request, one that reads nothing of a reply for a minute, and a librarian who's idle for an hour.
 - The bundled worker reconnects 2 seconds after any failure, but exits with 2 if its token isn't a worker's.

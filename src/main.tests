@@ -552,6 +552,69 @@ test "a worker may be idle for days, before it takes a movement and between its 
   })
 }
 
+// ## Clients that stop reading
+
+// This is far more than a connection buffers, so sending it waits for the worker to read.
+fn long_bars() -> Text { "| {"c".repeat(1_000)} |\n".repeat(300) }
+
+fn long_handout() -> Text { "OK long flute horn\n{long_bars()}END\n" }
+
+fn long_parts() -> Text {
+  "PART flute\n{"PLAY | {"c".repeat(1_000)}\n".repeat(300)}END\nPART horn\nREST 300\nEND\n"
+}
+
+// Leaves ann partway through a score that she isn't reading, with bo and then cy in line.
+fn have_ann_stop_reading() {
+  for worker in ["ann", "bo", "cy"] { expect join(worker) == "" }
+  expect ask("LOAD long flute horn\n{long_bars()}END") == "OK\n"
+  expect status() == ["long held ann"]
+}
+
+test "a worker who's requeued partway through a score gets the rest, but can't touch it" {
+  with_server(() => {
+    have_ann_stop_reading()
+    expect ask("REQUEUE long") == "OK\n"
+    expect receive("bo") == long_handout()
+
+    expect receive("ann") == long_handout()
+    expect send("ann", "{long_parts()}ACK\n") == requeued.repeat(3)
+    expect send("ann", "TAKE\n") == ""
+    expect receive("cy") == ""
+
+    expect send("bo", "{long_parts()}ACK\n") == "OK\nOK\nOK\n"
+    expect status() == ["long done"]
+  })
+}
+
+test "a requeued worker who never reads on doesn't free the next one's hold when it's dropped" {
+  with_server(() => {
+    have_ann_stop_reading()
+    expect ask("REQUEUE long") == "OK\n"
+    expect receive("bo") == long_handout()
+
+    if each(true, false) {
+      close("ann")
+    } else {
+      wait(65s)
+      expect write_bytes("ann", "", 1s).is_closed()
+    }
+
+    expect receive("cy") == ""
+    expect status() == ["long held bo"]
+  })
+}
+
+test "a worker who stops reading for a minute loses its movement to the next in line" {
+  with_server(() => {
+    have_ann_stop_reading()
+    wait(55s)
+    expect status() == ["long held ann"]
+    wait(10s)
+    expect status() == ["long held bo"]
+    expect ["bo", "cy"].map(receive) == [long_handout(), ""]
+  })
+}
+
 // ## Many workers at once, and failures
 
 // The movements that workers have been handed and haven't let go of, as the workers see it.
