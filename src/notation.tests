@@ -52,6 +52,66 @@ test "a bar, and a part made from it, read back the same" (signs: Signs, flute: 
   expect parse_part(lines_of(write_part(part))) == part
 }
 
+// A bar that comes up to four times in a row, so that rests run long and signs repeat.
+data Passage { signs: Signs?, flute: Text?, horn: Text?, repeats: Int where 0 <= it <= 3 }
+
+fn as_notes(drawn: Text?) -> Text {
+  var notes = ""
+  for c in (drawn else "").chars {
+    if c != '|' and not c.is_unsafe_to_print() { notes.push_char(c) }
+  }
+
+  unicode.trim(notes)
+}
+
+// Each bar's signs and notes, spelled as README.md has them and by nothing in the program.
+fn spelled_bars(passages: [Passage]) -> List<(Text, List<Text>)> {
+  passages.flat_map(passage => {
+    signs = passage.signs else Signs {}
+    var spelled = ""
+    for (kind, sign) in [("mark", signs.mark), ("key", signs.key), ("meter", signs.meter)] {
+      if sign is some(value) { spelled.add(" {kind}={value}") }
+    }
+
+    notes: List<Text> = [as_notes(passage.flute), as_notes(passage.horn)]
+    List.filled(1 + passage.repeats, (spelled, notes))
+  })
+}
+
+fn plain_part(bars: [(Text, List<Text>)], player: Size) -> Text {
+  var text = "", rest = 0
+  for (signs, notes) in reverse bars {
+    if notes[player] != "" {
+      text = "PLAY{signs} | {notes[player]}\n" + if rest > 0 { "REST {rest}\n{text}" } else { text }
+      rest = 0
+    } else if signs != "" {
+      text = "REST {rest + 1}{signs}\n{text}"
+      rest = 0
+    } else {
+      rest += 1
+    }
+  }
+
+  if rest > 0 { "REST {rest}\n{text}" } else { text }
+}
+
+test "a score of many bars reaches the player as the text that a plain version gives" (
+  first: Passage,
+  others: List<Passage>,
+) {
+  bars = spelled_bars([first] + others)
+  loaded = duet(bars.map(((signs, notes)) => "{signs}|{notes.join("|")}\n").join(""))
+  at_worker = duet(write_bars(loaded.bars))
+  expect at_worker == loaded
+
+  for player in 0..2 {
+    extracted = parts.extract(at_worker, player)
+    at_server = parse_part(lines_of(write_part(extracted)))
+    expect at_server == extracted
+    expect write_part(at_server) == plain_part(bars, player)
+  }
+}
+
 test "a bad line of a part is refused" {
   line =
     each("", "PLAY c1", "REST", "REST 0", "REST -1", "REST 4294967296", "REST 2 | c1", "REST 2 A")
