@@ -4,9 +4,10 @@ import server/config
 import server/listener { Connection }
 import ./catalog
 import ./dispatch { Dispatch }
-import ./movement { Movement }
+import ./movement { Movement, Part }
 import ./notation
 import ./refusal { Refusal }
+import ./score { Word }
 import ./wire
 
 // What one bar of one instrument takes, in the score and in its part, besides its notes.
@@ -62,20 +63,61 @@ fn requeue(edit connection: Connection, name: Str) {
 
 // Sends one instrument's part, or else all of them.
 fn download(edit connection: Connection, name: Str, instrument: Str?) {
+  claim before send_parts(_, owners, parts, wanted) {
+    last find(name) returned movement
+      and owners == movement.score.instruments
+      and movement.parts == parts
+      and wanted == instrument
+  }
+
   movement = find(name)
   finished = movement.parts else fail Refusal.not_done
   if instrument is some(wanted) and movement.score.player(wanted) is none {
     fail Refusal.no_instrument
   }
 
+  send_parts(edit connection, movement.score.instruments, finished, instrument)
+}
+
+fn send_parts(edit connection: Connection, owners: [Word], parts: [Part], instrument: Str?) {
+  require parts.size == owners.size
+
+  // Each part that was asked for is sent once, in the score's order, under its own instrument.
+  spec players = wanted_players(owners, instrument, 0)
+  claim if succeeds { Connection.send.calls.size == players.size + 2 }
+  claim before Connection.send(_, text) {
+    sent = Connection.send.calls.size
+    if sent == 0 {
+      text == "OK\n"
+    } else if players.get(sent - 1) is some(i) {
+      text == "PART " + owners[i] + "\n" + notation.text_of_part(parts[i].value)
+    } else {
+      text == "END\n"
+    }
+  }
+
   connection.send("OK\n")
-  for player, owner in movement.score.instruments {
+  for player, owner in owners {
+    invariant 1 <= Connection.send.calls.size <= players.size + 1
+    invariant players[Connection.send.calls.size - 1..]
+      == wanted_players(owners, instrument, player)
+
     if instrument is none or instrument == owner {
-      connection.send("PART {owner}\n{notation.write_part(finished[player].value)}")
+      connection.send("PART {owner}\n{notation.write_part(parts[player].value)}")
     }
   }
 
   connection.send("END\n")
+}
+
+// The positions, from `first` on, of the instruments that a DOWNLOAD asks for.
+spec fn wanted_players(owners: [Word], instrument: Str?, first: Int) -> [Int] {
+  decreases owners.size - first
+  claim every player in result { 0 <= player < owners.size }
+
+  owner = owners.get(first) else return []
+  later = wanted_players(owners, instrument, first + 1)
+  if instrument is none or instrument == owner { [first] + later } else { later }
 }
 
 fn find(name: Str) -> Movement {

@@ -138,9 +138,15 @@ pub fn write_bars(bars: [Bar]) -> Text {
   text
 }
 
-pub fn write_part(part: [Entry]) -> Text { part.map(entry => "{write_entry(entry)}\n").join("") }
+pub fn write_part(part: [Entry]) -> Text {
+  claim result == text_of_part(part)
+
+  part.map(entry => "{write_entry(entry)}\n").join("")
+}
 
 pub fn write_entry(entry: Entry) -> Text {
+  claim result == line_of(entry)
+
   signs = sign_words(entry.signs).map(sign => " {sign}").join("")
   match entry.music {
     :play(notes) => "PLAY{signs} | {notes}"
@@ -149,9 +155,65 @@ pub fn write_entry(entry: Entry) -> Text {
 }
 
 fn sign_words(signs: Signs) -> List<Text> {
+  claim result == words_of(signs)
+
   var words = List<Text>()
   if signs.mark is some(mark) { words.push("mark={mark}") }
   if signs.key is some(key) { words.push("key={key}") }
   if signs.meter is some(meter) { words.push("meter={meter}") }
   words
+}
+
+// ## What a player reads
+
+pub spec fn text_of_part(part: [Entry]) -> [u8] { part.flat_map(entry => line_of(entry) + "\n") }
+
+spec fn line_of(entry: Entry) -> [u8] {
+  signs = spaced("mark=", entry.signs.mark)
+    + spaced("key=", entry.signs.key)
+    + spaced("meter=", entry.signs.meter)
+  match entry.music {
+    :play(notes) => "PLAY" + signs + " | " + notes
+    :rest(bars) => "REST " + decimal(bars) + signs
+  }
+}
+
+spec fn spaced(label: [u8], sign: Word?) -> [u8] {
+  if sign is some(value) { " " + label + value } else { "" }
+}
+
+spec fn words_of(signs: Signs) -> [[u8]] {
+  labeled("mark=", signs.mark) + labeled("key=", signs.key) + labeled("meter=", signs.meter)
+}
+
+spec fn labeled(label: [u8], sign: Word?) -> [[u8]] {
+  if sign is some(value) { [label + value] } else { [] }
+}
+
+// No note or sign can forge a line, or end a download early: each entry is one line of its own.
+pub proof fn each_entry_is_one_line(part: [Entry]) {
+  require every entry in part {
+    if entry.music is :play(notes) { not notes.has('\n') }
+  }
+
+  claim text_of_part(part).parts('\n') == part.map(entry => line_of(entry)) + [""]
+  claim every entry in part {
+    line_of(entry).starts_with("PLAY") or line_of(entry).starts_with("REST")
+  }
+
+  if part.first() is some(first) {
+    each_entry_is_one_line(part[1..])
+    line_is_unbroken(first)
+    prove text_of_part(part) == line_of(first) + ['\n'] + text_of_part(part[1..])
+    parts_join(line_of(first), '\n', text_of_part(part[1..]))
+  }
+}
+
+proof fn line_is_unbroken(entry: Entry) {
+  require if entry.music is :play(notes) { not notes.has('\n') }
+  claim not line_of(entry).has('\n')
+
+  if entry.signs.mark is some(mark) { score.word_is_unbroken(mark) }
+  if entry.signs.key is some(key) { score.word_is_unbroken(key) }
+  if entry.signs.meter is some(meter) { score.word_is_unbroken(meter) }
 }

@@ -26,3 +26,13 @@ pub Score is Bytes
 pub fn Score.player(self, instrument: Str) -> Size? {
   @instruments.find_where(name => name == instrument)
 }
+
+pub proof fn word_is_unbroken(word: Word) {
+  claim not word.has('\n')
+
+  if word.find('\n') is some(at) {
+    utf8_chars_cut(word, at)
+    utf8_chars_cut(word[at..], 1)
+    prove utf8_chars(word)[utf8_chars(word[..at]).size] == '\n'
+  }
+}
