@@ -26,6 +26,16 @@ pub fn parse_word(text: Str) -> Word {
 }
 
 pub fn parse_score(names: [Text], lines: [List<u8>]) -> Score {
+  claim if succeeds {
+    result.instruments == names
+      and result.bars.size == lines.size
+      and every i, bar in result.bars { is_reading_of(bar, lines[i]) }
+  }
+
+  claim if succeeds {
+    every bar in result.bars { has_no_line_break(bar) }
+  }
+
   if not 1 <= names.size <= max_instruments {
     fail Refusal.syntax("a movement has 1 to {max_instruments} instruments")
   }
@@ -60,15 +70,21 @@ fn parse_lines<T: Owned>(lines: [List<u8>], parse: fn(Str) -> T fails Problem) -
 
 // What one client sends is shown to others, so it mustn't be able to control their terminals.
 fn printable_text(line: [u8]) -> Str {
+  claim if succeeds { result == line and not result.has('\n') }
+
   text = line.utf8() else fail Problem { message: "it isn't UTF-8" }
   if text.chars.any(c => c.is_unsafe_to_print()) {
     fail Problem { message: "it has a tab or another control character" }
   }
 
+  proof score.printable_is_unbroken(text)
   text
 }
 
 fn parse_bar(line: Str, instrument_count: Size) -> Bar {
+  claim if succeeds { is_reading_of(result, line) }
+  claim if succeeds and not line.has('\n') { has_no_line_break(result) }
+
   cells = line.split('|').list()
   if cells.size != instrument_count + 1 {
     fail Problem { message: "a bar needs one | for each instrument" }
@@ -96,11 +112,20 @@ fn parse_entry(line: Str) -> Entry {
 
 fn parse_count(text: Str) -> RestLength? { RestLength.of(try text.parse_digits(10)) }
 
-fn parse_notes(cell: Str) -> Text { unicode.trim(cell) }
+fn parse_notes(cell: Str) -> Text {
+  claim are_notes_of(result, cell)
+  claim if result.has('\n') { cell.has('\n') }
+
+  unicode.trim(cell)
+}
 
 fn parse_signs(words: [Str]) -> Signs {
+  claim if succeeds { are_signs_of(result, words) }
+
   var signs = Signs {}
-  for word in words {
+  for i, word in words {
+    invariant are_signs_of(signs, words[..i])
+
     match word.cut('=') {
       ("mark", some(value)) => set_sign(edit signs.mark, value)
       ("key", some(value)) => set_sign(edit signs.key, value)
@@ -164,6 +189,30 @@ fn sign_words(signs: Signs) -> List<Text> {
   words
 }
 
+// ## What the librarian wrote
+
+// The bar has the signs before the line's first |, and each instrument has its own cell's notes.
+spec fn is_reading_of(bar: Bar, line: [u8]) -> Bool {
+  cells = line.parts('|')
+  cells.size == bar.notes.size + 1
+    and are_signs_of(bar.signs, cells[0].word_list())
+    and every player, notes in bar.notes { are_notes_of(notes, cells[player + 1]) }
+}
+
+// No sign is lost, made up, or taken for another kind.
+spec fn are_signs_of(signs: Signs, words: [[u8]]) -> Bool {
+  (every word in words { words_of(signs).has(word) })
+    and every word in words_of(signs) { words.has(word) }
+}
+
+spec fn are_notes_of(notes: [u8], cell: [u8]) -> Bool {
+  is_utf8(cell) and notes == unicode.trim(cell)
+}
+
+spec fn has_no_line_break(bar: Bar) -> Bool {
+  every notes in bar.notes { not notes.has('\n') }
+}
+
 // ## What a player reads
 
 pub spec fn text_of_part(part: [Entry]) -> [u8] { part.flat_map(entry => line_of(entry) + "\n") }
@@ -191,18 +240,24 @@ spec fn labeled(label: [u8], sign: Word?) -> [[u8]] {
 }
 
 // No note or sign can forge a line, or end a download early: each entry is one line of its own.
-pub proof fn each_entry_is_one_line(part: [Entry]) {
+pub proof fn each_entry_is_one_line(part: [Entry], loaded: Score, player: Size) {
+  require parts.is_part(part, loaded, player), every bar in loaded.bars { has_no_line_break(bar) }
+
+  claim text_of_part(part).parts('\n') == part.map(entry => line_of(entry)) + [""]
+  claim every entry in part { line_of(entry) != "END" }
+
+  splits_into_lines(part)
+}
+
+proof fn splits_into_lines(part: [Entry]) {
   require every entry in part {
     if entry.music is :play(notes) { not notes.has('\n') }
   }
 
   claim text_of_part(part).parts('\n') == part.map(entry => line_of(entry)) + [""]
-  claim every entry in part {
-    line_of(entry).starts_with("PLAY") or line_of(entry).starts_with("REST")
-  }
 
   if part.first() is some(first) {
-    each_entry_is_one_line(part[1..])
+    splits_into_lines(part[1..])
     line_is_unbroken(first)
     prove text_of_part(part) == line_of(first) + ['\n'] + text_of_part(part[1..])
     parts_join(line_of(first), '\n', text_of_part(part[1..]))
@@ -213,7 +268,7 @@ proof fn line_is_unbroken(entry: Entry) {
   require if entry.music is :play(notes) { not notes.has('\n') }
   claim not line_of(entry).has('\n')
 
-  if entry.signs.mark is some(mark) { score.word_is_unbroken(mark) }
-  if entry.signs.key is some(key) { score.word_is_unbroken(key) }
-  if entry.signs.meter is some(meter) { score.word_is_unbroken(meter) }
+  if entry.signs.mark is some(mark) { score.printable_is_unbroken(mark) }
+  if entry.signs.key is some(key) { score.printable_is_unbroken(key) }
+  if entry.signs.meter is some(meter) { score.printable_is_unbroken(meter) }
 }

@@ -27,12 +27,13 @@ pub fn Score.player(self, instrument: Str) -> Size? {
   @instruments.find_where(name => name == instrument)
 }
 
-pub proof fn word_is_unbroken(word: Word) {
-  claim not word.has('\n')
+pub proof fn printable_is_unbroken(text: Str) {
+  require text.chars.all(c => not c.is_unsafe_to_print())
+  claim not text.has('\n')
 
-  if word.find('\n') is some(at) {
-    utf8_chars_cut(word, at)
-    utf8_chars_cut(word[at..], 1)
-    prove utf8_chars(word)[utf8_chars(word[..at]).size] == '\n'
+  if text.find('\n') is some(at) {
+    utf8_chars_cut(text, at)
+    utf8_chars_cut(text[at..], 1)
+    prove utf8_chars(text)[utf8_chars(text[..at]).size] == '\n'
   }
 }
