@@ -1,0 +1,103 @@
+import ./score { Bar, Signs }
+import ./parts
+
+// With only three, steps often name the same movement.
+type Title = allegro | adagio | finale
+
+type Ensemble = Int where 1 <= it <= 3
+data DrawnBar { signs: Signs?, notes: [Text?; 3] }
+
+type Step = load(Title, Ensemble, List<DrawnBar>) | finish(Title, Flaw?) | snapshot
+type Flaw = missing_part | extra_part | extra_bar
+
+fn Title.word(self) -> Word { Word.of(@name) else panic("a title is one word") }
+
+fn score_of(players: Ensemble, drawn: [DrawnBar]) -> Frozen<Score> {
+  instruments: List<Word> = ["flute", "horn", "viola"]
+  bars = drawn.map(bar => Bar {
+    signs: bar.signs else Signs {},
+    notes: List.filled_by(players, player => bar.notes[player] else ""),
+  })
+
+  Frozen.of(Score { instruments: copy instruments[..players], bars })
+}
+
+fn parts_of(score: Score, flaw: Flaw?) -> List<Part> {
+  var sent = List.filled_by(score.instruments.size, player => parts.extract(score, player))
+  match flaw {
+    some(:missing_part) => _ = sent.pop()
+    some(:extra_part) => sent.push(sent[0])
+    some(:extra_bar) => sent[sent.size - 1].push(parts.Entry { signs: Signs {}, music: :rest(1) })
+    none => {}
+  }
+
+  sent.map(part => Frozen.of(part))
+}
+
+fn through_snapshot(catalog: Catalog) -> Catalog {
+  var saved = List<List<u8>>(), restored = Catalog {}
+  catalog.each_row(row => saved.push(bytes.encode(row)))
+  for row in saved {
+    restored.restore(bytes.try_decode<SnapshotRow>(row) else panic("a saved row can be read"))
+  }
+
+  restored
+}
+
+data Listing { name: Word, score: Frozen<Score>, parts: List<Part>? = none }
+
+fn Catalog.listings(self) -> List<Listing> {
+  @look_up(:loaded_after(0)).map(it => Listing { name: it.name, score: it.score, parts: it.parts })
+}
+
+fn take_step(edit catalog: Catalog, edit model: List<Listing>, step: Step) {
+  match step {
+    :load(title, players, bars) => {
+      (name, score) = (title.word(), score_of(players, bars))
+      if model.any(listing => listing.name == name) {
+        expect catalog.execute(:load(name, score)) fails :exists
+      } else {
+        expect catalog.execute(:load(name, score)) succeeds
+        model.push(Listing { name, score })
+      }
+    }
+    :finish(title, flaw) => {
+      name = title.word()
+      edit listing = model.first_where(listing => listing.name == name) else {
+        expect catalog.execute(:finish(name, [])) fails :missing
+        return
+      }
+
+      sent = parts_of(listing.score.value, flaw)
+      if flaw is none {
+        expect catalog.execute(:finish(name, sent)) succeeds
+        listing.parts = sent
+      } else {
+        expect catalog.execute(:finish(name, sent)) fails :incomplete(_) | :wrong(_)
+      }
+    }
+    :snapshot => catalog = through_snapshot(catalog)
+  }
+}
+
+test "the catalog agrees with a plain list, through refusals and snapshots" (steps: List<Step>) {
+  var catalog = Catalog {}, model = List<Listing>()
+  for step in steps {
+    take_step(edit catalog, edit model, step)
+    expect catalog.listings() == model
+  }
+}
+
+test "a snapshot keeps any mix of done and unfinished movements" (
+  drawn: [(Ensemble, List<DrawnBar>, Bool); 3],
+) {
+  var catalog = Catalog {}, model = List<Listing>()
+  for i, (players, bars, is_done) in drawn {
+    take_step(edit catalog, edit model, :load(Title.all[i], players, bars))
+    if is_done {
+      take_step(edit catalog, edit model, :finish(Title.all[i], none))
+    }
+  }
+
+  expect through_snapshot(catalog).listings() == model
+}
