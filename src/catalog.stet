@@ -2,12 +2,22 @@
 // server/state_machine runs the commands one at a time, and answers once they're on disk.
 import bytes { Bytes }
 import server/state_machine
-import ./movement { Movement, Part, Piece }
+import ./movement { Movement, Part, Piece, are_parts_of }
 import ./refusal { Refusal }
 import ./score { Score, Word }
 
 // The movements are in the order that they were loaded.
 pub type Catalog { movements: Map<Word, Movement> = Map() }
+  claim every name, movement in @movements { movement.name == name }
+
+  // No command removes a movement, changes its score or its place, or makes a done one unfinished.
+  claim every method except [restore] {
+    (old @movements).keys().is_prefix_of(@movements.keys()) and every name, was in old @movements {
+      @movements.get(name) is some(now)
+        and now.score == was.score
+        and if was.is_done() { now.is_done() }
+    }
+  }
 
 // Each movement is followed by its pieces. A row mustn't be a whole movement: the engine reads a
 // snapshot back to check it, and the server ends if there's no memory for a row.
@@ -73,6 +83,25 @@ pub fn all() -> List<Movement> { loaded_after(0) }
 pub fn find(name: Word) -> Movement? { state_machine.look_up(Engine, :named(name)).first() }
 
 fn Catalog.execute(edit self, command: Command) -> Saved {
+  claim if fails { identical(self, old self) }
+  claim match command {
+    :load(name, score) => succeeds == not (old @movements).has(name)
+      and if succeeds {
+        @movements.get(name) is some(loaded) and loaded.score == score and not loaded.is_done()
+      }
+    :finish(name, sent) => succeeds
+        == ((old @movements).get(name) is some(was) and are_parts_of(sent, was.score.value))
+      and if succeeds { @movements.get(name) is some(done) and done.parts == sent }
+  }
+
+  spec named = match command {
+    :load(name, _) | :finish(name, _) => name
+  }
+
+  claim every other: Word {
+    other == named or @movements.get(other) == (old @movements).get(other)
+  }
+
   match command {
     :load(name, score) => {
       if @movements.has(name) { fail Refusal.exists }

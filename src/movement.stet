@@ -21,14 +21,16 @@ pub fn Movement.new(name: Word, score: Frozen<Score>) -> Movement {
 
 pub fn Movement.is_done(self) -> Bool { @parts is not none }
 
+// There's a right part for every instrument, and no more.
+pub spec fn are_parts_of(finished: [Part], score: Score) -> Bool {
+  finished.size == score.instruments.size
+    and every player in 0..finished.size { parts.is_part(finished[player].value, score, player) }
+}
+
 // It's harmless to finish a movement twice, as a worker does if it repeats an ACK.
 pub fn Movement.finish(edit self, finished: [Part]) {
-  spec score = (old @score).value
-  spec is_complete = finished.size == score.instruments.size
-    and every player in 0..finished.size { parts.is_part(finished[player].value, score, player) }
-
-  claim succeeds == is_complete
-  claim if succeeds { @parts == finished } else { @parts == old @parts }
+  claim succeeds == are_parts_of(finished, (old @score).value)
+  claim if succeeds { @parts == finished } else { identical(self, old self) }
   claim @name == old @name and @score == old @score
 
   if finished.size != @score.instruments.size {
