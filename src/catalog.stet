@@ -2,7 +2,7 @@
 // server/state_machine runs the commands one at a time, and answers once they're on disk.
 import bytes { Bytes }
 import server/state_machine
-import ./movement { Movement, Part, Piece, are_parts_of }
+import ./movement { Contents, Movement, Part, Piece, are_parts_of }
 import ./refusal { Refusal }
 import ./score { Score, Word }
 
@@ -27,14 +27,13 @@ pub SnapshotRow is Bytes
 pub Catalog is state_machine.InRows {
   Row = SnapshotRow
 
-  fn each_row(self, save: fn(take SnapshotRow)) {
-    for name, movement in @movements {
-      save(:movement(name, movement.score.instruments))
-      movement.each_piece(piece => save(:piece(piece)))
-    }
-  }
+  fn each_row(self, save: fn(take SnapshotRow)) { _ = @save_rows(save) }
 
   fn restore(edit self, row: SnapshotRow) {
+    claim if can_restore((old self).contents(), row) {
+      @contents() == with_row((old self).contents(), row)
+    }
+
     match row {
       :movement(name, instruments) => {
         @movements[name] = Movement.new(name, Frozen.of(Score { instruments, bars: [] }))
@@ -121,5 +120,94 @@ fn Catalog.look_up(self, query: Query) -> List<Movement> {
     :loaded_after(count) =>
       List.filled_by(@movements.size - count, i => @movements.value_at(count + i))
     :named(name) => if @movements.get(name) is some(movement) { [movement] } else { [] }
+  }
+}
+
+// ## Snapshots
+
+spec fn Catalog.contents(self) -> [Contents] { @movements.values().map(each => each.contents()) }
+
+spec fn can_restore(restored: [Contents], row: SnapshotRow) -> Bool {
+  match row {
+    :movement(name, _) => every other in restored { other.name != name }
+    :piece(piece) => restored.last() is some(last) and last.can_take(piece)
+  }
+}
+
+spec fn with_row(restored: [Contents], row: SnapshotRow) -> [Contents] {
+  match row {
+    :movement(name, instruments) =>
+      restored + [Contents { name, instruments, bars: [], parts: none }]
+    :piece(piece) => {
+      last = restored.last() else return restored
+      restored[..restored.size - 1] + [last.with_piece(piece)]
+    }
+  }
+}
+
+// Every row goes through here, so that proofs can follow what `restore` will make of the rows.
+fn save_row(
+  take row: SnapshotRow,
+  save: fn(take SnapshotRow),
+  edit restored: ProofOnly<List<Contents>>,
+) {
+  proved require can_restore(restored, row)
+  claim restored == with_row(old restored, row)
+
+  restored = proof_only(with_row(restored, row))
+  save(row)
+}
+
+// Returns what restoring the rows gives, which is the catalog as it is now. The claim leaves out a
+// done movement with no instruments, which has no row to show that it's done. LOAD refuses those.
+fn Catalog.save_rows(self, save: fn(take SnapshotRow)) -> ProofOnly<List<Contents>> {
+  claim if every _, each in @movements { each.parts is not some([]) } { result == @contents() }
+
+  var restored: ProofOnly<List<Contents>> = proof_only([])
+  for i in 0..@movements.size {
+    invariant restored.size == i
+    invariant every j in 0..i { restored[j].name == @movements.values()[j].name }
+    invariant every j in 0..i {
+      @movements.values()[j].parts is some([]) or restored[j] == @movements.values()[j].contents()
+    }
+
+    save_movement(@movements.value_at(i), save, edit restored)
+  }
+
+  restored
+}
+
+fn save_movement(
+  movement: Movement,
+  save: fn(take SnapshotRow),
+  edit restored: ProofOnly<List<Contents>>,
+) {
+  proved require every other in restored { other.name != movement.name }
+  spec whole = movement.contents()
+  claim restored
+    == old restored
+      + [Contents { ..whole, parts: if whole.parts is some([]) { none } else { whole.parts } }]
+
+  save_row(:movement(movement.name, movement.score.instruments), save, edit restored)
+  for at, bar in movement.score.bars {
+    invariant restored == old restored + [Contents { ..whole, bars: whole.bars[..at], parts: none }]
+
+    save_row(:piece(:bar(bar)), save, edit restored)
+  }
+
+  finished = movement.parts else return
+  spec all_parts = whole.parts else []
+  for player, part in finished {
+    invariant restored
+      == old restored
+        + [Contents { ..whole, parts: if player == 0 { none } else { all_parts[..player] } }]
+
+    save_row(:piece(:part), save, edit restored)
+    for at, entry in part.value {
+      invariant restored
+        == old restored + [Contents { ..whole, parts: all_parts[..player] + [part.value[..at]] }]
+
+      save_row(:piece(:entry(entry)), save, edit restored)
+    }
   }
 }

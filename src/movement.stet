@@ -60,19 +60,48 @@ pub fn check_part(part: [Entry], score: Score, player: Size) {
 // A snapshot has a movement's bars, and then the start and the entries of each part.
 pub type Piece = bar(Bar) | part | entry(Entry)
 
-pub fn Movement.each_piece(self, save: fn(take Piece)) {
-  for bar in @score.bars { save(:bar(bar)) }
+// All that a movement holds, as proofs see it.
+pub spec data Contents {
+  name: Word,
+  instruments: List<Word>,
+  bars: List<Bar>,
+  parts: List<List<Entry>>?,
+}
 
-  finished = @parts else return
-  for part in finished {
-    save(:part)
-    for entry in part.value { save(:entry(entry)) }
+pub spec fn Movement.contents(self) -> Contents {
+  Contents {
+    name: @name,
+    instruments: @score.instruments,
+    bars: @score.bars,
+    parts: if @parts is some(finished) { finished.map(part => part.value) } else { none },
   }
 }
 
-// Rebuilds a movement from one with no bars. It's only for what `each_piece` saved, so it doesn't
+pub spec fn Contents.can_take(self, piece: Piece) -> Bool {
+  match piece {
+    :bar(bar) => bar.notes.size == @instruments.size
+    :part => true
+    :entry(_) => (@parts else []).size > 0
+  }
+}
+
+pub spec fn Contents.with_piece(self, piece: Piece) -> Contents {
+  finished = @parts else []
+  match piece {
+    :bar(bar) => Contents { ..self, bars: @bars + [bar] }
+    :part => Contents { ..self, parts: finished + [[]] }
+    :entry(entry) => {
+      last = finished.last() else return self
+      Contents { ..self, parts: finished[..finished.size - 1] + [last + [entry]] }
+    }
+  }
+}
+
+// Rebuilds a movement from one with no bars. It's only for what a snapshot saved, so it doesn't
 // check the parts again.
 pub fn Movement.restore(edit self, take piece: Piece) {
+  claim @contents() == (old self).contents().with_piece(piece)
+
   match take piece {
     :bar(bar) => @score.edit_value(score => {
       if bar.notes.size != score.instruments.size { panic("a saved bar fits its score") }

@@ -28,6 +28,7 @@ pub fn parse_word(text: Str) -> Word {
 pub fn parse_score(names: [Text], lines: [List<u8>]) -> Score {
   claim if succeeds {
     result.instruments == names
+      and not names.is_empty()
       and result.bars.size == lines.size
       and every i, bar in result.bars { is_reading_of(bar, lines[i]) }
   }
