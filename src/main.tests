@@ -32,7 +32,7 @@ fn with_server(scenario: fn()) {
 }
 
 fn tokens_setting() -> Text {
-  names = ["librarian", "ann", "bo", "cy", "di"]
+  names = ["librarian", "ann", "bo", "cy", "di", "ed"]
   "TOKENS={names.map(name => "{name}:{token_of(name)}").join(",")}"
 }
 
@@ -177,13 +177,57 @@ test "a worker holds one movement at a time, for as long as it needs" {
 test "workers wait, and get movements in the order that they asked" {
   with_server(() => {
     for worker in ["cy", "ann", "bo"] { expect join(worker) == "" }
-    wait(3h)
     simulate(only: [], () => {
       _ = ask("LOAD scherzo flute horn\n{bars}END\nLOAD adagio flute horn\n{bars}END")
     })
 
     expect status() == ["scherzo held cy", "adagio held ann"]
     expect ["cy", "ann", "bo"].map(receive) == [handout("scherzo"), handout("adagio"), ""]
+  })
+}
+
+test "workers keep their places in line for hours" {
+  with_server(() => {
+    for worker in ["cy", "ann", "bo"] { expect join(worker) == "" }
+    wait(3h)
+    _ = ask("LOAD scherzo flute horn\n{bars}END\nLOAD adagio flute horn\n{bars}END")
+    expect status() == ["scherzo held cy", "adagio held ann"]
+    expect ["cy", "ann", "bo"].map(receive) == [handout("scherzo"), handout("adagio"), ""]
+  })
+}
+
+test "a newcomer who asks just as a movement comes free doesn't pass those in line" {
+  with_server(() => {
+    expect load("adagio") == "OK\n"
+    expect ["ann", "cy", "bo"].map(join) == [handout("adagio"), "", ""]
+    sign_in_worker("di")
+    sign_in_librarian("desk")
+    request = each("REQUEUE adagio\n", "LOAD finale flute horn\n{bars}END\n", none)
+    (_, to_newcomer) = simulate(only: [], () => {
+      tasks.all(
+        () => {
+          if request is some(text) { expect send("desk", text) == "OK\n" } else { close("ann") }
+        },
+        () => send("di", "TAKE\n"),
+      )
+    })
+
+    expect to_newcomer == "" and receive("bo") == ""
+    expect receive("cy").starts_with("OK ")
+  })
+}
+
+test "movements that come free together go to the two who have waited longest" {
+  with_server(() => {
+    for name in ["scherzo", "adagio"] { expect load(name) == "OK\n" }
+    expect ["ann", "bo"].map(join) == [handout("scherzo"), handout("adagio")]
+    for worker in ["di", "ed", "cy"] { expect join(worker) == "" }
+    replies = simulate(only: [], () => {
+      _ = tasks.all(() => close("ann"), () => ask("REQUEUE adagio"))
+      tasks.map(["di", "ed", "cy"], receive)
+    })
+
+    expect replies[..2].sorted() == [handout("adagio"), handout("scherzo")] and replies[2] == ""
   })
 }
 
