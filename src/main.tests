@@ -1,8 +1,8 @@
 // These tests run the real main on a simulated network, disk and clock.
 import tasks
 import server/scenarios {
-  becomes_true, checkpoint, close, listen_at, power_loss, send_sigterm, set_disk_fault, start,
-  start_command, wait, write_bytes,
+  becomes_true, checkpoint, close, count_writes_containing, listen_at, power_loss, run_command,
+  send_sigterm, set_disk_fault, start, start_command, wait, write_bytes,
 }
 
 with scenarios
@@ -36,7 +36,9 @@ fn tokens_setting() -> Text {
   "TOKENS={names.map(name => "{name}:{token_of(name)}").join(",")}"
 }
 
-fn token_of(name: Str) -> Text { "{name}-0123456789abcdef" }
+const token_ending = "0123456789abcdef"
+
+fn token_of(name: Str) -> Text { "{name}-{token_ending}" }
 
 // Sends text on the named connection, which stays open, and returns what arrives within a second.
 fn send(connection: Str, text: Str) -> Text {
@@ -102,6 +104,56 @@ test "a worker can't use the librarian's commands" {
     request = each("STATUS", "REQUEUE adagio", "DOWNLOAD adagio", "LOAD adagio flute\n| c1\nEND")
     expect send("ann", "{request}\n") == "ERR unknown that isn't one of your commands\n"
     expect status().is_empty()
+  })
+}
+
+test "a stranger gets the same reply however close the guess, and whatever is loaded" {
+  with_server(() => {
+    if each(true, false) { have_ann_send_parts() }
+    token = token_of(each("librarian", "ann"))
+    guess = each(copy token[..token.size - 1], "{token}0", token.upper_ascii(), "{token} {token}")
+    reply = write_bytes("stranger", "AUTH {guess}\nSTATUS\nTAKE\n", 1s)
+    expect reply.bytes() == "ERR denied begin with AUTH and a valid token\n"
+    expect reply.is_closed()
+  })
+}
+
+test "no token reaches a reply, the log or the disk" {
+  scenarios.run(main, autostart: false, settings: [tokens_setting()], () => {
+    since = checkpoint()
+    start(serve_command.words().map(word => copy word))
+    have_ann_send_parts()
+    var replies: List<Text> = [
+      send("stranger", "AUTH {token_of("stranger")}\n"),
+      join("bo"),
+      send("ann", "TAKE\n"),
+    ]
+    for request in ["STATUS", "REQUEUE finale", "DOWNLOAD adagio", "AUTH {token_of("librarian")}"] {
+      replies.push(ask(request))
+    }
+
+    set_disk_fault(:full)
+    replies.push(send("ann", "ACK\n"))
+    set_disk_fault(:ok)
+    wait(5s)
+    replies.push(send("ann", "ACK\nAUTH {token_of("ann")}\n"))
+    send_sigterm()
+
+    // These searches do find what's meant to be there.
+    expect since.places_reached("the catalog failed") == [:log]
+    expect count_writes_containing("adagio") > 0
+
+    expect not replies.join("").contains(token_ending)
+    expect since.places_reached(token_ending).is_empty()
+    expect count_writes_containing(token_ending) == 0
+  })
+}
+
+test "the server won't start without a librarian's token" {
+  scenarios.run(main, autostart: false, settings: ["TOKENS=ann:{token_of("ann")}"], () => {
+    outcome = run_command(serve_command)
+    expect outcome.exit_code == 2 and outcome.stderr.contains("it needs a token named librarian")
+    expect not outcome.stderr.contains(token_ending)
   })
 }
 
@@ -956,6 +1008,9 @@ test "the worker tries again 2 seconds after a refusal, a bad score or a lost co
 test "the worker gives up if its token isn't a worker's" {
   with_worker_token_of(each("stranger", "librarian"), () => {
     _ = start_server()
+    since = checkpoint()
     expect start_command(work_command).wait_for_exit(5s) == 2
+    expect since.places_reached("WORKER_TOKEN") == [:log]
+    expect since.places_reached(token_ending).is_empty()
   })
 }

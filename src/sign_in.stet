@@ -22,6 +22,14 @@ pub fn tokens_from_env() -> config.Tokens {
 
 // Tells the client whether it's admitted, and returns none if it isn't.
 pub fn admit(edit connection: Connection, tokens: config.Tokens) -> Client? {
+  // A client is admitted only with a valid token, and only as that token's owner.
+  claim if succeeds and result is some(client) {
+    last auth_throttle.verify_token_text returned :valid(owner) and match client {
+      :librarian => owner == "librarian"
+      :worker(name) => name == owner and owner != "librarian"
+    }
+  }
+
   connection.mark_idle()
   outcome: auth_throttle.Outcome<Text> = match wire.read_words(edit connection, max_line_size) {
     ["AUTH", token] => auth_throttle.verify_token_text(connection.socket, token, tokens)

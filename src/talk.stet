@@ -14,6 +14,10 @@ const max_request_size = 16 << 10
 pub const options: listener.Options = listener.Options { read_timeout: 60s, shutdown_timeout: 4s }
 
 pub fn handle_connection(edit connection: Connection, tokens: config.Tokens) {
+  // No command runs until the client has signed in, and then only those of its own role.
+  claim before librarian.respond(_, _) { sign_in.admit returned some(:librarian) }
+  claim before worker_session.Session.respond(_, _, _) { sign_in.admit returned some(:worker(_)) }
+
   admitted = sign_in.admit(edit connection, tokens) else return
   match admitted {
     :librarian => {
