@@ -19,7 +19,7 @@
 - A single empty bar is a multirest of 1.
 - Every key or meter that a bar records starts a new run, even if it repeats the one in force.
 - Notes are copied without being interpreted or transposed, and without the spaces around them. So a bar of written-out rests isn't empty.
-- Names are compared exactly, including their case. Tabs and other control characters aren't allowed in names, signs or notes.
+- Names are compared exactly, including their case, and one that isn't UTF-8 is refused. Tabs and other control characters aren't allowed in names, signs or notes.
 - A LOAD is refused if the movement and its parts wouldn't fit in memory, by an estimate.
 - Movements go out in the order that they were loaded, and one that's given back or requeued keeps its place.
 - A connection holds one movement at a time, for as long as it likes. Several connections may share a token.

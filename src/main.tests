@@ -175,6 +175,23 @@ test "a bad movement is refused whole, and the connection carries on" {
   })
 }
 
+test "names are compared exactly, and one that isn't UTF-8 is refused" {
+  with_server(() => {
+    for name in ["adagio", "Adagio", "Fl\u{f6}te", "Fl\u{fffd}te"] { expect load(name) == "OK\n" }
+
+    sign_in_librarian("desk")
+    latin_1 = concat(["Fl", [0xf6], "te"])
+    request = each(
+      concat(["LOAD ", latin_1, " flute\n| c1\nEND\n"]),
+      concat(["LOAD finale ", latin_1, "\n| c1\nEND\n"]),
+      concat(["DOWNLOAD ", latin_1, "\n"]),
+    )
+    expect write_bytes("desk", request, 1s).bytes()
+      == "ERR syntax a name is 1 to 64 printable bytes, with no |\n"
+    expect status().size == 4
+  })
+}
+
 test "a movement that's cut off isn't loaded" {
   with_server(() => {
     expect ask("LOAD adagio flute\n| c1") == ""

@@ -1,5 +1,6 @@
 // The protocol's framing. A request or a reply is one line of words, and some are followed by a
 // block, which is any number of lines and then END.
+import system
 import server/listener { Connection }
 
 // The most bytes in one line and in one block, with a byte counted for each of a block's line ends.
@@ -13,8 +14,10 @@ pub const derived_limits = Limits { line: 2 * score_limits.line, block: 2 * scor
 // Each line takes memory, even if it's empty.
 const max_block_lines = 100_000
 
+// Bytes that aren't UTF-8 become characters that no name may have. U+FFFD wouldn't do, since two
+// different names would then be read as one.
 pub fn read_words(edit connection: Connection, max_size: Size) -> List<Text> {
-  connection.read_line(max_size).utf8_lossy().words().map(word => copy word)
+  system.decode_file_name(connection.read_line(max_size)).words().map(word => copy word)
 }
 
 pub fn read_block(edit connection: Connection, limits: Limits) -> List<List<u8>> {
