@@ -85,6 +85,9 @@ test "the catalog agrees with a plain list, through refusals and snapshots" (ste
   for step in steps {
     take_step(edit catalog, edit model, step)
     expect catalog.listings() == model
+    for _, movement in catalog.movements {
+      expect movement.text_size == movement.score.bars.sum(bar => bar.text_size())
+    }
   }
 }
 

@@ -11,12 +11,13 @@ pub type Movement {
   pub readonly name: Word,
   pub readonly score: Frozen<Score>,
   pub readonly parts: List<Part>? = none,  // in the order of the instruments, once it's done
+  pub readonly text_size: Int,  // of all its bars, kept so that a LOAD needn't read every score
 }
 
 pub fn Movement.new(name: Word, score: Frozen<Score>) -> Movement {
   claim not result.is_done()
 
-  Movement { name, score }
+  Movement { name, score, text_size: score.bars.sum(bar => bar.text_size()) }
 }
 
 pub fn Movement.is_done(self) -> Bool { @parts is not none }
@@ -103,10 +104,13 @@ pub fn Movement.restore(edit self, take piece: Piece) {
   claim @contents() == (old self).contents().with_piece(piece)
 
   match take piece {
-    :bar(bar) => @score.edit_value(score => {
-      if bar.notes.size != score.instruments.size { panic("a saved bar fits its score") }
-      score.bars.push(bar)
-    })
+    :bar(bar) => {
+      @text_size += bar.text_size()
+      @score.edit_value(score => {
+        if bar.notes.size != score.instruments.size { panic("a saved bar fits its score") }
+        score.bars.push(bar)
+      })
+    }
     :part => @parts = (@parts.take() else []) + [Frozen.of(List<Entry>())]
     :entry(entry) => {
       edit finished = @parts else panic("a part starts before its entries")

@@ -17,6 +17,12 @@ pub data Signs { mark: Word? = none, key: Word? = none, meter: Word? = none }
 // `notes` has a text for each instrument, which is empty if the instrument rests for the whole bar.
 pub data Bar { signs: Signs, notes: List<Text> }
 
+// How many bytes of this bar its parts copy. Each has its own notes, and all of the signs.
+pub fn Bar.text_size(self) -> Int {
+  signs_size = (@signs.mark?.size else 0) + (@signs.key?.size else 0) + (@signs.meter?.size else 0)
+  @notes.sum(notes => notes.size) + @notes.size * signs_size
+}
+
 pub data Score { instruments: List<Word>, bars: List<Bar> }
   where every bar in bars { bar.notes.size == instruments.size }
 

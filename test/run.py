@@ -132,11 +132,32 @@ def check_full_memory(bars):
     assert server.wait(60) == 0
 
 
+def check_a_backlog_can_be_finished(folder, bars):
+    """Movements that are loaded before any worker comes all have room for their parts."""
+    server = start_server(folder, STET_MEMORY="450M")
+    librarian = Client(LIBRARIAN_TOKEN)
+    names = []
+    while (reply := load(librarian, f"copy-{len(names)}", bars)) == "OK":
+        names.append(f"copy-{len(names)}")
+
+    assert len(names) >= 5 and reply.startswith("ERR unavailable"), (len(names), reply)
+    worker = launch(["work", "--server", ADDRESS], WORKER_TOKEN=WORKER_TOKEN)
+    wait_until_done(librarian, names)
+    worker.kill()
+    server.terminate()
+    assert server.wait(60) == 0
+
+
 def main():
+    movements = {"tacet": [["", ""]] * MAX_BARS, **largest_movements()}
+    check_a_backlog_can_be_finished("backlog", movements["tutti"][:1_000])
+
+    # Every part has a copy of every sign.
+    long_signs = f"mark={'A' * 64} key={'D' * 64}"
+    check_a_backlog_can_be_finished("signs", [[long_signs, *["c4"] * MAX_INSTRUMENTS]] * 600)
+
     server = start_server()
     librarian = Client(LIBRARIAN_TOKEN)
-    movements = {"tacet": [["", ""]] * MAX_BARS, **largest_movements()}
-
     check_a_long_line_of_workers(librarian, movements["tacet"])
 
     for name in ["tutti", "solo"]:
