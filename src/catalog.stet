@@ -167,6 +167,8 @@ fn Catalog.save_rows(self, save: fn(take SnapshotRow)) -> ProofOnly<List<Content
   for i in 0..@movements.size {
     invariant restored.size == i
     invariant every j in 0..i { restored[j].name == @movements.values()[j].name }
+
+    // Each movement that has been saved so far comes back whole.
     invariant every j in 0..i {
       @movements.values()[j].parts is some([]) or restored[j] == @movements.values()[j].contents()
     }

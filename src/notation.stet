@@ -261,7 +261,6 @@ proof fn splits_into_lines(part: [Entry]) {
     splits_into_lines(part[1..])
     line_is_unbroken(first)
     prove text_of_part(part) == line_of(first) + ['\n'] + text_of_part(part[1..])
-    parts_join(line_of(first), '\n', text_of_part(part[1..]))
   }
 }
 
