@@ -116,6 +116,11 @@ fn Catalog.execute(edit self, command: Command) -> Saved {
 }
 
 fn Catalog.look_up(self, query: Query) -> List<Movement> {
+  claim match query {
+    :loaded_after(count) => count <= @movements.size and result == @movements.values()[count..]
+    :named(name) => result == @movements.values().filter(movement => movement.name == name)
+  }
+
   match query {
     :loaded_after(count) =>
       List.filled_by(@movements.size - count, i => @movements.value_at(count + i))

@@ -30,6 +30,9 @@ pub Score is Bytes
 
 // An instrument's position in `instruments`, and in each bar's `notes`.
 pub fn Score.player(self, instrument: Str) -> Size? {
+  claim (result is none) == every name in @instruments { name != instrument }
+  claim if result is some(player) { @instruments.get(player) == instrument }
+
   @instruments.find_where(name => name == instrument)
 }
 

@@ -82,6 +82,7 @@ fn Session.acknowledge(edit self, edit connection: Connection) {
   // It leaves the queue, and the worker is told OK, only once the parts are saved.
   claim before Dispatch.retire(name) { catalog.finish(name, _) returned _ }
   claim before Connection.send(_, _) { catalog.finish returned _ }
+  claim if succeeds { Dispatch.retire called and @job is none }
 
   job = @job else fail Refusal.not_held
   if not job.is_held() { fail Refusal.requeued }
