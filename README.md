@@ -66,11 +66,29 @@ Any other reply is `ERR word explanation`. The request then changed nothing, unl
 | `denied`, `unknown`, `too_long`, `busy` | The token or the command isn't known, a limit was passed, or the server is full. These close the connection |
 
 ## What's proved
-- The worker's extraction always makes a right part, and the server's check accepts right parts and no others. A right part has exactly the movement's number of bars, with every note and sign in its bar. No multirest runs through a rehearsal mark, key or meter, and one follows another only at such a sign.
-- A movement is marked done only with a right part for every instrument. Reading it back from disk is only tested.
-- The queue never grants a movement that's held, and always grants one if any is free. When a worker gives up its hold, that frees its own movement and no other. A hold that has ended is never honored again.
+Each of these is proved of the functions that do the job. None says that a request can't panic or run out of memory.
+
+- **Parts.** The worker's extraction always makes a right part, and the server's check accepts right parts and no others. A right part has exactly the movement's number of bars, with every note and sign in its bar. No multirest runs through a rehearsal mark, key or meter, and one follows another only at such a sign.
+- **Reading a score.** In a score that's accepted, each bar has exactly the signs on its line, and each instrument has the notes in its own cell, without the spaces around them. That a valid score is accepted is only tested.
+- **The text that a player gets.** A DOWNLOAD sends each part that was asked for once, under its own instrument's name, with one `PLAY` or `REST` line for each entry, showing its signs and its notes or count. No note or sign in a score that LOAD has read can add a line to a part, or end it early. The proof stops where the text is handed to the connection.
+- **The catalog.** A movement is marked done only with a right part for every instrument, and such parts are always accepted. No command removes a movement, changes its score or its place, or makes a done one unfinished. A command that the catalog refuses leaves it as it was.
+- **Snapshots.** Restoring a snapshot's rows in order gives back every movement's name, score and parts, in the same order, whichever of them are done. That assumes that each has an instrument, which LOAD requires. Turning the rows into bytes, and reading them back from disk, is only tested.
+- **The queue.** It grants the oldest movement that nobody holds, and always grants one if any is free. A movement keeps its place until it's retired. When a worker gives up its hold, that frees its own movement and no other. A hold that has ended is never honored again. One that's being saved can't be revoked, and stays so until its save ends, it's released or its movement is retired.
+- **A worker's requests.** One that's refused leaves the worker's accepted parts as they were. An ACK saves parts only after the queue has honored the worker's hold and marked it as being saved, and says `OK` only after the catalog has confirmed them. That no other client acts between that check and that mark is only tested.
+- **Roles.** No command runs until the library has accepted the client's token, and then only the commands of that token's role.
+
+## What's checked at run time
+- Every name and sign is one printable word, and every bar has notes for each instrument. That includes those that are read from disk.
+- A DOWNLOAD checks that a done movement has one part for each instrument. Parts that are read from a snapshot aren't checked against their score again.
 
 ## What's only tested
-- Reading and writing the protocol's text, signing in, and that each command calls the proved code.
+- Splitting requests into lines and words, the score's text on its way to a worker, reading a worker's part, and which reply each refusal gets.
+- That the commands, the queue and the catalog work together. Drawn runs of the whole server are compared with a plain model.
 - That workers are served in order of arrival, that a disconnect gives a movement back, and that no movement is with two workers when many act at once.
+- What a REQUEUE does during a save, or while its worker has stopped reading.
 - That confirmed movements and parts survive crashes, power failures and a full disk.
+- The time limits in NOTES.md, the limits on size, and that there's memory to finish the movements that were accepted.
+- That no token reaches a reply, the log or the disk.
+
+## What isn't checked
+- That TCP keepalive notices a machine that has gone silent, and the `busy` replies to too many connections or wrong tokens. These come from Stet's listener and the operating system.
