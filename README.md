@@ -74,7 +74,7 @@ Each of these is proved of the functions that do the job. None says that a reque
 - **The catalog.** A movement is marked done only with a right part for every instrument, and such parts are always accepted. No command removes a movement, changes its score or its place, or makes a done one unfinished. A command that the catalog refuses leaves it as it was.
 - **Snapshots.** Restoring a snapshot's rows in order gives back every movement's name, score and parts, in the same order, whichever of them are done. That assumes that each has an instrument, which LOAD requires. Turning the rows into bytes, and reading them back from disk, is only tested.
 - **The queue.** It grants the oldest movement that nobody holds, and always grants one if any is free. A movement keeps its place until it's retired. When a worker gives up its hold, that frees its own movement and no other. A hold that has ended is never honored again. One that's being saved can't be revoked, and stays so until its save ends, it's released or its movement is retired.
-- **A worker's requests.** One that's refused leaves the worker's accepted parts as they were. An ACK saves parts only after the queue has honored the worker's hold and marked it as being saved, and says `OK` only after the catalog has confirmed them. That no other client acts between that check and that mark is only tested.
+- **A worker's requests.** One that's refused leaves the worker's accepted parts as they were, though after `unavailable` or `unsure` that's only tested. An ACK saves parts only after the queue has honored the worker's hold and marked it as being saved, and says `OK` only after the catalog has confirmed them. That no other client acts between that check and that mark is only tested.
 - **Roles.** No command runs until the library has accepted the client's token, and then only the commands of that token's role.
 
 ## What's checked at run time
