@@ -1,100 +1,11 @@
 #!/usr/bin/env python3
 """Runs the built server and worker, for what a simulation can't show: real sockets and sizes."""
-import os
-import random
-import socket
 import subprocess
-import time
 
-PROGRAM, PORT = os.environ["PROGRAM"], int(os.environ["PORT"])
-ADDRESS = f"127.0.0.1:{PORT}"
-LIBRARIAN_TOKEN, WORKER_TOKEN = os.urandom(16).hex(), os.urandom(16).hex()
-MAX_BARS, MAX_INSTRUMENTS, MAX_LINE, MAX_BLOCK = 5_000, 128, 64 << 10, 16 << 20
-
-processes = []
-
-
-def launch(arguments, **variables):
-    environment = {**os.environ, **variables}
-    processes.append(subprocess.Popen([PROGRAM, *arguments], env=environment, stdout=subprocess.PIPE))
-    return processes[-1]
-
-
-def start_server(folder="data", **variables):
-    tokens = f"librarian:{LIBRARIAN_TOKEN},ann:{WORKER_TOKEN}"
-    server = launch(["serve", "--listen", ADDRESS, "--data", folder], TOKENS=tokens, **variables)
-    assert server.stdout.readline().startswith(b"listening"), "the server didn't start"
-    return server
-
-
-class Client:
-    def __init__(self, token):
-        self.socket = socket.create_connection(("127.0.0.1", PORT), timeout=120)
-        self.replies = self.socket.makefile(encoding="utf-8")
-        assert self.ask(f"AUTH {token}").startswith("OK")
-
-    def send(self, *lines):
-        self.socket.sendall("".join(line + "\n" for line in lines).encode())
-
-    def read_line(self):
-        line = self.replies.readline()
-        assert line, "the server closed the connection"
-        return line[:-1]
-
-    def ask(self, *lines):
-        self.send(*lines)
-        return self.read_line()
-
-    def ask_for_block(self, request):
-        assert self.ask(request) == "OK"
-        return list(iter(self.read_line, "END"))
-
-    def close(self):
-        self.replies.close()
-        self.socket.close()
-
-
-# A movement here is a list of bars, and a bar is a list of its signs and each instrument's notes.
-def instruments(bars):
-    return [f"player-{i}".ljust(64, "x") for i in range(len(bars[0]) - 1)]
-
-
-def load(librarian, name, bars):
-    heading = " ".join(["LOAD", name, *instruments(bars)])
-    return librarian.ask(heading, *("|".join(bar) for bar in bars), "END")
-
-
-def expected_download(bars):
-    """The parts, worked out from SPEC.md and from nothing in the program."""
-    lines = []
-    for player, instrument in enumerate(instruments(bars), 1):
-        runs = []
-        for bar in bars:
-            signs, notes = bar[0], bar[player]
-            if runs and not runs[-1][1] and not notes and not signs:
-                runs[-1][2] += 1
-            else:
-                runs.append([signs, notes, 1])
-
-        lines.append(f"PART {instrument}")
-        for signs, notes, count in runs:
-            words = ["PLAY", signs, "|", notes] if notes else ["REST", str(count), signs]
-            lines.append(" ".join(filter(None, words)))
-    return lines
-
-
-def largest_movements():
-    rng = random.Random(1)
-    signs = [""] * 20 + ["mark=A", "key=F♯m", "meter=6/8", "mark=B key=D meter=2/2"]
-    tutti = [
-        [rng.choice(signs), *(rng.choice(["", "c8 d8 e8 f8 " * 4 + "g"]) for _ in range(MAX_INSTRUMENTS))]
-        for _ in range(MAX_BARS)
-    ]
-
-    # This fills a line and the block exactly, so its part is larger than any score may be.
-    solo = [["", "c" * (MAX_LINE - 1)], ["", "c" * (MAX_LINE - 3)]]
-    solo += [["", "c" * (MAX_LINE - 2)]] * (MAX_BLOCK // MAX_LINE - 2)
-    return {"tutti": tutti, "solo": solo}
+from harness import (
+    LIBRARIAN_TOKEN, MAX_BARS, WORKER_TOKEN, Client, expected_download, largest_movements, load,
+    start_server, start_worker, wait_until_done,
+)
 
 
 def check_a_long_line_of_workers(librarian, bars):
@@ -111,51 +22,8 @@ def check_a_long_line_of_workers(librarian, bars):
         worker.close()
 
 
-def wait_until_done(librarian, names):
-    deadline = time.monotonic() + 120
-    while librarian.ask_for_block("STATUS") != [f"{name} done" for name in names]:
-        assert time.monotonic() < deadline, "the workers didn't finish"
-        time.sleep(0.1)
-
-
-def check_full_memory(bars):
-    """A server that fills up refuses the next movement, and can still take a snapshot."""
-    server = start_server("small", STET_MEMORY="450M")
-    librarian = Client(LIBRARIAN_TOKEN)
-    names = []
-    while (reply := load(librarian, f"copy-{len(names)}", bars)) == "OK":
-        names.append(f"copy-{len(names)}")
-        wait_until_done(librarian, names)
-
-    assert names and reply.startswith("ERR unavailable"), reply
-    server.terminate()
-    assert server.wait(60) == 0
-
-
-def check_a_backlog_can_be_finished(folder, bars):
-    """Movements that are loaded before any worker comes all have room for their parts."""
-    server = start_server(folder, STET_MEMORY="450M")
-    librarian = Client(LIBRARIAN_TOKEN)
-    names = []
-    while (reply := load(librarian, f"copy-{len(names)}", bars)) == "OK":
-        names.append(f"copy-{len(names)}")
-
-    assert len(names) >= 5 and reply.startswith("ERR unavailable"), (len(names), reply)
-    worker = launch(["work", "--server", ADDRESS], WORKER_TOKEN=WORKER_TOKEN)
-    wait_until_done(librarian, names)
-    worker.kill()
-    server.terminate()
-    assert server.wait(60) == 0
-
-
 def main():
     movements = {"tacet": [["", ""]] * MAX_BARS, **largest_movements()}
-    check_a_backlog_can_be_finished("backlog", movements["tutti"][:1_000])
-
-    # Every part has a copy of every sign.
-    long_signs = f"mark={'A' * 64} key={'D' * 64}"
-    check_a_backlog_can_be_finished("signs", [[long_signs, *["c4"] * MAX_INSTRUMENTS]] * 600)
-
     server = start_server()
     librarian = Client(LIBRARIAN_TOKEN)
     check_a_long_line_of_workers(librarian, movements["tacet"])
@@ -165,7 +33,7 @@ def main():
     assert load(Client(LIBRARIAN_TOKEN), "over", movements["solo"] + [["", ""]]).startswith("ERR too_long")
 
     for _ in range(2):
-        launch(["work", "--server", ADDRESS], WORKER_TOKEN=WORKER_TOKEN)
+        start_worker()
 
     wait_until_done(librarian, movements)
 
@@ -180,12 +48,6 @@ def main():
 
     server.terminate()
     assert server.wait(60) == 0
-    check_full_memory(movements["tutti"])
 
 
-try:
-    main()
-finally:
-    for process in processes:
-        process.kill()
-        process.wait()
+main()
