@@ -114,3 +114,62 @@ def wait_until_done(librarian, names):
     while librarian.ask_for_block("STATUS") != [f"{name} done" for name in names]:
         assert time.monotonic() < deadline, "the workers didn't finish"
         time.sleep(0.1)
+
+
+class SmallServer:
+    """A server with little memory, and the movements that it has accepted."""
+
+    def __init__(self, folder, memory="120M"):
+        self.folder, self.memory, self.movements = folder, memory, {}
+        self.start()
+
+    def start(self):
+        self.process = start_server(self.folder, STET_MEMORY=self.memory)
+        self.librarian = Client(LIBRARIAN_TOKEN)
+
+    def stop(self, is_clean=True):
+        self.process.terminate() if is_clean else self.process.kill()
+        assert self.process.wait(60) == (0 if is_clean else -9)
+
+    def restart(self, is_clean=True):
+        self.stop(is_clean)
+        self.start()
+
+    def note_reply(self, name, bars, reply):
+        """Returns whether a LOAD was accepted. It may be refused only for lack of room."""
+        assert reply == "OK" or reply.startswith("ERR unavailable"), reply
+        if reply == "OK":
+            self.movements[name] = bars
+        return reply == "OK"
+
+    def offer(self, bars):
+        name = f"copy-{len(self.movements)}"
+        return self.note_reply(name, bars, load(self.librarian, name, bars))
+
+    def fill(self, bars):
+        while self.offer(bars):
+            pass
+
+    def finish(self, but=()):
+        """Runs a worker until every movement is done, apart from those that are named."""
+        worker = start_worker()
+        left, deadline = None, None
+        while left != []:
+            status = [line.split() for line in self.librarian.ask_for_block("STATUS")]
+            assert sorted(words[0] for words in status) == sorted(self.movements)
+            was_left, left = left, [words for words in status if words[1] != "done" and words[0] not in but]
+            if left != was_left:
+                deadline = time.monotonic() + 30
+            assert time.monotonic() < deadline, f"{len(left)} movements can't be finished"
+            time.sleep(0.02)
+
+        worker.kill()
+        worker.wait()
+
+    def check_everything_can_be_had(self):
+        self.finish()
+        expected = {}
+        for name, bars in self.movements.items():
+            if id(bars) not in expected:
+                expected[id(bars)] = expected_download(bars)
+            assert self.librarian.ask_for_block(f"DOWNLOAD {name}") == expected[id(bars)], name
