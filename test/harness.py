@@ -157,7 +157,7 @@ class SmallServer:
         while left != []:
             status = [line.split() for line in self.librarian.ask_for_block("STATUS")]
             assert sorted(words[0] for words in status) == sorted(self.movements)
-            was_left, left = left, [words for words in status if words[1] != "done" and words[0] not in but]
+            was_left, left = left, [name for name, state, *_ in status if state != "done" and name not in but]
             if left != was_left:
                 deadline = time.monotonic() + 30
             assert time.monotonic() < deadline, f"{len(left)} movements can't be finished"

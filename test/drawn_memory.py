@@ -1,0 +1,66 @@
+#!/usr/bin/env python3
+"""Whatever a server has accepted can be finished, listed and downloaded, however full it gets.
+
+Each run fills a small server with movements of a drawn shape, by drawn steps. To try other runs,
+pass their seeds as arguments.
+"""
+import random
+import shutil
+import sys
+
+from harness import MAX_BARS, MAX_INSTRUMENTS, MAX_LINE, SmallServer
+
+
+def draw_size(rng, low, high):
+    """Each doubling is as likely as the next."""
+    return round(low * (high / low) ** rng.random())
+
+
+def draw_bars(rng):
+    """A movement of which the server holds several, and at most a few hundred."""
+    while True:
+        bar_count, players = draw_size(rng, 1, MAX_BARS), draw_size(rng, 1, MAX_INSTRUMENTS)
+        notes = "c" * draw_size(rng, 1, MAX_LINE // players - 200)
+        value = "A" * draw_size(rng, 1, 64)
+        signs = rng.choice(["", f"mark={value}", f"mark={value} key={value} meter={value}"])
+        if 150_000 < bar_count * players * (100 + len(notes) + len(signs)) < 3_000_000:
+            return [[signs, *[notes] * players]] * bar_count
+
+
+def fill(server, bars):
+    server.fill(bars)
+
+
+def finish(server, _bars):
+    server.finish()
+
+
+def restart(server, _bars):
+    server.restart()
+
+
+def crash(server, _bars):
+    server.restart(is_clean=False)
+
+
+def run(seed):
+    rng = random.Random(seed)
+    bars = draw_bars(rng)
+    steps = []
+    for _ in range(2):
+        steps += [fill, finish] * rng.randrange(3) + [fill, rng.choice([restart, crash])]
+
+    print(f"seed {seed}: {len(bars)} bars of {len(bars[0]) - 1},", *(s.__name__ for s in steps), flush=True)
+
+    server = SmallServer("drawn", "80M")
+    for step in steps:
+        step(server, bars)
+
+    assert len(server.movements) >= 3, "it should have had room for several"
+    server.check_everything_can_be_had()
+    server.stop()
+    shutil.rmtree(server.folder)
+
+
+for seed in sys.argv[1:] or range(8):
+    run(int(seed))
