@@ -36,6 +36,7 @@ pub Catalog is state_machine.InRows {
 
     match row {
       :movement(name, instruments) => {
+        if not @movements.is_empty() { @movements.value_at(@movements.size - 1).trim_last_list() }
         @movements[name] = Movement.new(name, Frozen.of(Score { instruments, bars: [] }))
       }
       :piece(piece) => @movements.value_at(@movements.size - 1).restore(piece)
@@ -44,7 +45,43 @@ pub Catalog is state_machine.InRows {
 }
 
 pub type Command = load(name: Word, score: Frozen<Score>) | finish(name: Word, parts: List<Part>)
-pub Command is Bytes
+
+// A command as the log has it.
+pub type LoggedCommand =
+  | load(name: Word, score: Frozen<Score>)
+  | finish(name: Word, parts: List<Part>)
+
+pub LoggedCommand is Bytes
+
+// A list that's read from bytes has room for up to twice as many items. The catalog keeps these
+// lists, so they're trimmed, or one that fitted in memory before a crash might not fit after it.
+pub Command is StandIn {
+  As = LoggedCommand
+
+  fn stand_in(self) -> LoggedCommand {
+    match self {
+      :load(name, score) => :load(name, score)
+      :finish(name, parts) => :finish(name, parts)
+    }
+  }
+
+  fn from_stand_in(take value: LoggedCommand) -> Command? {
+    claim result is some(command) and command.stand_in() == value
+
+    match take value {
+      :load(name, score) => :load(name, Frozen.of(copy score.value))  // A copy has no spare room.
+      :finish(name, parts) => :finish(name, trimmed(parts))
+    }
+  }
+}
+
+fn trimmed(take parts: List<Part>) -> List<Part> {
+  claim result == old parts
+
+  for edit part in parts { part.edit_value(entries => entries.shrink_to_fit()) }
+  parts.shrink_to_fit()
+  parts
+}
 
 pub type Query = loaded_after(count: Size) | named(Word)
 pub data Saved {}

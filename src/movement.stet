@@ -111,10 +111,26 @@ pub fn Movement.restore(edit self, take piece: Piece) {
         score.bars.push(bar)
       })
     }
-    :part => @parts = (@parts.take() else []) + [Frozen.of(List<Entry>())]
+    :part => {
+      @trim_last_list()
+      @parts = (@parts.take() else []) + [Frozen.of(List<Entry>())]
+    }
     :entry(entry) => {
       edit finished = @parts else panic("a part starts before its entries")
       finished[finished.size - 1].edit_value(part => part.push(entry))
     }
+  }
+}
+
+// Call this when the list that's being restored is complete. It grew a piece at a time, so it has
+// room for up to twice as many, and a catalog that fitted in memory before might no longer fit.
+pub fn Movement.trim_last_list(edit self) {
+  claim @contents() == (old self).contents()
+
+  if edit @parts is some(finished) {
+    finished[finished.size - 1].edit_value(part => part.shrink_to_fit())
+  } else {
+    // allow(slow-guard): it checks the bars once for each movement that's restored
+    @score.edit_value(score => score.bars.shrink_to_fit())
   }
 }
