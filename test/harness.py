@@ -126,6 +126,7 @@ class SmallServer:
     def start(self):
         self.process = start_server(self.folder, STET_MEMORY=self.memory)
         self.librarian = Client(LIBRARIAN_TOKEN)
+        self.hung = {}  # each movement that a hung worker holds, and that worker
 
     def stop(self, is_clean=True):
         self.process.terminate() if is_clean else self.process.kill()
@@ -150,14 +151,21 @@ class SmallServer:
         while self.offer(bars):
             pass
 
-    def finish(self, but=()):
-        """Runs a worker until every movement is done, apart from those that are named."""
+    def have_a_worker_hang(self):
+        """A worker takes the next movement, and says no more."""
+        worker = Client(WORKER_TOKEN)
+        name = worker.ask("TAKE").split()[1]
+        list(iter(worker.read_line, "END"))
+        self.hung[name] = worker
+
+    def finish(self):
+        """Runs a worker until every movement is done, apart from those of hung workers."""
         worker = start_worker()
         left, deadline = None, None
-        while left != []:
+        while left != set():
             status = [line.split() for line in self.librarian.ask_for_block("STATUS")]
             assert sorted(words[0] for words in status) == sorted(self.movements)
-            was_left, left = left, [name for name, state, *_ in status if state != "done" and name not in but]
+            was_left, left = left, {words[0] for words in status if words[1] != "done"} - set(self.hung)
             if left != was_left:
                 deadline = time.monotonic() + 30
             assert time.monotonic() < deadline, f"{len(left)} movements can't be finished"
@@ -167,6 +175,9 @@ class SmallServer:
         worker.wait()
 
     def check_everything_can_be_had(self):
+        while self.hung:
+            self.hung.popitem()[1].close()
+
         self.finish()
         expected = {}
         for name, bars in self.movements.items():

@@ -1,8 +1,8 @@
 #!/usr/bin/env python3
 """Fills the built server's memory, which a simulation has no limit on."""
 from harness import (
-    LIBRARIAN_TOKEN, MAX_INSTRUMENTS, Client, SmallServer, largest_movements, load, start_server,
-    start_worker, wait_until_done,
+    LIBRARIAN_TOKEN, MAX_INSTRUMENTS, Client, largest_movements, load, start_server, start_worker,
+    wait_until_done,
 )
 
 
@@ -38,23 +38,7 @@ def check_a_backlog_can_be_finished(folder, bars):
     assert server.wait(60) == 0
 
 
-def plain(bar_count, players):
-    return [["", *["c4"] * players]] * bar_count
-
-
-def check_a_full_server_can_restart():
-    server = SmallServer("restarted")
-    server.fill(plain(513, 30))
-    server.finish()
-    server.fill(plain(513, 30))
-    server.restart()
-    server.check_everything_can_be_had()
-    server.stop()
-
-
 def main():
-    check_a_full_server_can_restart()
-
     tutti = largest_movements()["tutti"]
     check_full_memory(tutti)
     check_a_backlog_can_be_finished("backlog", tutti[:1_000])

@@ -1,0 +1,48 @@
+#!/usr/bin/env python3
+"""Particular ways of filling a small server, after which everything has to be there to be had."""
+from harness import MAX_INSTRUMENTS, SmallServer
+
+LONG_SOLO = [["", "c" * 65_000]] * 250
+
+
+def plain(bar_count, players):
+    return [["", *["c4"] * players]] * bar_count
+
+
+def check_a_full_server_can_restart():
+    server = SmallServer("restarted")
+    server.fill(plain(513, 30))
+    server.finish()
+    server.fill(plain(513, 30))
+    server.restart()
+    server.check_everything_can_be_had()
+    server.stop()
+
+
+def check_a_large_part_outlasts_small_movements(is_held):
+    """Small movements use up the room, after the large one is done or while a worker is slow."""
+    server = SmallServer(f"solo-{is_held}", "150M")
+    assert server.offer(LONG_SOLO)
+    if is_held:
+        server.have_a_worker_hang()
+
+    for _ in range(4):
+        server.fill(plain(300, 30))
+        server.finish()
+
+    server.check_everything_can_be_had()
+    server.stop()
+
+
+def check_many_short_movements():
+    server = SmallServer("short", "40M")
+    server.fill([["mark=A key=D meter=4/4", *["c1"] * MAX_INSTRUMENTS]])
+    assert len(server.movements) >= 200
+    server.check_everything_can_be_had()
+    server.stop()
+
+
+check_a_full_server_can_restart()
+check_a_large_part_outlasts_small_movements(is_held=False)
+check_a_large_part_outlasts_small_movements(is_held=True)
+check_many_short_movements()
