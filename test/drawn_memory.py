@@ -1,8 +1,8 @@
 #!/usr/bin/env python3
 """Whatever a server has accepted can be finished, listed and downloaded, however full it gets.
 
-Each run fills a small server with movements of a drawn shape, by drawn steps. To try other runs,
-pass their seeds as arguments.
+Each run gives a small server one large movement, and fills it with smaller ones by drawn steps.
+The shapes are drawn too. To try other runs, pass their seeds as arguments.
 """
 import random
 import shutil
@@ -16,14 +16,14 @@ def draw_size(rng, low, high):
     return round(low * (high / low) ** rng.random())
 
 
-def draw_bars(rng):
-    """A movement of which the server holds several, and at most a few hundred."""
+def draw_bars(rng, least, most):
+    """A movement whose parts take roughly between that many bytes."""
     while True:
         bar_count, players = draw_size(rng, 1, MAX_BARS), draw_size(rng, 1, MAX_INSTRUMENTS)
         notes = "c" * draw_size(rng, 1, MAX_LINE // players - 200)
         value = "A" * draw_size(rng, 1, 64)
         signs = rng.choice(["", f"mark={value}", f"mark={value} key={value} meter={value}"])
-        if 150_000 < bar_count * players * (100 + len(notes) + len(signs)) < 3_000_000:
+        if least < bar_count * players * (100 + len(notes) + len(signs)) < most:
             return [[signs, *[notes] * players]] * bar_count
 
 
@@ -45,14 +45,19 @@ def crash(server, _bars):
 
 def run(seed):
     rng = random.Random(seed)
-    bars = draw_bars(rng)
+    bars = draw_bars(rng, 150_000, 3_000_000)
     steps = []
     for _ in range(2):
         steps += [fill, finish] * rng.randrange(3) + [fill, rng.choice([restart, crash])]
 
+    large = draw_bars(rng, 12_000_000, 14_000_000)
     print(f"seed {seed}: {len(bars)} bars of {len(bars[0]) - 1},", *(s.__name__ for s in steps), flush=True)
 
-    server = SmallServer("drawn", "80M")
+    server = SmallServer("drawn", "130M")
+    assert server.offer(large)
+    if rng.random() < 0.5:
+        server.have_a_worker_hang()
+
     for step in steps:
         step(server, bars)
 
