@@ -1,17 +1,14 @@
 // The librarian's commands.
 import error
-import server/config
 import server/listener { Connection }
 import ./catalog
 import ./dispatch { Dispatch }
 import ./movement { Movement, Part }
 import ./notation
 import ./refusal { Refusal }
-import ./score { Word, max_word_size }
+import ./room
+import ./score { Word }
 import ./wire
-
-// What one bar of one instrument takes, in the score and in its part, besides its notes.
-const memory_per_cell = 160
 
 pub fn respond(edit connection: Connection, request: [Text]) {
   match request {
@@ -27,31 +24,12 @@ pub fn respond(edit connection: Connection, request: [Text]) {
 fn load(edit connection: Connection, name: Str, instruments: [Text]) {
   // The whole block is read before anything is refused, so that no bar is taken for a command.
   lines = wire.read_block(edit connection, wire.score_limits)
-
-  // Movements can't be removed, so one that took the room for an earlier one's parts would leave
-  // that unfinished for good.
-  owed = catalog.all().sum(memory_owed)
-  if not config.has_memory_for_growth(owed + memory_to_finish(instruments, lines)) {
+  if not room.has_room(catalog.all(), instruments, lines) {
     fail error.new(507, "there's no memory for another movement")
   }
 
   catalog.load(notation.parse_word(name), notation.parse_score(instruments, lines))
   connection.send("OK\n")
-}
-
-// Roughly what a score and its parts will take. The notes are in both, and in the log's buffer,
-// and the signs are in every part.
-fn memory_to_finish(instruments: [Text], lines: [List<u8>]) -> Int {
-  players = min(instruments.size, notation.max_instruments)
-  cells = players * min(lines.size, notation.max_bars)
-  signs_size = lines.sum(line => min(line.find_or_end('|'), 3 * max_word_size))
-  3 * lines.sum(line => line.size) + players * signs_size + memory_per_cell * cells
-}
-
-// Roughly what a loaded movement's parts have yet to take.
-fn memory_owed(movement: Movement) -> Int {
-  if movement.is_done() { return 0 }
-  movement.text_size + memory_per_cell * movement.score.instruments.size * movement.score.bars.size
 }
 
 fn send_status(edit connection: Connection) {

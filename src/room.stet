@@ -1,0 +1,71 @@
+// Whether there's room in memory for another movement. Movements can't be removed, so one that took
+// the room that an earlier one needs would leave that unfinished, or out of reach, for good.
+//
+// These are estimates that err on the high side, and test/drawn_memory.py tries them.
+import server/config
+import ./movement { Movement }
+import ./notation
+import ./score { max_word_size }
+import ./wire
+
+// What each of these takes besides its text. A cell is one bar of one instrument.
+const memory_per_bar = 128
+const memory_per_cell = 64
+const memory_per_entry = 240
+const logged_per_entry = 32
+const memory_per_listing = 512
+const memory_per_listed_part = 16
+
+// `text_size` counts the notes and signs in all the parts together.
+data Extent { players: Int, bars: Int, text_size: Int }
+
+// `instruments` and `lines` are a LOAD's, which haven't been checked yet.
+pub fn has_room(loaded: [Movement], instruments: [Text], lines: [List<u8>]) -> Bool {
+  players = min(instruments.size, notation.max_instruments)
+  score_size = lines.sum(line => line.size)
+  signs_size = lines.sum(line => min(line.find_or_end('|'), 3 * max_word_size))
+  added = Extent {
+    players,
+    bars: min(lines.size, notation.max_bars),
+    text_size: score_size + players * signs_size,
+  }
+
+  var owed = added.for_score(score_size) + added.for_parts() + added.for_listing()
+  var largest_request = added.for_a_request()
+  for movement in loaded {
+    extent = extent_of(movement)
+    owed += extent.for_listing() + if movement.is_done() { 0 } else { extent.for_parts() }
+    largest_request = max(largest_request, extent.for_a_request())
+  }
+
+  config.has_memory_for_growth(owed + largest_request)
+}
+
+fn extent_of(movement: Movement) -> Extent {
+  Extent {
+    players: movement.score.instruments.size,
+    bars: movement.score.bars.size,
+    text_size: movement.text_size,
+  }
+}
+
+fn Extent.for_score(self, score_size: Int) -> Int {
+  rounded_up(score_size) + @bars * (memory_per_bar + @players * memory_per_cell)
+}
+
+// A part's own list takes about as much as one more entry.
+fn Extent.for_parts(self) -> Int {
+  rounded_up(@text_size) + @players * (@bars + 1) * memory_per_entry
+}
+
+// A STATUS or a LOAD has a copy of every movement, apart from its bars and entries.
+fn Extent.for_listing(self) -> Int { memory_per_listing + @players * memory_per_listed_part }
+
+// An ACK logs all the parts at once. Any other request holds one block, up to three times over.
+fn Extent.for_a_request(self) -> Int {
+  logged = @text_size + @players * @bars * logged_per_entry
+  max(logged, 3 * min(@text_size, wire.score_limits.block))
+}
+
+// The allocator may give a text a quarter more than it needs.
+fn rounded_up(size: Int) -> Int { size + size / 4 }
