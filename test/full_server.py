@@ -42,7 +42,15 @@ def check_many_short_movements():
     server.stop()
 
 
+def check_loads_that_arrive_together():
+    server = SmallServer("together")
+    assert server.offer_together(plain(1_000, 30), count=40) >= 5
+    server.check_everything_can_be_had()
+    server.stop()
+
+
 check_a_full_server_can_restart()
 check_a_large_part_outlasts_small_movements(is_held=False)
 check_a_large_part_outlasts_small_movements(is_held=True)
 check_many_short_movements()
+check_loads_that_arrive_together()

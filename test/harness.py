@@ -1,7 +1,9 @@
 """What the scripts share: running the built program, a client for it, and the right parts."""
 import atexit
+import itertools
 import os
 import random
+import signal
 import socket
 import subprocess
 import time
@@ -42,6 +44,7 @@ def start_worker():
 class Client:
     def __init__(self, token):
         self.socket = socket.create_connection(("127.0.0.1", PORT), timeout=120)
+        self.socket.setsockopt(socket.IPPROTO_TCP, socket.TCP_NODELAY, 1)
         self.replies = self.socket.makefile(encoding="utf-8")
         assert self.ask(f"AUTH {token}").startswith("OK")
 
@@ -71,9 +74,13 @@ def instruments(bars):
     return [f"player-{i}".ljust(64, "x") for i in range(len(bars[0]) - 1)]
 
 
+def begin_load(librarian, name, bars):
+    librarian.send(" ".join(["LOAD", name, *instruments(bars)]), *("|".join(bar) for bar in bars))
+
+
 def load(librarian, name, bars):
-    heading = " ".join(["LOAD", name, *instruments(bars)])
-    return librarian.ask(heading, *("|".join(bar) for bar in bars), "END")
+    begin_load(librarian, name, bars)
+    return librarian.ask("END")
 
 
 def expected_download(bars):
@@ -121,6 +128,7 @@ class SmallServer:
 
     def __init__(self, folder, memory="120M"):
         self.folder, self.memory, self.movements = folder, memory, {}
+        self.names = (f"copy-{number}" for number in itertools.count())
         self.start()
 
     def start(self):
@@ -144,8 +152,24 @@ class SmallServer:
         return reply == "OK"
 
     def offer(self, bars):
-        name = f"copy-{len(self.movements)}"
+        name = next(self.names)
         return self.note_reply(name, bars, load(self.librarian, name, bars))
+
+    def offer_together(self, bars, count):
+        """Ends that many LOADs at the same moment, and returns how many were accepted."""
+        desks = {next(self.names): Client(LIBRARIAN_TOKEN) for _ in range(count)}
+        for name, desk in desks.items():
+            begin_load(desk, name, bars)
+
+        self.process.send_signal(signal.SIGSTOP)
+        for desk in desks.values():
+            desk.send("END")
+
+        self.process.send_signal(signal.SIGCONT)
+        accepted = sum(self.note_reply(name, bars, desk.read_line()) for name, desk in desks.items())
+        for desk in desks.values():
+            desk.close()
+        return accepted
 
     def fill(self, bars):
         while self.offer(bars):
