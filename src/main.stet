@@ -2,6 +2,7 @@
 // README.md describes the protocol.
 import cli
 import net
+import semaphore
 import settings
 import system
 import tasks
@@ -10,9 +11,18 @@ import server/listener
 import server/state_machine
 import ./catalog
 import ./dispatch
+import ./room
 import ./sign_in
 import ./talk
 import ./worker
+
+// A movement is loaded only if there's room beside those in the catalog, and no other can be loaded
+// between that check and its save.
+claim before catalog.load(_, _) inside semaphore.with_permit {
+  last catalog.all returned loaded
+    and last room.has_room(counted, _, _) returned true
+    and identical(counted, loaded)
+}
 
 // Extracts an orchestra's parts from the movements of a score.
 type Program =
