@@ -20,7 +20,7 @@
 - Every key or meter that a bar records starts a new run, even if it repeats the one in force.
 - Notes are copied without being interpreted or transposed, and without the spaces around them. So a bar of written-out rests isn't empty.
 - Names are compared exactly, including their case, and one that isn't UTF-8 is refused. Tabs and other control characters aren't allowed in names, signs or notes.
-- A LOAD is refused if the movement, its parts and the parts of every unfinished movement wouldn't all fit in memory, with room left to finish or download the largest. That's an estimate which errs on the high side, so a LOAD may be accepted once others are done. LOADs that arrive together don't count each other's parts.
+- A LOAD is refused if the movement, its parts and the parts of every unfinished movement wouldn't all fit in memory, with room left to finish or download the largest. That's an estimate which errs on the high side, so a LOAD may be accepted once others are done. LOADs that arrive together take turns.
 - Movements go out in the order that they were loaded, and one that's given back or requeued keeps its place.
 - A connection holds one movement at a time, for as long as it likes. Several connections may share a token.
 - A worker that closes its sending side counts as disconnected. A machine that goes silent is noticed within a few minutes.

@@ -1,6 +1,8 @@
 // The librarian's commands.
 import error
-import server/listener { Connection }
+import semaphore
+import tasks
+import server/listener { Connection, EndReason }
 import ./catalog
 import ./dispatch { Dispatch }
 import ./movement { Movement, Part }
@@ -9,6 +11,9 @@ import ./refusal { Refusal }
 import ./room
 import ./score { Word }
 import ./wire
+
+// LOADs take turns, so that each one's check for room counts all those before it.
+pub shared port Loading = semaphore.Semaphore
 
 pub fn respond(edit connection: Connection, request: [Text]) {
   match request {
@@ -24,11 +29,16 @@ pub fn respond(edit connection: Connection, request: [Text]) {
 fn load(edit connection: Connection, name: Str, instruments: [Text]) {
   // The whole block is read before anything is refused, so that no bar is taken for a command.
   lines = wire.read_block(edit connection, wire.score_limits)
-  if not room.has_room(catalog.all(), instruments, lines) {
-    fail error.new(507, "there's no memory for another movement")
+  semaphore.with_permit(Loading, () => {
+    if not room.has_room(catalog.all(), instruments, lines) {
+      fail error.new(507, "there's no memory for another movement")
+    }
+
+    catalog.load(notation.parse_word(name), notation.parse_score(instruments, lines))
+  }) catch tasks.CancelReason(_) {
+    fail EndReason.draining
   }
 
-  catalog.load(notation.parse_word(name), notation.parse_score(instruments, lines))
   connection.send("OK\n")
 }
 

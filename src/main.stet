@@ -11,6 +11,7 @@ import server/listener
 import server/state_machine
 import ./catalog
 import ./dispatch
+import ./librarian
 import ./room
 import ./sign_in
 import ./talk
@@ -50,7 +51,9 @@ fn main() {
 fn serve(options: ServeOptions) {
   system.private_file_modes()  // so that this machine's other users can't read what it saves
   tokens = sign_in.tokens_from_env()
-  with catalog.Engine = state_machine.new(), dispatch.Dispatch = dispatch.new() {
+  with catalog.Engine = state_machine.new(),
+      dispatch.Dispatch = dispatch.new(),
+      librarian.Loading = semaphore.Semaphore.new(1) {
     catalog.run(options.data.path(), () => listen(options.listen, tokens))
   }
 }
