@@ -49,8 +49,20 @@ def check_loads_that_arrive_together():
     server.stop()
 
 
+def check_requeued_workers_who_stay_connected():
+    server = SmallServer("requeued")
+    server.fill(plain(1_000, 30))
+    for _ in range(2):
+        server.requeue_after_hangs()
+
+    server.check_everything_can_be_had()
+    assert all(worker.ask("ACK").startswith("ERR requeued") for worker in server.requeued)
+    server.stop()
+
+
 check_a_full_server_can_restart()
 check_a_large_part_outlasts_small_movements(is_held=False)
 check_a_large_part_outlasts_small_movements(is_held=True)
 check_many_short_movements()
 check_loads_that_arrive_together()
+check_requeued_workers_who_stay_connected()

@@ -135,6 +135,7 @@ class SmallServer:
         self.process = start_server(self.folder, STET_MEMORY=self.memory)
         self.librarian = Client(LIBRARIAN_TOKEN)
         self.hung = {}  # each movement that a hung worker holds, and that worker
+        self.requeued = []  # hung workers who are still connected
 
     def stop(self, is_clean=True):
         self.process.terminate() if is_clean else self.process.kill()
@@ -175,12 +176,26 @@ class SmallServer:
         while self.offer(bars):
             pass
 
-    def have_a_worker_hang(self):
-        """A worker takes the next movement, and says no more."""
+    def have_a_worker_hang(self, has_sent_parts=False):
+        """A worker takes the next movement, and never acknowledges."""
         worker = Client(WORKER_TOKEN)
         name = worker.ask("TAKE").split()[1]
         list(iter(worker.read_line, "END"))
         self.hung[name] = worker
+        if has_sent_parts:
+            for part in "\n".join(["", *expected_download(self.movements[name])]).split("\nPART ")[1:]:
+                assert worker.ask(f"PART {part}", "END") == "OK"
+
+    def requeue_after_hangs(self):
+        """Each queued movement is requeued from a worker who sent its parts and then hung."""
+        already_hung = set(self.hung)
+        for line in self.librarian.ask_for_block("STATUS"):
+            if line.endswith(" queued"):
+                self.have_a_worker_hang(has_sent_parts=True)
+
+        for name in set(self.hung) - already_hung:
+            assert self.librarian.ask(f"REQUEUE {name}") == "OK"
+            self.requeued.append(self.hung.pop(name))
 
     def finish(self):
         """Runs a worker until every movement is done, apart from those of hung workers."""
