@@ -35,6 +35,11 @@ def finish(server, _bars):
     server.finish()
 
 
+def requeue(server, _bars):
+    for _ in range(2):
+        server.requeue_after_hangs()
+
+
 def restart(server, _bars):
     server.restart()
 
@@ -51,11 +56,13 @@ def run(seed):
         steps += [fill, finish] * rng.randrange(3) + [fill, rng.choice([restart, crash])]
 
     large = draw_bars(rng, 12_000_000, 14_000_000)
+    has_slow_worker = rng.random() < 0.5
+    steps.insert(rng.choice([i for i, step in enumerate(steps) if step is fill][:2]) + 1, requeue)
     print(f"seed {seed}: {len(bars)} bars of {len(bars[0]) - 1},", *(s.__name__ for s in steps), flush=True)
 
     server = SmallServer("drawn", "130M")
     assert server.offer(large)
-    if rng.random() < 0.5:
+    if has_slow_worker:
         server.have_a_worker_hang()
 
     for step in steps:

@@ -187,11 +187,11 @@ class SmallServer:
                 assert worker.ask(f"PART {part}", "END") == "OK"
 
     def requeue_after_hangs(self):
-        """Each queued movement is requeued from a worker who sent its parts and then hung."""
+        """Up to 50 movements are requeued, each from a worker who sent its parts and then hung."""
         already_hung = set(self.hung)
-        for line in self.librarian.ask_for_block("STATUS"):
-            if line.endswith(" queued"):
-                self.have_a_worker_hang(has_sent_parts=True)
+        queued = [line for line in self.librarian.ask_for_block("STATUS") if line.endswith(" queued")]
+        for _ in queued[:50]:
+            self.have_a_worker_hang(has_sent_parts=True)
 
         for name in set(self.hung) - already_hung:
             assert self.librarian.ask(f"REQUEUE {name}") == "OK"
