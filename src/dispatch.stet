@@ -11,6 +11,9 @@ import ./score { Score, Word }
 // All the workers wait in one line.
 const line = "movements"
 
+// Woken when the librarian takes a movement back.
+pub const revocations = tasks.Notify.new()
+
 pub shared port Dispatch = Dispatcher {
   add,
   grant,
@@ -46,6 +49,7 @@ pub fn Dispatcher.release(edit self, lease: Lease) {
 
 pub fn Dispatcher.revoke(edit self, movement: Word) -> Revocation {
   outcome = @queue.revoke(movement)
+  revocations.wake_all()
   @waiting.wake(line, @openings())
   outcome
 }

@@ -339,6 +339,15 @@ test "a shutdown doesn't wait for workers, and a held movement is queued again a
   })
 }
 
+test "a shutdown doesn't wait for a worker who has sent parts" {
+  with_server(() => {
+    have_ann_send_parts()
+    since = checkpoint()
+    send_sigterm()
+    expect since.exit_codes() == [0] and checkpoint().at - since.at < 1_100
+  })
+}
+
 // ## Sending parts
 
 test "a movement is done once its worker acknowledges, and is never handed out again" {
@@ -475,6 +484,17 @@ test "a requeued movement goes to the next worker, and its old one can't touch i
     close("ann")
     expect receive("cy") == ""
     expect status() == ["adagio held bo"]
+  })
+}
+
+test "a REQUEUE leaves the parts that another movement's worker has sent" {
+  with_server(() => {
+    have_ann_send_parts()
+    expect load("finale") == "OK\n"
+    expect join("bo") == handout("finale")
+    expect ask("REQUEUE finale") == "OK\n"
+    expect send("ann", "ACK\n") == "OK\n"
+    expect ask("DOWNLOAD adagio") == all_parts
   })
 }
 

@@ -19,41 +19,49 @@ pub fn handle_connection(edit connection: Connection, tokens: config.Tokens) {
   claim before worker_session.Session.respond(_, _, _) { sign_in.admit returned some(:worker(_)) }
 
   admitted = sign_in.admit(edit connection, tokens) else return
+  connection.mark_idle()
   match admitted {
     :librarian => {
       connection.idle_timeout = 1h
-      answer_requests(edit connection, (client, request) => librarian.respond(edit client, request))
+      loop {
+        is_open = answer(edit connection, (client, words) => librarian.respond(edit client, words))
+        if not is_open { return }
+      }
     }
     :worker(name) => {
       // A worker may take as long as it needs. TCP keepalive notices if its machine has gone.
       connection.idle_timeout = forever
       var session = worker_session.Session.new(name)
-      answer_requests(edit connection, (client, request) => session.respond(edit client, request))
+      loop {
+        is_open = answer(edit connection, (client, words) => session.respond(edit client, words))
+        if not is_open { return }
+        session.free_parts_if_requeued(edit connection)
+      }
     }
   }
 }
 
-fn answer_requests(
+// Answers one request. Returns false if the connection has to close.
+fn answer(
   edit connection: Connection,
   respond: fn(edit Connection, [Text]) fails Refusal | error.Error | listener.EndReason,
-) {
-  loop {
-    connection.mark_idle()  // A shutdown doesn't wait for a connection that is between requests.
-    request = wire.read_words(edit connection, max_request_size)
-    respond(edit connection, request) catch e {
-      match e {
-        Refusal(refusal) => {
-          connection.send("{refusal.reply()}\n")
+) -> Bool {
+  request = wire.read_words(edit connection, max_request_size)
+  respond(edit connection, request) catch e {
+    match e {
+      Refusal(refusal) => {
+        connection.send("{refusal.reply()}\n")
 
-          // The client may be speaking another protocol, so its later lines mustn't run as
-          // commands.
-          if refusal is :unknown { return }
-        }
-        error.Error(failure) => connection.send(report_storage_failure(failure))
-        listener.EndReason(reason) => fail reason
+        // The client may be speaking another protocol, so its later lines mustn't run as commands.
+        if refusal is :unknown { return false }
       }
+      error.Error(failure) => connection.send(report_storage_failure(failure))
+      listener.EndReason(reason) => fail reason
     }
   }
+
+  connection.mark_idle()  // A shutdown doesn't wait for a connection that is between requests.
+  true
 }
 
 // Logs the failure, and returns the reply.

@@ -18,6 +18,17 @@ pub type Session { worker: Text, job: Job? = none }
 
 pub fn Session.new(worker: Str) -> Session { Session { worker } }
 
+// Waits for the worker's next request if it has sent parts, and frees them if it's requeued first.
+// A hung worker may stay connected for ever, and the next one needs that memory.
+pub fn Session.free_parts_if_requeued(edit self, edit connection: Connection) {
+  claim identical(self, old self) or last Dispatch.honors returned false
+
+  edit job = @job else return
+  if job.parts.is_empty() { return }
+  _ = connection.wait_for_input_or(dispatch.revocations, forever, () => not job.is_held())
+  if not job.is_held() { job.parts = Map() }
+}
+
 pub fn Session.respond(edit self, edit connection: Connection, request: [Text]) {
   // A refused request leaves the worker with its movement, and the parts that it has sent.
   claim if fails Refusal(_) { identical(self, old self) }
