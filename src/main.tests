@@ -1,4 +1,5 @@
 // These tests run the real main on a simulated network, disk and clock.
+import runtime
 import tasks
 import server/scenarios {
   becomes_true, checkpoint, close, count_writes_containing, listen_at, power_loss, run_command,
@@ -227,6 +228,15 @@ test "a movement that can't be saved is refused, and can be loaded later" {
     expect status().is_empty()
     set_disk_fault(:ok)
     expect load("adagio") == "OK\n"
+  })
+}
+
+test "a LOAD that's sent again says `exists`, even if the movement took the last of the room" {
+  with_server(() => {
+    expect load("adagio") == "OK\n"
+    runtime.simulate_memory_shortage(true)
+    expect load("finale").starts_with("ERR unavailable")
+    expect load("adagio").starts_with("ERR exists")
   })
 }
 
