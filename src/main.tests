@@ -240,6 +240,20 @@ test "a LOAD that's sent again says `exists`, even if the movement took the last
   })
 }
 
+test "whatever the server is short of, a name is said to exist exactly when it's listed" {
+  with_server(() => {
+    have_ann_send_parts()
+    if each(true, false) { expect send("ann", "ACK\n") == "OK\n" }
+    expect load("finale") == "OK\n"
+    if each(true, false) { runtime.simulate_memory_shortage(true) } else { set_disk_fault(:full) }
+
+    for name in ["adagio", "scherzo", "finale", "scherzo"] {
+      is_listed = status().any(line => line.starts_with("{name} "))
+      expect load(name).starts_with(if is_listed { "ERR exists" } else { "ERR unavailable" })
+    }
+  })
+}
+
 // ## Taking movements
 
 test "a worker holds one movement at a time, for as long as it needs" {
