@@ -30,7 +30,10 @@ fn load(edit connection: Connection, name: Str, instruments: [Text]) {
   // The whole block is read before anything is refused, so that no bar is taken for a command.
   lines = wire.read_block(edit connection, wire.score_limits)
   semaphore.with_permit(Loading, () => {
-    if not room.has_room(catalog.all(), instruments, lines) {
+    // A LOAD that's sent again has to learn that it was saved, however full the server is.
+    loaded = catalog.all()
+    if loaded.any(movement => movement.name == name) { fail Refusal.exists }
+    if not room.has_room(loaded, instruments, lines) {
       fail error.new(507, "there's no memory for another movement")
     }
 
