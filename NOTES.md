@@ -23,7 +23,7 @@
 - A LOAD is refused if the movement, its parts and the parts of every unfinished movement wouldn't all fit in memory, with room left to finish or download the largest. That's an estimate which errs on the high side, so a LOAD may be accepted once others are done. LOADs that arrive together take turns.
 - Movements go out in the order that they were loaded, and one that's given back or requeued keeps its place.
 - A connection holds one movement at a time, for as long as it likes. Several connections may share a token.
-- A worker that closes its sending side counts as disconnected. A machine that goes silent is noticed within a few minutes.
+- A worker that closes its sending side counts as disconnected. A machine that goes silent is noticed after about 3 minutes. If it's handed a movement meanwhile, that may take 3 more.
 - Parts count only when they're acknowledged. The next worker starts afresh, and a restart puts every held movement back in the queue.
 - A requeued worker stays connected, and finds out at its next PART or ACK. It may then TAKE again, from the back of the line.
 - The server disconnects a client that's silent for a minute before signing in or in the middle of a request, one that reads nothing of a reply for a minute, and a librarian who's idle for an hour.

@@ -18,6 +18,7 @@ pub fn handle_connection(edit connection: Connection, tokens: config.Tokens) {
   claim before librarian.respond(_, _) { sign_in.admit returned some(:librarian) }
   claim before worker_session.Session.respond(_, _, _) { sign_in.admit returned some(:worker(_)) }
 
+  wire.limit_silence(connection.socket)
   admitted = sign_in.admit(edit connection, tokens) else return
   connection.mark_idle()
   match admitted {
@@ -29,7 +30,7 @@ pub fn handle_connection(edit connection: Connection, tokens: config.Tokens) {
       }
     }
     :worker(name) => {
-      // A worker may take as long as it needs. TCP keepalive notices if its machine has gone.
+      // A worker may take as long as it needs, provided that its machine still answers.
       connection.idle_timeout = forever
       var session = worker_session.Session.new(name)
       loop {

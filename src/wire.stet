@@ -1,5 +1,7 @@
 // The protocol's framing. A request or a reply is one line of words, and some are followed by a
 // block, which is any number of lines and then END.
+import net
+import sockets { Sockets }
 import system
 import server/listener { Connection }
 
@@ -13,6 +15,16 @@ pub const derived_limits = Limits { line: 2 * score_limits.line, block: 2 * scor
 
 // Each line takes memory, even if it's empty.
 const max_block_lines = 100_000
+
+// Ends the connection if the peer's machine stops answering for this long.
+const max_silence = 3m
+
+// TCP keepalive only probes a connection that has nothing in flight. Without this, data that's sent
+// to a dead machine is sent again for a quarter of an hour.
+pub fn limit_silence(socket: net.Conn) {
+  // On a system that lacks the option, the connection still works.
+  _ = Sockets.set_option(socket, :user_timeout, :time(max_silence))
+}
 
 // Bytes that aren't UTF-8 become characters that no name may have. U+FFFD wouldn't do, since two
 // different names would then be read as one.

@@ -41,8 +41,9 @@ pub fn run(server: settings.Peer) {
 
 fn work(server: settings.Peer, token: settings.Secret) {
   socket = net.connect(server.host, server.port)
+  wire.limit_silence(socket)
 
-  // The wait for a movement has no limit. TCP keepalive notices if the server's machine has gone.
+  // The wait for a movement has no limit, provided that the server's machine still answers.
   var connection = listener.wrap_outgoing(socket.id(), forever)
   role = ask(edit connection, "AUTH {token.expose()}\n")
   if role != ["worker"] { fail Refused { reply: "OK {role.join(" ")}" } }
