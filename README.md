@@ -52,7 +52,7 @@ Lines are UTF-8, and end with LF or CR LF. A *block* is any number of lines and 
 
 - **A bar** is its signs, and then `| notes` for each instrument. The signs are any of `mark=…`, `key=…` and `meter=…`. Notes are any text without a `|`, and an instrument with none rests for the bar.
 - **A line of a part** is `PLAY signs | notes` or `REST count signs`.
-- **Limits.** A movement has up to 5,000 bars, 128 instruments, 64 KiB in a bar and 16 MiB in all. A name or a sign's value is one word of up to 64 bytes. The server keeps everything in memory, and the largest movements take 100 to 250 MB each.
+- **Limits.** A movement has up to 5,000 bars, 128 instruments, 64 KiB in a bar and 16 MiB in all. A name or a sign's value is one word of up to 64 bytes. The server keeps everything in memory, and the largest movements take 100 to 250 MB each. It keeps room to work in too, so it accepts one of those only with 400 to 800 MB in all. To set its limit, use a setting such as `STET_MEMORY=2G`.
 
 Any other reply is `ERR word explanation`. The request then changed nothing, unless the word is `unsure`.
 
@@ -72,10 +72,11 @@ Each of these is proved of the functions that do the job. None says that a reque
 - **Reading a score.** In a score that's accepted, each bar has exactly the signs on its line, and each instrument has the notes in its own cell, without the spaces around them. That a valid score is accepted is only tested.
 - **The text that a player gets.** A DOWNLOAD sends each part that was asked for once, under its own instrument's name, with one `PLAY` or `REST` line for each entry, showing its signs and its notes or count. No note or sign in a score that LOAD has read can add a line to a part, or end it early. The proof stops where the text is handed to the connection.
 - **The catalog.** A movement is marked done only with a right part for every instrument, and such parts are always accepted. No command removes a movement, changes its score or its place, or makes a done one unfinished. A command that the catalog refuses leaves it as it was.
+- **Loading.** A movement is loaded only after a check for room that was given every movement in the catalog. That LOADs take turns, and that the check's estimate is enough, is only tested.
 - **Snapshots.** Restoring a snapshot's rows in order gives back every movement's name, score and parts, in the same order, whichever of them are done. That assumes that each has an instrument, which LOAD requires. Turning the rows into bytes, and reading them back from disk, is only tested.
 - **The queue.** It grants the oldest movement that nobody holds, and always grants one if any is free. A movement keeps its place until it's retired. When a worker gives up its hold, that frees its own movement and no other. A hold that has ended is never honored again. One that's being saved can't be revoked, and stays so until its save ends, it's released or its movement is retired.
-- **A worker's requests.** One that's refused leaves the worker's accepted parts as they were, though after `unavailable` or `unsure` that's only tested. An ACK saves parts only after the queue has honored the worker's hold and marked it as being saved, and says `OK` only after the catalog has confirmed them. That no other client acts between that check and that mark is only tested.
-- **Roles.** No command runs until the library has accepted the client's token, and then only the commands of that token's role.
+- **A worker's requests.** One that's refused leaves the worker's accepted parts as they were, though after `unavailable` or `unsure` that's only tested. Between requests, they're dropped only if the queue no longer honors its hold. An ACK saves parts only after the queue has honored the worker's hold and marked it as being saved, and says `OK` only after the catalog has confirmed them. That no other client acts between that check and that mark is only tested.
+- **Roles.** No command runs until the library has accepted the client's token, and then only that role's handler runs. Which commands each handler takes is only tested.
 
 ## What's checked at run time
 - Every name and sign is one printable word, and every bar has notes for each instrument. That includes those that are read from disk.
@@ -87,8 +88,10 @@ Each of these is proved of the functions that do the job. None says that a reque
 - That workers are served in order of arrival, that a disconnect gives a movement back, and that no movement is with two workers when many act at once.
 - What a REQUEUE does during a save, or while its worker has stopped reading.
 - That confirmed movements and parts survive crashes, power failures and a full disk.
-- The time limits in NOTES.md, the limits on size, and that there's memory to finish the movements that were accepted.
+- The time limits in NOTES.md, and the limits on size.
+- That there's memory to finish, list and download every movement that was accepted, even after a restart or a REQUEUE.
+- That a machine which has gone silent is noticed. slow/silent_machine.py takes four minutes, so it's run by hand.
 - That no token reaches a reply, the log or the disk.
 
 ## What isn't checked
-- That TCP keepalive notices a machine that has gone silent, and the `busy` replies to too many connections or wrong tokens. These come from Stet's listener and the operating system.
+- The `busy` replies to too many connections or wrong tokens, which come from Stet's server library.

@@ -17,8 +17,8 @@ import ./sign_in
 import ./talk
 import ./worker
 
-// A movement is loaded only if there's room beside those in the catalog, and no other can be loaded
-// between that check and its save.
+// A movement is loaded only if there's room beside those in the catalog. One permit is held from
+// reading the catalog until the save.
 claim before catalog.load(_, _) inside semaphore.with_permit {
   last catalog.all returned loaded
     and last room.has_room(counted, _, _) returned true
