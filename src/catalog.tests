@@ -1,3 +1,4 @@
+import codec
 import ./score { Bar, Signs }
 import ./parts
 
@@ -103,4 +104,46 @@ test "a snapshot keeps any mix of done and unfinished movements" (
   }
 
   expect through_snapshot(catalog).listings() == model
+}
+
+// ## Data from before scores could be revised
+// That build wrote these bytes, having loaded the finale and the adagio, and finished the adagio.
+
+const first_log = """
+  c2eebf4666696e616c65829127c9dea102a5c04bdd83da2379a083da4141e0e062426331406245666c75746544686f726e
+  c2eebf4661646167696f829127c9dea102a5c04bdd83da2379a083da4141e0e062426331406245666c75746544686f726e
+  c2842d4661646167696f62a102a5c048d083da2379a083da4141e0e0c1a81a426331a102a5c048d083da2379a083da4141e0e0c12ad701
+  """
+
+const first_snapshot = """
+  c20e2b4666696e616c656245666c75746544686f726e
+  c14006c1ad0b82a5c04bdd83da2379a083da4141e0e06242633140
+  c20e2b4661646167696f6245666c75746544686f726e
+  c14006c1ad0b82a5c04bdd83da2379a083da4141e0e06242633140
+  c14006c06c4a
+  c14006c1501d82a5c048d083da2379a083da4141e0e0c1a81a426331
+  c14006c06c4a
+  c14006c1501d82a5c048d083da2379a083da4141e0e0c12ad701
+  """
+
+fn decode_lines<T: Bytes<bytes.Anywhere> + Owned>(text: Str) -> List<T> {
+  text.lines().map(line => {
+    encoded = codec.from_hex(line) else panic("each line is hex")
+    bytes.try_decode<T>(encoded) else panic("can't read {line}")
+  })
+}
+
+test "a log or a snapshot from before scores could be revised still opens" {
+  var catalog = Catalog {}
+  if each(true, false) {
+    for command in decode_lines<Command>(first_log) { expect catalog.execute(command) succeeds }
+  } else {
+    for row in decode_lines<SnapshotRow>(first_snapshot) { catalog.restore(row) }
+  }
+
+  score = score_of(2, [DrawnBar { signs: Signs { mark: "A" }, notes: ["c1", none, none] }])
+  expect catalog.listings() == [
+    Listing { name: "finale", score },
+    Listing { name: "adagio", score, parts: parts_of(score.value, none) },
+  ]
 }
