@@ -2,13 +2,14 @@
 // server/state_machine runs the commands one at a time, and answers once they're on disk.
 import bytes { Bytes }
 import server/state_machine
-import ./movement { Contents, Movement, Part, Piece, are_parts_of }
+import ./movement { Contents, Edition, Movement, Part, Piece, are_parts_of }
 import ./refusal { Refusal }
 import ./score { Score, Word }
 
-// The movements are in the order that they were loaded.
-pub type Catalog { movements: Map<Word, Movement> = Map() }
-  claim every name, movement in @movements { movement.name == name }
+// The movements are in the order that they were loaded. `version` rises whenever the scores change,
+// and is the serial number of the score that came in then.
+pub type Catalog { movements: Map<Word, Movement> = Map(), version: Size = 0 }
+  claim every name, movement in @movements { movement.name == name and movement.serial <= @version }
 
   // No command removes a movement, changes its score or its place, or makes a done one unfinished.
   claim every method except [restore] {
@@ -19,9 +20,11 @@ pub type Catalog { movements: Map<Word, Movement> = Map() }
     }
   }
 
-// Each movement is followed by its pieces. A row mustn't be a whole movement: the engine reads a
-// snapshot back to check it, and the server ends if there's no memory for a row.
-pub type SnapshotRow = movement(name: Word, instruments: List<Word>) | piece(Piece)
+// The version comes first, and each movement is followed by its pieces. A row mustn't be a whole
+// movement: the engine reads a snapshot back to check it, and the server ends if there's no memory
+// for a row. A snapshot from before scores could be replaced has no version or serial numbers, so
+// they're all 0.
+pub type SnapshotRow = version(Size) | movement(name: Word, instruments: List<Word>) | piece(Piece)
 pub SnapshotRow is Bytes
 
 pub Catalog is state_machine.InRows {
@@ -35,21 +38,36 @@ pub Catalog is state_machine.InRows {
     }
 
     match row {
+      :version(version) => {
+        if not @movements.is_empty() { panic("the version is a snapshot's first row") }
+        @version = version
+      }
       :movement(name, instruments) => {
         if not @movements.is_empty() { @movements.value_at(@movements.size - 1).trim_last_list() }
-        @movements[name] = Movement.new(name, Frozen.of(Score { instruments, bars: [] }))
+        @movements[name] = Movement.new(name, 0, Frozen.of(Score { instruments, bars: [] }))
       }
-      :piece(piece) => @movements.value_at(@movements.size - 1).restore(piece)
+      :piece(piece) => {
+        if piece is :serial(serial) and serial > @version {
+          panic("a score is newer than its catalog")
+        }
+
+        @movements.value_at(@movements.size - 1).restore(piece)
+      }
     }
   }
 }
 
-pub type Command = load(name: Word, score: Frozen<Score>) | finish(name: Word, parts: List<Part>)
+// `serial` says which score the parts were made from. It's none only in a log from before scores
+// could be replaced.
+pub type Command =
+  | load(name: Word, score: Frozen<Score>)
+  | finish(name: Word, parts: List<Part>, serial: Int?)
 
 // A command as the log has it.
 pub type LoggedCommand =
   | load(name: Word, score: Frozen<Score>)
   | finish(name: Word, parts: List<Part>)
+  | finish_edition(name: Word, parts: List<Part>, serial: Int)
 
 pub LoggedCommand is Bytes
 
@@ -61,7 +79,8 @@ pub Command is StandIn {
   fn stand_in(self) -> LoggedCommand {
     match self {
       :load(name, score) => :load(name, score)
-      :finish(name, parts) => :finish(name, parts)
+      :finish(name, parts, none) => :finish(name, parts)
+      :finish(name, parts, some(serial)) => :finish_edition(name, parts, serial)
     }
   }
 
@@ -70,7 +89,8 @@ pub Command is StandIn {
 
     match take value {
       :load(name, score) => :load(name, Frozen.of(copy score.value))  // A copy has no spare room.
-      :finish(name, parts) => :finish(name, trimmed(parts))
+      :finish(name, parts) => :finish(name, trimmed(parts), none)
+      :finish_edition(name, parts, serial) => :finish(name, trimmed(parts), serial)
     }
   }
 }
@@ -105,8 +125,8 @@ pub fn load(name: Word, take score: Score) {
   _ = state_machine.execute(Engine, :load(name, Frozen.of(score)))
 }
 
-pub fn finish(name: Word, take parts: List<Part>) {
-  _ = state_machine.execute(Engine, :finish(name, parts))
+pub fn finish(edition: Edition, take parts: List<Part>) {
+  _ = state_machine.execute(Engine, :finish(edition.name, parts, edition.serial))
 }
 
 // Returns the movements in the order that they were loaded, leaving out the first `count`.
@@ -125,13 +145,15 @@ fn Catalog.execute(edit self, command: Command) -> Saved {
       and if succeeds {
         @movements.get(name) is some(loaded) and loaded.score == score and not loaded.is_done()
       }
-    :finish(name, sent) => succeeds
-        == ((old @movements).get(name) is some(was) and are_parts_of(sent, was.score.value))
+    :finish(name, sent, serial) => succeeds
+        == ((old @movements).get(name) is some(was)
+          and (serial is none or serial == was.serial)
+          and are_parts_of(sent, was.score.value))
       and if succeeds { @movements.get(name) is some(done) and done.parts == sent }
   }
 
   spec named = match command {
-    :load(name, _) | :finish(name, _) => name
+    :load(name, _) | :finish(name, _, _) => name
   }
 
   claim every other: Word {
@@ -141,10 +163,12 @@ fn Catalog.execute(edit self, command: Command) -> Saved {
   match command {
     :load(name, score) => {
       if @movements.has(name) { fail Refusal.exists }
-      @movements[name] = Movement.new(name, score)
+      @version += 1
+      @movements[name] = Movement.new(name, @version, score)
     }
-    :finish(name, parts) => {
+    :finish(name, parts, serial) => {
       edit movement = @movements.get(name) else fail Refusal.missing
+      if serial is not none and serial != movement.serial { fail Refusal.requeued }
       movement.finish(parts)
     }
   }
@@ -171,6 +195,7 @@ spec fn Catalog.contents(self) -> [Contents] { @movements.values().map(each => e
 
 spec fn can_restore(restored: [Contents], row: SnapshotRow) -> Bool {
   match row {
+    :version(_) => restored.is_empty()
     :movement(name, _) => every other in restored { other.name != name }
     :piece(piece) => restored.last() is some(last) and last.can_take(piece)
   }
@@ -178,8 +203,9 @@ spec fn can_restore(restored: [Contents], row: SnapshotRow) -> Bool {
 
 spec fn with_row(restored: [Contents], row: SnapshotRow) -> [Contents] {
   match row {
+    :version(_) => restored
     :movement(name, instruments) =>
-      restored + [Contents { name, instruments, bars: [], parts: none }]
+      restored + [Contents { name, serial: 0, instruments, bars: [], parts: none }]
     :piece(piece) => {
       last = restored.last() else return restored
       restored[..restored.size - 1] + [last.with_piece(piece)]
@@ -206,6 +232,7 @@ fn Catalog.save_rows(self, save: fn(take SnapshotRow)) -> ProofOnly<List<Content
   claim if every _, each in @movements { each.parts is not some([]) } { result == @contents() }
 
   var restored: ProofOnly<List<Contents>> = proof_only([])
+  save_row(:version(@version), save, edit restored)
   for i in 0..@movements.size {
     invariant restored.size == i
     invariant every j in 0..i { restored[j].name == @movements.values()[j].name }
@@ -233,6 +260,7 @@ fn save_movement(
       + [Contents { ..whole, parts: if whole.parts is some([]) { none } else { whole.parts } }]
 
   save_row(:movement(movement.name, movement.score.instruments), save, edit restored)
+  save_row(:piece(:serial(movement.serial)), save, edit restored)
   for at, bar in movement.score.bars {
     invariant restored == old restored + [Contents { ..whole, bars: whole.bars[..at], parts: none }]
 

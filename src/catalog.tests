@@ -65,19 +65,24 @@ fn take_step(edit catalog: Catalog, edit model: List<Listing>, step: Step) {
     :finish(title, flaw) => {
       name = title.word()
       edit listing = model.first_where(listing => listing.name == name) else {
-        expect catalog.execute(:finish(name, [])) fails :missing
+        expect catalog.execute(:finish(name, [], 0)) fails :missing
         return
       }
 
       sent = parts_of(listing.score.value, flaw)
+      serial = catalog.movements[name].serial
       if flaw is none {
-        expect catalog.execute(:finish(name, sent)) succeeds
+        expect catalog.execute(:finish(name, sent, serial)) succeeds
         listing.parts = sent
       } else {
-        expect catalog.execute(:finish(name, sent)) fails :incomplete(_) | :wrong(_)
+        expect catalog.execute(:finish(name, sent, serial)) fails :incomplete(_) | :wrong(_)
       }
     }
-    :snapshot => catalog = through_snapshot(catalog)
+    :snapshot => {
+      restored = through_snapshot(catalog)
+      expect restored == catalog
+      catalog = restored
+    }
   }
 }
 
@@ -104,6 +109,16 @@ test "a snapshot keeps any mix of done and unfinished movements" (
   }
 
   expect through_snapshot(catalog).listings() == model
+}
+
+test "right parts are refused if they were made from a score with another serial number" {
+  var catalog = Catalog {}
+  score = score_of(1, [])
+  for title in Title.all { _ = catalog.execute(:load(title.word(), score)) }
+
+  serial = catalog.movements[each(Title.allegro, Title.finale).word()].serial
+  expect catalog.execute(:finish("adagio", parts_of(score.value, none), serial)) fails :requeued
+  expect not catalog.movements["adagio"].is_done()
 }
 
 // ## Data from before scores could be revised

@@ -5,6 +5,7 @@ import server/listener { Connection }
 import server/state_machine
 import server/waiters
 import ./catalog
+import ./movement { Edition }
 import ./queue { Lease, Queue, Revocation }
 import ./score { Score, Word }
 
@@ -77,7 +78,7 @@ fn Dispatcher.openings(self) -> Size {
 // However a worker's connection ends, its Hold is dropped, and that gives the movement back.
 pub unique type Hold { pub readonly lease: Lease } cleanup Dispatch.release(lease)
 
-pub data Assignment { hold: Hold, score: Frozen<Score> }
+pub data Assignment { hold: Hold, edition: Edition, score: Frozen<Score> }
 
 type Turn = assigned(Assignment) | failed(error.Error)
 
@@ -109,7 +110,7 @@ fn take_turn(worker: Str) -> Turn? {
     return none
   }
 
-  :assigned(Assignment { hold, score: movement.score })
+  :assigned(Assignment { hold, edition: movement.edition(), score: movement.score })
 }
 
 // Queues the unfinished movements, and then each new one once it's on disk. The librarian's own

@@ -7,18 +7,25 @@ import ./score { Bar, Score, Word }
 // Scores and parts are Frozen so that connections can share them with the catalog.
 pub type Part = Frozen<List<Entry>>
 
+// One of the scores that a name has had. Each that the catalog accepts gets a new serial number,
+// so work on one can't be taken for work on another, even if they have the same name and bars.
+pub data Edition { name: Word, serial: Int }
+
 pub type Movement {
   pub readonly name: Word,
+  pub readonly serial: Int,
   pub readonly score: Frozen<Score>,
   pub readonly parts: List<Part>? = none,  // in the order of the instruments, once it's done
   pub readonly text_size: Int,  // of all its bars, kept so that a LOAD needn't read every score
 }
 
-pub fn Movement.new(name: Word, score: Frozen<Score>) -> Movement {
+pub fn Movement.new(name: Word, serial: Int, score: Frozen<Score>) -> Movement {
   claim not result.is_done()
 
-  Movement { name, score, text_size: score.bars.sum(bar => bar.text_size()) }
+  Movement { name, serial, score, text_size: score.bars.sum(bar => bar.text_size()) }
 }
+
+pub fn Movement.edition(self) -> Edition { Edition { name: @name, serial: @serial } }
 
 pub fn Movement.is_done(self) -> Bool { @parts is not none }
 
@@ -32,7 +39,7 @@ pub spec fn are_parts_of(finished: [Part], score: Score) -> Bool {
 pub fn Movement.finish(edit self, finished: [Part]) {
   claim succeeds == are_parts_of(finished, (old @score).value)
   claim if succeeds { @parts == finished } else { identical(self, old self) }
-  claim @name == old @name and @score == old @score
+  claim identical(self, Movement { ..old self, parts: @parts })
 
   if finished.size != @score.instruments.size {
     fail Refusal.incomplete("it needs one part for each instrument")
@@ -58,12 +65,14 @@ pub fn check_part(part: [Entry], score: Score, player: Size) {
 
 // ## Snapshots
 
-// A snapshot has a movement's bars, and then the start and the entries of each part.
-pub type Piece = bar(Bar) | part | entry(Entry)
+// A snapshot has a movement's serial number, its bars, and then the start and the entries of each
+// part.
+pub type Piece = serial(Int) | bar(Bar) | part | entry(Entry)
 
 // All that a movement holds, as proofs see it.
 pub spec data Contents {
   name: Word,
+  serial: Int,
   instruments: List<Word>,
   bars: List<Bar>,
   parts: List<List<Entry>>?,
@@ -72,6 +81,7 @@ pub spec data Contents {
 pub spec fn Movement.contents(self) -> Contents {
   Contents {
     name: @name,
+    serial: @serial,
     instruments: @score.instruments,
     bars: @score.bars,
     parts: if @parts is some(finished) { finished.map(part => part.value) } else { none },
@@ -81,7 +91,7 @@ pub spec fn Movement.contents(self) -> Contents {
 pub spec fn Contents.can_take(self, piece: Piece) -> Bool {
   match piece {
     :bar(bar) => bar.notes.size == @instruments.size
-    :part => true
+    :serial(_) | :part => true
     :entry(_) => (@parts else []).size > 0
   }
 }
@@ -89,6 +99,7 @@ pub spec fn Contents.can_take(self, piece: Piece) -> Bool {
 pub spec fn Contents.with_piece(self, piece: Piece) -> Contents {
   finished = @parts else []
   match piece {
+    :serial(serial) => Contents { ..self, serial }
     :bar(bar) => Contents { ..self, bars: @bars + [bar] }
     :part => Contents { ..self, parts: finished + [[]] }
     :entry(entry) => {
@@ -104,6 +115,7 @@ pub fn Movement.restore(edit self, take piece: Piece) {
   claim @contents() == (old self).contents().with_piece(piece)
 
   match take piece {
+    :serial(serial) => @serial = serial
     :bar(bar) => {
       @text_size += bar.text_size()
       @score.edit_value(score => {

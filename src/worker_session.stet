@@ -81,9 +81,9 @@ fn Session.receive_part(edit self, edit connection: Connection, instrument: Str)
 // If the parts can't be saved, the worker still holds the movement, and may acknowledge again.
 fn Session.acknowledge(edit self, edit connection: Connection) {
   // Only a movement's holder saves its parts, and it can't be requeued until that save has ended.
-  claim before catalog.finish(name, _) {
+  claim before catalog.finish(edition, _) {
     last Dispatch.honors(lease) returned true
-      and lease.movement == name
+      and lease.movement == edition.name
       and Dispatch.begin_saving(lease) called
       and Dispatch.end_saving never called
   }
@@ -91,7 +91,10 @@ fn Session.acknowledge(edit self, edit connection: Connection) {
   claim after catalog.finish(_, _) failed _ { Dispatch.end_saving called }
 
   // It leaves the queue, and the worker is told OK, only once the parts are saved.
-  claim before Dispatch.retire(name) { catalog.finish(name, _) returned _ }
+  claim before Dispatch.retire(name) {
+    last catalog.finish(edition, _) returned _ and edition.name == name
+  }
+
   claim before Connection.send(_, _) { catalog.finish returned _ }
   claim if succeeds { Dispatch.retire called and @job is none }
 
@@ -108,7 +111,7 @@ fn Session.acknowledge(edit self, edit connection: Connection) {
   // Nothing has waited since the check above, so the movement is still this worker's.
   lease = job.assignment.hold.lease
   Dispatch.begin_saving(lease)
-  catalog.finish(lease.movement, parts) catch failure {
+  catalog.finish(job.assignment.edition, parts) catch failure {
     Dispatch.end_saving(lease)
     fail failure
   }
