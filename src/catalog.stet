@@ -2,7 +2,7 @@
 // server/state_machine runs the commands one at a time, and answers once they're on disk.
 import bytes { Bytes }
 import server/state_machine
-import ./movement { Contents, Edition, Movement, Part, Piece, are_parts_of }
+import ./movement { Contents, Edition, Movement, Part, Piece, Standing, are_parts_of }
 import ./refusal { Refusal }
 import ./score { Score, Word }
 
@@ -103,11 +103,14 @@ fn trimmed(take parts: List<Part>) -> List<Part> {
   parts
 }
 
-pub type Query = loaded_after(count: Size) | named(Word)
+// Every movement, in order, as it stood at one version of the catalog.
+pub data Outline { version: Size, movements: List<Standing> }
+
+pub type Query = all | named(Word) | outline_unless(version: Size?)
+pub type Found = movements(List<Movement>) | outline(Outline?)
 pub data Saved {}
 
-pub shared port Engine =
-  state_machine.Machine<Catalog, Command, Query, Saved, Refusal, List<Movement>>
+pub shared port Engine = state_machine.Machine<Catalog, Command, Query, Saved, Refusal, Found>
 
 // Opens the catalog in `folder`, and keeps it open while `serve` runs.
 pub fn run(folder: Path, serve: concurrent fn()) {
@@ -129,14 +132,22 @@ pub fn finish(edition: Edition, take parts: List<Part>) {
   _ = state_machine.execute(Engine, :finish(edition.name, parts, edition.serial))
 }
 
-// Returns the movements in the order that they were loaded, leaving out the first `count`.
-pub fn loaded_after(count: Size) -> List<Movement> {
-  state_machine.look_up(Engine, :loaded_after(count))
+// Returns the movements in the order that they were loaded.
+pub fn all() -> List<Movement> { select(:all) }
+
+pub fn find(name: Word) -> Movement? { select(:named(name)).first() }
+
+fn select(query: Query) -> List<Movement> {
+  :movements(found) = state_machine.look_up(Engine, query) else panic("it asked for movements")
+  found
 }
 
-pub fn all() -> List<Movement> { loaded_after(0) }
-
-pub fn find(name: Word) -> Movement? { state_machine.look_up(Engine, :named(name)).first() }
+// Returns none if the catalog is still at that version.
+pub fn outline_unless(version: Size?) -> Outline? {
+  :outline(found) =
+    state_machine.look_up(Engine, :outline_unless(version)) else panic("it asked for an outline")
+  found
+}
 
 fn Catalog.execute(edit self, command: Command) -> Saved {
   claim if fails { identical(self, old self) }
@@ -176,16 +187,27 @@ fn Catalog.execute(edit self, command: Command) -> Saved {
   Saved {}
 }
 
-fn Catalog.look_up(self, query: Query) -> List<Movement> {
+fn Catalog.look_up(self, query: Query) -> Found {
   claim match query {
-    :loaded_after(count) => count <= @movements.size and result == @movements.values()[count..]
-    :named(name) => result == @movements.values().filter(movement => movement.name == name)
+    :all => result is :movements(found) and found == @movements.values()
+    :named(name) => result is :movements(found)
+      and found == @movements.values().filter(movement => movement.name == name)
+    :outline_unless(seen) => result is :outline(found)
+      and (found is none) == (seen == @version)
+      and if found is some(outline) {
+        outline.version == @version
+          and outline.movements == @movements.values().map(movement => movement.standing())
+      }
   }
 
   match query {
-    :loaded_after(count) =>
-      List.filled_by(@movements.size - count, i => @movements.value_at(count + i))
-    :named(name) => if @movements.get(name) is some(movement) { [movement] } else { [] }
+    :all => :movements(@movements.values())
+    :named(name) => :movements(if @movements.get(name) is some(movement) { [movement] } else { [] })
+    :outline_unless(seen) if seen == @version => :outline(none)
+    :outline_unless(_) => {
+      movements = @movements.map((_, movement) => movement.standing())
+      :outline(Outline { version: @version, movements })
+    }
   }
 }
 

@@ -48,7 +48,8 @@ fn through_snapshot(catalog: Catalog) -> Catalog {
 data Listing { name: Word, score: Frozen<Score>, parts: List<Part>? = none }
 
 fn Catalog.listings(self) -> List<Listing> {
-  @look_up(:loaded_after(0)).map(it => Listing { name: it.name, score: it.score, parts: it.parts })
+  :movements(found) = @look_up(:all) else panic("it asked for movements")
+  found.map(it => Listing { name: it.name, score: it.score, parts: it.parts })
 }
 
 fn take_step(edit catalog: Catalog, edit model: List<Listing>, step: Step) {

@@ -4,7 +4,7 @@ import tasks
 import server/listener { Connection }
 import server/state_machine
 import server/waiters
-import ./catalog
+import ./catalog { Outline }
 import ./movement { Edition }
 import ./queue { Lease, Queue, Revocation }
 import ./score { Score, Word }
@@ -12,11 +12,12 @@ import ./score { Score, Word }
 // All the workers wait in one line.
 const line = "movements"
 
-// Woken when the librarian takes a movement back.
+// Woken when the librarian takes a movement back, or the scores change.
 pub const revocations = tasks.Notify.new()
 
 pub shared port Dispatch = Dispatcher {
-  add,
+  follow,
+  version,
   grant,
   release,
   revoke,
@@ -28,16 +29,24 @@ pub shared port Dispatch = Dispatcher {
   answer_waiter,
 }
 
-pub type Dispatcher { queue: Queue, waiting: waiters.Waiters }
+// `followed` is the version of the catalog that the queue was last made from.
+pub type Dispatcher { queue: Queue, waiting: waiters.Waiters, followed: Size? = none }
 
 pub fn new() -> Dispatcher {
   Dispatcher { queue: Queue.new(), waiting: waiters.Waiters.new() }
 }
 
-pub fn Dispatcher.add(edit self, movement: Word) {
-  @queue.add(movement)
+pub fn Dispatcher.follow(edit self, outline: Outline) {
+  // Several tasks may fetch outlines, and an older one would end the holds on newer scores.
+  if @followed is some(version) and outline.version <= version { return }
+
+  @followed = outline.version
+  @queue.follow(outline.movements)
+  revocations.wake_all()
   @waiting.wake(line, @openings())
 }
+
+pub fn Dispatcher.version(self) -> Size? { @followed }
 
 pub fn Dispatcher.grant(edit self, worker: Str) -> Hold? {
   Hold { lease: try @queue.grant(worker) }
@@ -59,11 +68,11 @@ pub fn Dispatcher.begin_saving(edit self, lease: Lease) { @queue.begin_saving(le
 
 pub fn Dispatcher.end_saving(edit self, lease: Lease) { @queue.end_saving(lease) }
 
-pub fn Dispatcher.retire(edit self, movement: Word) { @queue.retire(movement) }
+pub fn Dispatcher.retire(edit self, movement: Edition) { @queue.retire(movement) }
 
 pub fn Dispatcher.honors(self, lease: Lease) -> Bool { @queue.honors(lease) }
 
-pub fn Dispatcher.holder(self, movement: Word) -> Text? { @queue.holder(movement) }
+pub fn Dispatcher.holder(self, movement: Edition) -> Text? { @queue.holder(movement) }
 
 pub fn Dispatcher.answer_waiter(edit self, query: waiters.Query) -> waiters.Reply {
   openings = @openings()
@@ -78,7 +87,7 @@ fn Dispatcher.openings(self) -> Size {
 // However a worker's connection ends, its Hold is dropped, and that gives the movement back.
 pub unique type Hold { pub readonly lease: Lease } cleanup Dispatch.release(lease)
 
-pub data Assignment { hold: Hold, edition: Edition, score: Frozen<Score> }
+pub data Assignment { hold: Hold, score: Frozen<Score> }
 
 type Turn = assigned(Assignment) | failed(error.Error)
 
@@ -101,34 +110,33 @@ pub fn wait_for_movement(edit connection: Connection, worker: Str) -> Assignment
 
 fn take_turn(worker: Str) -> Turn? {
   hold = try Dispatch.grant(worker)
-  found = catalog.find(hold.lease.movement) catch failure { return :failed(failure) }
+  found = catalog.find(hold.lease.edition.name) catch failure { return :failed(failure) }
   movement = found else panic("a movement is queued only once it's saved, and is never removed")
 
   // Its last worker may have left without learning that its parts were saved.
   if movement.is_done() {
-    Dispatch.retire(movement.name)
+    Dispatch.retire(movement.edition())
     return none
   }
 
-  :assigned(Assignment { hold, edition: movement.edition(), score: movement.score })
+  :assigned(Assignment { hold, score: movement.score })
 }
 
-// Queues the unfinished movements, and then each new one once it's on disk. The librarian's own
-// connection can't do that, as it may end, or get no clear answer, while a movement is being saved.
+// Brings the queue up to date with all that the catalog has saved.
+pub fn catch_up() {
+  if catalog.outline_unless(Dispatch.version()) is some(outline) { Dispatch.follow(outline) }
+}
+
+// Queues the unfinished movements, and then follows each change once it's on disk. The librarian's
+// own connection can't be relied on for that, as it may end, or get no clear answer, during a save.
 pub fn follow_catalog() {
-  var seen: Size = 0
   while not tasks.is_canceled() {
     state_machine.on_change().watch(watch => {
-      movements = catalog.loaded_after(seen) catch _ {
+      catch_up() catch _ {
         _ = tasks.sleep(1s)  // The disk is failing, which the engine has logged.
         return
       }
 
-      for movement in movements {
-        if not movement.is_done() { Dispatch.add(movement.name) }
-      }
-
-      seen += movements.size
       _ = watch.wait()
     })
   }

@@ -52,7 +52,7 @@ fn send_status(edit connection: Connection) {
 
 fn progress(movement: Movement) -> Text {
   if movement.is_done() { return "done" }
-  if Dispatch.holder(movement.name) is some(worker) { "held {worker}" } else { "queued" }
+  if Dispatch.holder(movement.edition()) is some(worker) { "held {worker}" } else { "queued" }
 }
 
 fn requeue(edit connection: Connection, name: Str) {

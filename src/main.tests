@@ -476,6 +476,19 @@ test "parts that are saved after their worker was told it's unsure aren't asked 
   })
 }
 
+test "an ACK that was unsure can be repeated after the catalog has changed" {
+  with_server(() => {
+    have_ann_send_parts()
+    set_disk_fault(:error)
+    expect write_bytes("ann", "ACK\n", 5m).bytes().starts_with("ERR unsure")
+    set_disk_fault(:ok)
+    wait(1m)
+    expect load("finale") == "OK\n"
+    expect status() == ["adagio done", "finale queued"]
+    expect send("ann", "ACK\n") == "OK\n"
+  })
+}
+
 // ## Downloading
 
 test "finished parts can be downloaded together or singly, even after a restart" {

@@ -11,6 +11,9 @@ pub type Part = Frozen<List<Entry>>
 // so work on one can't be taken for work on another, even if they have the same name and bars.
 pub data Edition { name: Word, serial: Int }
 
+// All that the queue needs to know of a movement.
+pub data Standing { edition: Edition, is_done: Bool }
+
 pub type Movement {
   pub readonly name: Word,
   pub readonly serial: Int,
@@ -28,6 +31,8 @@ pub fn Movement.new(name: Word, serial: Int, score: Frozen<Score>) -> Movement {
 pub fn Movement.edition(self) -> Edition { Edition { name: @name, serial: @serial } }
 
 pub fn Movement.is_done(self) -> Bool { @parts is not none }
+
+pub fn Movement.standing(self) -> Standing { Standing { edition: @edition(), is_done: @is_done() } }
 
 // There's a right part for every instrument, and no more.
 pub spec fn are_parts_of(finished: [Part], score: Score) -> Bool {

@@ -1,25 +1,28 @@
 // The unfinished movements, and who holds each. This isn't saved, because a hold ends with its
 // connection, and so none outlives the server.
+import ./movement { Edition, Standing }
 import ./score { Word }
 
-// A worker's right to a movement. Each time that one is taken, it's under a new number.
-pub data Lease { movement: Word, worker: Text, number: Int }
+// A worker's right to one score of a movement. Each time that one is taken, it's under a new
+// number.
+pub data Lease { edition: Edition, worker: Text, number: Int }
 
 pub type Queue {
-  pub readonly movements: List<Word> = [],  // oldest first, including those that are held
+  pub readonly movements: List<Edition> = [],  // oldest first, including those that are held
   leases: Map<Word, Lease> = Map(),
   saving: Set<Lease> = Set(),
   leases_granted: Int = 0,
 }
-  claim every movement, lease in @leases {
-    lease.movement == movement and @movements.has(movement) and lease.number < @leases_granted
+  claim every name, lease in @leases {
+    lease.edition.name == name and @movements.has(lease.edition) and lease.number < @leases_granted
   }
 
-  // Until a movement is retired, it stays in the queue, and no later one gets ahead of it.
-  claim every method except [retire] { (old @movements).is_prefix_of(@movements) }
+  // Until a movement is retired, only the catalog decides whether it's in the queue, and where.
+  claim every method except [follow, retire] { @movements == old @movements }
 
-  // Only its own worker ends a hold that's being saved. These three methods are called for it.
-  claim every method except [end_saving, release, retire] {
+  // Only its own worker ends a hold that's being saved, unless its score has left the catalog. The
+  // first three methods are called for that worker.
+  claim every method except [end_saving, release, retire, follow] {
     every lease: Lease {
       if (old self).is_saving(lease) { @is_saving(lease) }
     }
@@ -38,47 +41,72 @@ pub fn Queue.new() -> Queue {
   Queue {}
 }
 
-pub fn Queue.honors(self, lease: Lease) -> Bool { @leases.get(lease.movement) == lease }
+pub fn Queue.honors(self, lease: Lease) -> Bool { @leases.get(lease.edition.name) == lease }
 
 spec fn Queue.is_saving(self, lease: Lease) -> Bool { @honors(lease) and @saving.has(lease) }
 
-pub fn Queue.holder(self, movement: Word) -> Text? {
-  claim (result is none) == not @leases.has(movement)
+fn Queue.lease_of(self, movement: Edition) -> read Lease? {
+  lease = try @leases.get(movement.name)
+  if lease.edition == movement { lease } else { none }
+}
+
+pub fn Queue.holder(self, movement: Edition) -> Text? {
+  claim (result is none) == (@leases.get(movement.name)?.edition != movement)
   claim every lease: Lease {
-    if @honors(lease) and lease.movement == movement { result == lease.worker }
+    if @honors(lease) and lease.edition == movement { result == lease.worker }
   }
 
-  @leases.get(movement)?.worker
+  @lease_of(movement)?.worker
 }
 
 pub proof fn one_holder_at_a_time(queue: Queue, a: Lease, b: Lease) {
   require queue.honors(a), queue.honors(b), a != b
-  claim a.movement != b.movement
+  claim a.edition.name != b.edition.name
 }
 
-pub fn Queue.add(edit self, movement: Word) {
-  claim identical(self, Queue { ..old self, movements: @movements })
-  claim @movements == old @movements + [movement]
+// Queues the catalog's unfinished movements in its order, and ends each hold on a score that it no
+// longer has. One that's done stays for as long as it's held, so that its worker can repeat an ACK.
+pub fn Queue.follow(edit self, catalog: [Standing]) {
+  claim @movements
+    == catalog
+      .filter(it => not it.is_done or (old self).lease_of(it.edition) is not none)
+      .map(it => it.edition)
+  claim every lease: Lease {
+    @honors(lease) == ((old self).honors(lease) and catalog.any(it => it.edition == lease.edition))
+  }
 
-  @movements.push(movement)
+  claim @saving == old @saving
+
+  var movements = List<Edition>(), leases = Map<Word, Lease>()
+  for standing in catalog {
+    held = @lease_of(standing.edition)
+    if held is some(lease) { leases[standing.edition.name] = lease }
+    if held is not none or not standing.is_done { movements.push(standing.edition) }
+  }
+
+  @movements = movements
+  @leases = leases
 }
 
 // The oldest movement that nobody holds.
-pub fn Queue.next(self) -> Word? {
-  @movements.first_where(movement => not @leases.has(movement))
+pub fn Queue.next(self) -> Edition? {
+  @movements.first_where(movement => not @leases.has(movement.name))
 }
 
 pub fn Queue.grant(edit self, worker: Str) -> Lease? {
   // A worker gets a movement whenever one is free, and never one that's held.
-  claim (result is none) == every movement in @movements { (old @leases).has(movement) }
+  claim (result is none) == every movement in @movements { (old @leases).has(movement.name) }
   claim if result is some(lease) {
-    @honors(lease) and not (old @leases).has(lease.movement) and lease.number == old @leases_granted
+    @honors(lease)
+      and not (old @leases).has(lease.edition.name)
+      and lease.number == old @leases_granted
   }
 
   // It's one in the queue, and every older one is held.
   claim if result is some(lease) {
     lease.worker == worker and any place, movement in @movements {
-      movement == lease.movement and every older in @movements[..place] { (old @leases).has(older) }
+      movement == lease.edition
+        and every older in @movements[..place] { (old @leases).has(older.name) }
     }
   }
 
@@ -88,16 +116,16 @@ pub fn Queue.grant(edit self, worker: Str) -> Lease? {
 
   claim @movements == old @movements and @saving == old @saving
 
-  lease = Lease { movement: try @next(), worker, number: @leases_granted }
+  lease = Lease { edition: try @next(), worker, number: @leases_granted }
   @leases_granted += 1
-  @leases[lease.movement] = lease
+  @leases[lease.edition.name] = lease
   lease
 }
 
 // Gives a movement back, in its old place in the queue.
 pub fn Queue.release(edit self, lease: Lease) {
   // A worker who leaves frees their own movement, and never one that has gone to someone else.
-  claim if (old self).honors(lease) { not @leases.has(lease.movement) }
+  claim if (old self).honors(lease) { not @leases.has(lease.edition.name) }
   claim every other: Lease { other == lease or @honors(other) == (old self).honors(other) }
   claim every other: Lease {
     @saving.has(other) == ((old @saving).has(other) and other != lease)
@@ -105,7 +133,7 @@ pub fn Queue.release(edit self, lease: Lease) {
 
   claim @movements == old @movements
 
-  if @honors(lease) { @leases.swap_remove(lease.movement) }
+  if @honors(lease) { @leases.swap_remove(lease.edition.name) }
   @saving.swap_remove(lease)
 }
 
@@ -140,7 +168,7 @@ pub fn Queue.revoke(edit self, movement: Word) -> Revocation {
   claim (result is :not_held) == not (old @leases).has(movement)
   claim every lease: Lease {
     @honors(lease)
-      == ((old self).honors(lease) and not (result is :revoked and lease.movement == movement))
+      == ((old self).honors(lease) and not (result is :revoked and lease.edition.name == movement))
   }
 
   claim @movements == old @movements and @saving == old @saving
@@ -151,14 +179,14 @@ pub fn Queue.revoke(edit self, movement: Word) -> Revocation {
 }
 
 // Removes a movement that's done.
-pub fn Queue.retire(edit self, movement: Word) {
+pub fn Queue.retire(edit self, movement: Edition) {
   claim @movements == (old @movements).filter(other => other != movement)
   claim every lease: Lease {
-    @honors(lease) == ((old self).honors(lease) and lease.movement != movement)
+    @honors(lease) == ((old self).honors(lease) and lease.edition != movement)
   }
 
   claim @saving == old @saving
 
   @movements.retain(other => other != movement)
-  @leases.swap_remove(movement)
+  if @lease_of(movement) is not none { @leases.swap_remove(movement.name) }
 }

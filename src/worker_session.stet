@@ -47,7 +47,7 @@ fn Session.take_movement(edit self, edit connection: Connection) {
 
   assignment = dispatch.wait_for_movement(edit connection, @worker)
   score = assignment.score
-  connection.send("OK {assignment.hold.lease.movement} {score.instruments.join(" ")}\n")
+  connection.send("OK {assignment.hold.lease.edition.name} {score.instruments.join(" ")}\n")
   connection.send("{notation.write_bars(score.bars)}END\n")
   @job = Job { assignment }
 }
@@ -83,7 +83,7 @@ fn Session.acknowledge(edit self, edit connection: Connection) {
   // Only a movement's holder saves its parts, and it can't be requeued until that save has ended.
   claim before catalog.finish(edition, _) {
     last Dispatch.honors(lease) returned true
-      and lease.movement == edition.name
+      and lease.edition == edition
       and Dispatch.begin_saving(lease) called
       and Dispatch.end_saving never called
   }
@@ -91,10 +91,7 @@ fn Session.acknowledge(edit self, edit connection: Connection) {
   claim after catalog.finish(_, _) failed _ { Dispatch.end_saving called }
 
   // It leaves the queue, and the worker is told OK, only once the parts are saved.
-  claim before Dispatch.retire(name) {
-    last catalog.finish(edition, _) returned _ and edition.name == name
-  }
-
+  claim before Dispatch.retire(edition) { catalog.finish(edition, _) returned _ }
   claim before Connection.send(_, _) { catalog.finish returned _ }
   claim if succeeds { Dispatch.retire called and @job is none }
 
@@ -111,12 +108,12 @@ fn Session.acknowledge(edit self, edit connection: Connection) {
   // Nothing has waited since the check above, so the movement is still this worker's.
   lease = job.assignment.hold.lease
   Dispatch.begin_saving(lease)
-  catalog.finish(job.assignment.edition, parts) catch failure {
+  catalog.finish(lease.edition, parts) catch failure {
     Dispatch.end_saving(lease)
     fail failure
   }
 
-  Dispatch.retire(lease.movement)
+  Dispatch.retire(lease.edition)
   @job = none
   connection.send("OK\n")
 }
