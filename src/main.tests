@@ -544,6 +544,19 @@ test "a worker whose movement was requeued may take another" {
   })
 }
 
+test "a requeued worker is told so until it takes another movement, and not after" {
+  with_server(() => {
+    expect load("adagio") == "OK\n"
+    expect join("ann") == handout("adagio")
+    expect ask("REQUEUE adagio") == "OK\n"
+    for _ in 0..2 { expect send("ann", "ACK\n") == requeued }
+
+    expect send("ann", "TAKE\n") == handout("adagio")
+    expect send("ann", "{flute_part}{horn_part}ACK\n") == "OK\nOK\nOK\n"
+    expect send("ann", "ACK\n") == "ERR not_held you don't hold a movement\n"
+  })
+}
+
 test "a movement can be requeued after its parts couldn't be saved" {
   with_server(() => {
     have_ann_send_parts()

@@ -36,7 +36,7 @@ pub fn handle_connection(edit connection: Connection, tokens: config.Tokens) {
       loop {
         is_open = answer(edit connection, (client, words) => session.respond(edit client, words))
         if not is_open { return }
-        session.free_parts_if_requeued(edit connection)
+        session.free_job_if_lost(edit connection)
       }
     }
   }

@@ -14,19 +14,26 @@ data Job { assignment: Assignment, parts: Map<Text, Part> = Map() }
 // The librarian can requeue a movement at any time, so each command has to ask.
 fn Job.is_held(self) -> Bool { Dispatch.honors(@assignment.hold.lease) }
 
-pub type Session { worker: Text, job: Job? = none }
+// `has_lost_job` is true from when a job that was taken back is freed, until the next TAKE.
+pub type Session { worker: Text, job: Job? = none, has_lost_job: Bool = false }
 
 pub fn Session.new(worker: Str) -> Session { Session { worker } }
 
-// Waits for the worker's next request if it has sent parts, and frees them if it's requeued first.
-// A hung worker may stay connected for ever, and the next one needs that memory.
-pub fn Session.free_parts_if_requeued(edit self, edit connection: Connection) {
+// Waits for the worker's next request, and frees its score and parts if it loses them first. A hung
+// worker may stay connected for ever, and others need that memory.
+pub fn Session.free_job_if_lost(edit self, edit connection: Connection) {
   claim identical(self, old self) or last Dispatch.honors returned false
 
-  edit job = @job else return
-  if job.parts.is_empty() { return }
+  job = @job else return
   _ = connection.wait_for_input_or(dispatch.revocations, forever, () => not job.is_held())
-  if not job.is_held() { job.parts = Map() }
+  if not job.is_held() {
+    @job = none
+    @has_lost_job = true
+  }
+}
+
+fn Session.why_no_job(self) -> Refusal {
+  if @has_lost_job { :requeued } else { :not_held }
 }
 
 pub fn Session.respond(edit self, edit connection: Connection, request: [Text]) {
@@ -44,6 +51,7 @@ pub fn Session.respond(edit self, edit connection: Connection, request: [Text]) 
 fn Session.take_movement(edit self, edit connection: Connection) {
   if @job is some(job) and job.is_held() { fail Refusal.holding }
   @job = none
+  @has_lost_job = false
 
   assignment = dispatch.wait_for_movement(edit connection, @worker)
   score = assignment.score
@@ -67,7 +75,7 @@ fn Session.receive_part(edit self, edit connection: Connection, instrument: Str)
   }
 
   lines = wire.read_block(edit connection, wire.derived_limits)
-  edit job = @job else fail Refusal.not_held
+  edit job = @job else fail @why_no_job()
   if not job.is_held() { fail Refusal.requeued }
 
   score = job.assignment.score
@@ -95,7 +103,7 @@ fn Session.acknowledge(edit self, edit connection: Connection) {
   claim before Connection.send(_, _) { catalog.finish returned _ }
   claim if succeeds { Dispatch.retire called and @job is none }
 
-  job = @job else fail Refusal.not_held
+  job = @job else fail @why_no_job()
   if not job.is_held() { fail Refusal.requeued }
 
   var parts = List<Part>()
