@@ -1,6 +1,8 @@
 // The movements that have been loaded, which is all that's kept through a restart.
 // server/state_machine runs the commands one at a time, and answers once they're on disk.
 import bytes { Bytes }
+import error
+import serving
 import server/state_machine
 import ./movement { Contents, Edition, Movement, Part, Piece, Standing, are_parts_of }
 import ./refusal { Refusal }
@@ -11,12 +13,15 @@ import ./score { Score, Word }
 pub type Catalog { movements: Map<Word, Movement> = Map(), version: Size = 0 }
   claim every name, movement in @movements { movement.name == name and movement.serial <= @version }
 
-  // No command removes a movement, changes its score or its place, or makes a done one unfinished.
+  // A serial number is never used again. While a movement keeps its number, it keeps its score, and
+  // if it's done it stays done.
   claim every method except [restore] {
-    (old @movements).keys().is_prefix_of(@movements.keys()) and every name, was in old @movements {
-      @movements.get(name) is some(now)
-        and now.score == was.score
-        and if was.is_done() { now.is_done() }
+    @version >= old @version and every name, now in @movements {
+      now.serial > old @version
+        or ((old @movements).get(name) is some(was)
+          and now.serial == was.serial
+          and now.score == was.score
+          and if was.is_done() { now.is_done() })
     }
   }
 
@@ -62,12 +67,14 @@ pub Catalog is state_machine.InRows {
 pub type Command =
   | load(name: Word, score: Frozen<Score>)
   | finish(name: Word, parts: List<Part>, serial: Int?)
+  | remove(name: Word)
 
 // A command as the log has it.
 pub type LoggedCommand =
   | load(name: Word, score: Frozen<Score>)
   | finish(name: Word, parts: List<Part>)
   | finish_edition(name: Word, parts: List<Part>, serial: Int)
+  | remove(name: Word)
 
 pub LoggedCommand is Bytes
 
@@ -81,6 +88,7 @@ pub Command is StandIn {
       :load(name, score) => :load(name, score)
       :finish(name, parts, none) => :finish(name, parts)
       :finish(name, parts, some(serial)) => :finish_edition(name, parts, serial)
+      :remove(name) => :remove(name)
     }
   }
 
@@ -91,6 +99,7 @@ pub Command is StandIn {
       :load(name, score) => :load(name, Frozen.of(copy score.value))  // A copy has no spare room.
       :finish(name, parts) => :finish(name, trimmed(parts), none)
       :finish_edition(name, parts, serial) => :finish(name, trimmed(parts), serial)
+      :remove(name) => :remove(name)
     }
   }
 }
@@ -118,10 +127,19 @@ pub fn run(folder: Path, serve: concurrent fn()) {
     Engine,
     folder,
     () => Catalog {},
+    state_machine.Config<Command> { may_grow: brings_a_score },
     execute: (catalog, command) => catalog.execute(command),
     look_up: (catalog, query) => catalog.look_up(query),
     serve: serve,
   )
+}
+
+// The engine refuses these when memory is short, and no others, so a full server can be emptied.
+fn brings_a_score(command: Command) -> Bool {
+  match command {
+    :load(_, _) => true
+    :finish(_, _, _) | :remove(_) => false
+  }
 }
 
 pub fn load(name: Word, take score: Score) {
@@ -129,8 +147,12 @@ pub fn load(name: Word, take score: Score) {
 }
 
 pub fn finish(edition: Edition, take parts: List<Part>) {
+  // Room was kept for these parts, so they may go past the 70% of memory where scores are refused.
+  if serving.lasts_past(78, 0) { fail error.new(507, "there's no memory for the parts") }
   _ = state_machine.execute(Engine, :finish(edition.name, parts, edition.serial))
 }
+
+pub fn remove(name: Word) { _ = state_machine.execute(Engine, :remove(name)) }
 
 // Returns the movements in the order that they were loaded.
 pub fn all() -> List<Movement> { select(:all) }
@@ -161,10 +183,18 @@ fn Catalog.execute(edit self, command: Command) -> Saved {
           and (serial is none or serial == was.serial)
           and are_parts_of(sent, was.score.value))
       and if succeeds { @movements.get(name) is some(done) and done.parts == sent }
+    :remove(name) => succeeds == (old @movements).has(name) and not @movements.has(name)
+  }
+
+  // No command changes a movement's place, and a new one goes to the back.
+  claim @movements.keys() == match command {
+    :load(name, _) if succeeds => (old @movements).keys() + [name]
+    :remove(name) => (old @movements).keys().filter(other => other != name)
+    else => (old @movements).keys()
   }
 
   spec named = match command {
-    :load(name, _) | :finish(name, _, _) => name
+    :load(name, _) | :finish(name, _, _) | :remove(name) => name
   }
 
   claim every other: Word {
@@ -178,9 +208,14 @@ fn Catalog.execute(edit self, command: Command) -> Saved {
       @movements[name] = Movement.new(name, @version, score)
     }
     :finish(name, parts, serial) => {
-      edit movement = @movements.get(name) else fail Refusal.missing
+      edit movement = @movements.get(name) else fail Refusal.requeued
       if serial is not none and serial != movement.serial { fail Refusal.requeued }
       movement.finish(parts)
+    }
+    :remove(name) => {
+      if not @movements.has(name) { fail Refusal.missing }
+      @version += 1
+      @movements.retain((other, _) => other != name)
     }
   }
 

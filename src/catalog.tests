@@ -8,7 +8,7 @@ type Title = allegro | adagio | finale
 type Ensemble = Int where 1 <= it <= 3
 data DrawnBar { signs: Signs?, notes: [Text?; 3] }
 
-type Step = load(Title, Ensemble, List<DrawnBar>) | finish(Title, Flaw?) | snapshot
+type Step = load(Title, Ensemble, List<DrawnBar>) | finish(Title, Flaw?) | remove(Title) | snapshot
 type Flaw = missing_part | extra_part | extra_bar
 
 fn Title.word(self) -> Word { Word.of(@name) else panic("a title is one word") }
@@ -66,7 +66,7 @@ fn take_step(edit catalog: Catalog, edit model: List<Listing>, step: Step) {
     :finish(title, flaw) => {
       name = title.word()
       edit listing = model.first_where(listing => listing.name == name) else {
-        expect catalog.execute(:finish(name, [], 0)) fails :missing
+        expect catalog.execute(:finish(name, [], 0)) fails :requeued
         return
       }
 
@@ -77,6 +77,15 @@ fn take_step(edit catalog: Catalog, edit model: List<Listing>, step: Step) {
         listing.parts = sent
       } else {
         expect catalog.execute(:finish(name, sent, serial)) fails :incomplete(_) | :wrong(_)
+      }
+    }
+    :remove(title) => {
+      name = title.word()
+      if model.find_where(listing => listing.name == name) is some(place) {
+        expect catalog.execute(:remove(name)) succeeds
+        model.remove(place)
+      } else {
+        expect catalog.execute(:remove(name)) fails :missing
       }
     }
     :snapshot => {
@@ -120,6 +129,18 @@ test "right parts are refused if they were made from a score with another serial
   serial = catalog.movements[each(Title.allegro, Title.finale).word()].serial
   expect catalog.execute(:finish("adagio", parts_of(score.value, none), serial)) fails :requeued
   expect not catalog.movements["adagio"].is_done()
+}
+
+test "a name that's loaded again doesn't get its old serial number, even after a snapshot" {
+  var catalog = Catalog {}
+  score = score_of(1, [])
+  _ = catalog.execute(:load("adagio", score))
+  serial = catalog.movements["adagio"].serial
+  _ = catalog.execute(:remove("adagio"))
+  if each(true, false) { catalog = through_snapshot(catalog) }
+
+  _ = catalog.execute(:load("adagio", score))
+  expect catalog.execute(:finish("adagio", parts_of(score.value, none), serial)) fails :requeued
 }
 
 // ## Data from before scores could be revised

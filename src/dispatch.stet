@@ -5,7 +5,7 @@ import server/listener { Connection }
 import server/state_machine
 import server/waiters
 import ./catalog { Outline }
-import ./movement { Edition }
+import ./movement { Edition, Movement }
 import ./queue { Lease, Queue, Revocation }
 import ./score { Score, Word }
 
@@ -110,8 +110,8 @@ pub fn wait_for_movement(edit connection: Connection, worker: Str) -> Assignment
 
 fn take_turn(worker: Str) -> Turn? {
   hold = try Dispatch.grant(worker)
-  found = catalog.find(hold.lease.edition.name) catch failure { return :failed(failure) }
-  movement = found else panic("a movement is queued only once it's saved, and is never removed")
+  found = find_or_catch_up(hold.lease.edition) catch failure { return :failed(failure) }
+  movement = try found
 
   // Its last worker may have left without learning that its parts were saved.
   if movement.is_done() {
@@ -120,6 +120,14 @@ fn take_turn(worker: Str) -> Turn? {
   }
 
   :assigned(Assignment { hold, score: movement.score })
+}
+
+// Returns none if the score has left the catalog since the queue was made.
+fn find_or_catch_up(edition: Edition) -> Movement? {
+  found = catalog.find(edition.name)
+  if found is some(movement) and movement.edition() == edition { return found }
+  catch_up()
+  none
 }
 
 // Brings the queue up to date with all that the catalog has saved.

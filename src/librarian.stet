@@ -18,6 +18,7 @@ pub shared port Loading = semaphore.Semaphore
 pub fn respond(edit connection: Connection, request: [Text]) {
   match request {
     ["LOAD", name, ..] => load(edit connection, name, request[2..])
+    ["REMOVE", name] => remove(edit connection, name)
     ["STATUS"] => send_status(edit connection)
     ["REQUEUE", name] => requeue(edit connection, name)
     ["DOWNLOAD", name] => download(edit connection, name, none)
@@ -43,6 +44,20 @@ fn load(edit connection: Connection, name: Str, instruments: [Text]) {
   }
 
   connection.send("OK\n")
+}
+
+// This doesn't take a turn with the LOADs, or check for room.
+fn remove(edit connection: Connection, name: Str) {
+  catalog.remove(find(name).name)
+  confirm_change(edit connection, "OK\n")
+}
+
+// By the time of this reply, a worker who had the old score has lost it.
+fn confirm_change(edit connection: Connection, reply: Str) {
+  // The change is saved, so it mustn't be reported as a failure. The queue will follow when it can,
+  // and the catalog refuses parts for the old score meanwhile.
+  dispatch.catch_up() catch _ {}
+  connection.send(reply)
 }
 
 fn send_status(edit connection: Connection) {

@@ -102,7 +102,13 @@ test "a client without a token is turned away" {
 test "a worker can't use the librarian's commands" {
   with_server(() => {
     sign_in_worker("ann")
-    request = each("STATUS", "REQUEUE adagio", "DOWNLOAD adagio", "LOAD adagio flute\n| c1\nEND")
+    request = each(
+      "STATUS",
+      "REQUEUE adagio",
+      "DOWNLOAD adagio",
+      "LOAD adagio flute\n| c1\nEND",
+      "REMOVE adagio",
+    )
     expect send("ann", "{request}\n") == "ERR unknown that isn't one of your commands\n"
     expect status().is_empty()
   })
@@ -659,6 +665,94 @@ test "when an ACK and a REQUEUE cross, exactly one succeeds" {
       expect replies == (requeued, "OK\n")
       expect receive("bo") == handout("adagio")
     }
+  })
+}
+
+// ## Removing
+
+const missing = "ERR missing there's no such movement\n"
+
+test "a movement is removed in any state, and its name then goes to the back of the queue" {
+  with_server(() => {
+    have_ann_send_parts()
+    for name in ["scherzo", "finale"] { expect load(name) == "OK\n" }
+    state = each("queued", "held ann", "done")
+    if state == "queued" { close("ann") }
+    if state == "done" { expect send("ann", "ACK\n") == "OK\n" }
+    expect status().first() == "adagio {state}"
+
+    expect ask("REMOVE adagio") == "OK\n"
+    for command in ["REMOVE", "DOWNLOAD", "REQUEUE"] { expect ask("{command} adagio") == missing }
+    expect load("adagio") == "OK\n"
+    expect status() == ["scherzo queued", "finale queued", "adagio queued"]
+    expect ["bo", "cy", "di"].map(join) == ["scherzo", "finale", "adagio"].map(handout)
+  })
+}
+
+test "work on a removed movement can't finish one that's loaded with the same name and bars" {
+  with_server(() => {
+    have_ann_send_parts()
+    expect ask("REMOVE adagio\nLOAD adagio flute horn\n{bars}END") == "OK\nOK\n"
+    expect send("ann", "{horn_part}ACK\n") == requeued.repeat(2)
+    expect status() == ["adagio queued"]
+    expect send("ann", "TAKE\n") == handout("adagio")
+  })
+}
+
+test "a REMOVE leaves another movement's worker its hold and its parts" {
+  with_server(() => {
+    have_ann_send_parts()
+    expect load("finale") == "OK\n"
+    expect ask("REMOVE finale") == "OK\n"
+    expect send("ann", "ACK\n") == "OK\n"
+  })
+}
+
+test "a server that's too short of memory for a LOAD or an ACK still removes a movement" {
+  with_server(() => {
+    have_ann_send_parts()
+    runtime.simulate_memory_shortage(true)
+    expect load("finale").starts_with("ERR unavailable")
+    expect send("ann", "ACK\n").starts_with("ERR unavailable")
+    expect ask("REMOVE adagio") == "OK\n"
+    expect status().is_empty()
+  })
+}
+
+test "a removal that can't be saved leaves the worker its movement" {
+  with_server(() => {
+    have_ann_send_parts()
+    set_disk_fault(:full)
+    expect ask("REMOVE adagio").starts_with("ERR unavailable")
+    expect ask("REMOVE finale") == missing
+    set_disk_fault(:ok)
+    wait(5s)
+    expect send("ann", "ACK\n") == "OK\n"
+  })
+}
+
+test "a worker who asks while a removal is being saved gets the next movement" {
+  with_server(() => {
+    for name in ["adagio", "finale"] { expect load(name) == "OK\n" }
+    sign_in_librarian("desk")
+    sign_in_worker("ann")
+    set_disk_fault(:slow(2s))
+    begin("desk", "REMOVE adagio\n")
+    begin("ann", "TAKE\n")
+    expect ["desk", "ann"].map(await_reply) == ["OK\n", handout("finale")]
+  })
+}
+
+test "whatever fails, a confirmed removal is kept, and a removed movement reaches no worker" {
+  with_server(() => {
+    expect load("adagio") == "OK\n"
+    reply = simulate(() => ask("REMOVE adagio"))
+    wait(5s)
+
+    is_removed = status().is_empty()
+    if reply == "OK\n" { expect is_removed }
+    if reply.starts_with("ERR unavailable") { expect not is_removed }
+    expect join("ann") == if is_removed { "" } else { handout("adagio") }
   })
 }
 

@@ -1,5 +1,5 @@
-// Whether there's room in memory for another movement. Movements can't be removed, so one that took
-// the room that an earlier one needs would leave that unfinished, or out of reach, for good.
+// Whether there's room in memory for another movement. One that took the room that an earlier one
+// needs would leave that unfinished, or out of reach, until something was removed.
 //
 // These are estimates that err on the high side, and test/drawn_memory.py tries them.
 import server/config

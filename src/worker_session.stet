@@ -11,7 +11,7 @@ import ./wire
 // The parts stay here until the worker acknowledges, so one who leaves has saved none of them.
 data Job { assignment: Assignment, parts: Map<Text, Part> = Map() }
 
-// The librarian can requeue a movement at any time, so each command has to ask.
+// The librarian can take a movement back at any time, so each command has to ask.
 fn Job.is_held(self) -> Bool { Dispatch.honors(@assignment.hold.lease) }
 
 // `has_lost_job` is true from when a job that was taken back is freed, until the next TAKE.
@@ -118,6 +118,9 @@ fn Session.acknowledge(edit self, edit connection: Connection) {
   Dispatch.begin_saving(lease)
   catalog.finish(lease.edition, parts) catch failure {
     Dispatch.end_saving(lease)
+
+    // The worker may TAKE as soon as it's told, so its hold has to have ended by then.
+    if failure is Refusal(:requeued) { dispatch.catch_up() }
     fail failure
   }
 
