@@ -8,6 +8,7 @@
 //     PLAY mark=A | c4 d4 e4
 //     REST 24 meter=2/2
 import unicode
+import ./errata { Erratum, Span }
 import ./parts { Entry, RestLength }
 import ./refusal { Refusal }
 import ./score { Bar, Score, Signs, Word, max_word_size }
@@ -178,6 +179,18 @@ pub fn write_entry(entry: Entry) -> Text {
     :play(notes) => "PLAY{signs} | {notes}"
     :rest(bars) => "REST {bars}{signs}"
   }
+}
+
+pub fn write_erratum(erratum: Erratum) -> Text {
+  match erratum.change {
+    :added => "{erratum.instrument} added"
+    :removed => "{erratum.instrument} removed"
+    :bars(spans) => "{erratum.instrument}{spans.map(span => " {write_span(span)}").join("")}"
+  }
+}
+
+fn write_span(span: Span) -> Text {
+  if span.first == span.last { "{span.first}" } else { "{span.first}-{span.last}" }
 }
 
 fn sign_words(signs: Signs) -> List<Text> {
