@@ -13,14 +13,15 @@ import ./score { Score, Word }
 pub type Catalog { movements: Map<Word, Movement> = Map(), version: Size = 0 }
   claim every name, movement in @movements { movement.name == name and movement.serial <= @version }
 
-  // A serial number is never used again. While a movement keeps its number, it keeps its score, and
-  // if it's done it stays done.
+  // A serial number is never used again. While a movement keeps its number, it keeps its score and
+  // its errata, and if it's done it stays done.
   claim every method except [restore] {
     @version >= old @version and every name, now in @movements {
       now.serial > old @version
         or ((old @movements).get(name) is some(was)
           and now.serial == was.serial
           and now.score == was.score
+          and now.history == was.history
           and if was.is_done() { now.is_done() })
     }
   }
@@ -67,6 +68,7 @@ pub Catalog is state_machine.InRows {
 pub type Command =
   | load(name: Word, score: Frozen<Score>)
   | finish(name: Word, parts: List<Part>, serial: Int?)
+  | revise(name: Word, score: Frozen<Score>)
   | remove(name: Word)
 
 // A command as the log has it.
@@ -74,6 +76,7 @@ pub type LoggedCommand =
   | load(name: Word, score: Frozen<Score>)
   | finish(name: Word, parts: List<Part>)
   | finish_edition(name: Word, parts: List<Part>, serial: Int)
+  | revise(name: Word, score: Frozen<Score>)
   | remove(name: Word)
 
 pub LoggedCommand is Bytes
@@ -88,6 +91,7 @@ pub Command is StandIn {
       :load(name, score) => :load(name, score)
       :finish(name, parts, none) => :finish(name, parts)
       :finish(name, parts, some(serial)) => :finish_edition(name, parts, serial)
+      :revise(name, score) => :revise(name, score)
       :remove(name) => :remove(name)
     }
   }
@@ -99,6 +103,7 @@ pub Command is StandIn {
       :load(name, score) => :load(name, Frozen.of(copy score.value))  // A copy has no spare room.
       :finish(name, parts) => :finish(name, trimmed(parts), none)
       :finish_edition(name, parts, serial) => :finish(name, trimmed(parts), serial)
+      :revise(name, score) => :revise(name, Frozen.of(copy score.value))
       :remove(name) => :remove(name)
     }
   }
@@ -117,7 +122,9 @@ pub data Outline { version: Size, movements: List<Standing> }
 
 pub type Query = all | named(Word) | outline_unless(version: Size?)
 pub type Found = movements(List<Movement>) | outline(Outline?)
-pub data Saved {}
+
+// `revision` is given only for a REVISE.
+pub data Saved { revision: Int? = none }
 
 pub shared port Engine = state_machine.Machine<Catalog, Command, Query, Saved, Refusal, Found>
 
@@ -137,7 +144,7 @@ pub fn run(folder: Path, serve: concurrent fn()) {
 // The engine refuses these when memory is short, and no others, so a full server can be emptied.
 fn brings_a_score(command: Command) -> Bool {
   match command {
-    :load(_, _) => true
+    :load(_, _) | :revise(_, _) => true
     :finish(_, _, _) | :remove(_) => false
   }
 }
@@ -150,6 +157,12 @@ pub fn finish(edition: Edition, take parts: List<Part>) {
   // Room was kept for these parts, so they may go past the 70% of memory where scores are refused.
   if serving.lasts_past(78, 0) { fail error.new(507, "there's no memory for the parts") }
   _ = state_machine.execute(Engine, :finish(edition.name, parts, edition.serial))
+}
+
+// Returns the movement's revision number.
+pub fn revise(name: Word, take score: Score) -> Int {
+  saved = state_machine.execute(Engine, :revise(name, Frozen.of(score)))
+  saved.revision else panic("it asked for a revision")
 }
 
 pub fn remove(name: Word) { _ = state_machine.execute(Engine, :remove(name)) }
@@ -183,6 +196,17 @@ fn Catalog.execute(edit self, command: Command) -> Saved {
           and (serial is none or serial == was.serial)
           and are_parts_of(sent, was.score.value))
       and if succeeds { @movements.get(name) is some(done) and done.parts == sent }
+    :revise(name, score) => succeeds == (old @movements).has(name)
+      and if succeeds {
+        (old @movements).get(name) is some(was)
+          and @movements.get(name) is some(now)
+          and result.revision == now.revision()
+          and if was.score == score {
+            identical(self, old self)
+          } else {
+            now.score == score and not now.is_done() and now.revision() == was.revision() + 1
+          }
+      }
     :remove(name) => succeeds == (old @movements).has(name) and not @movements.has(name)
   }
 
@@ -194,7 +218,7 @@ fn Catalog.execute(edit self, command: Command) -> Saved {
   }
 
   spec named = match command {
-    :load(name, _) | :finish(name, _, _) | :remove(name) => name
+    :load(name, _) | :finish(name, _, _) | :revise(name, _) | :remove(name) => name
   }
 
   claim every other: Word {
@@ -211,6 +235,15 @@ fn Catalog.execute(edit self, command: Command) -> Saved {
       edit movement = @movements.get(name) else fail Refusal.requeued
       if serial is not none and serial != movement.serial { fail Refusal.requeued }
       movement.finish(parts)
+    }
+    :revise(name, score) => {
+      edit movement = @movements.get(name) else fail Refusal.missing
+      if movement.score != score {
+        @version += 1
+        movement.revise(@version, score)
+      }
+
+      return Saved { revision: movement.revision() }
     }
     :remove(name) => {
       if not @movements.has(name) { fail Refusal.missing }
@@ -262,7 +295,7 @@ spec fn with_row(restored: [Contents], row: SnapshotRow) -> [Contents] {
   match row {
     :version(_) => restored
     :movement(name, instruments) =>
-      restored + [Contents { name, serial: 0, instruments, bars: [], parts: none }]
+      restored + [Contents { name, serial: 0, history: [], instruments, bars: [], parts: none }]
     :piece(piece) => {
       last = restored.last() else return restored
       restored[..restored.size - 1] + [last.with_piece(piece)]
@@ -318,6 +351,13 @@ fn save_movement(
 
   save_row(:movement(movement.name, movement.score.instruments), save, edit restored)
   save_row(:piece(:serial(movement.serial)), save, edit restored)
+  for at, changes in movement.history.value {
+    invariant restored
+      == old restored + [Contents { ..whole, history: whole.history[..at], bars: [], parts: none }]
+
+    save_row(:piece(:errata(changes.value)), save, edit restored)
+  }
+
   for at, bar in movement.score.bars {
     invariant restored == old restored + [Contents { ..whole, bars: whole.bars[..at], parts: none }]
 

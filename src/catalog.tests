@@ -1,5 +1,7 @@
 import codec
 import ./score { Bar, Signs }
+import ./errata
+import ./movement { Errata }
 import ./parts
 
 // With only three, steps often name the same movement.
@@ -8,7 +10,13 @@ type Title = allegro | adagio | finale
 type Ensemble = Int where 1 <= it <= 3
 data DrawnBar { signs: Signs?, notes: [Text?; 3] }
 
-type Step = load(Title, Ensemble, List<DrawnBar>) | finish(Title, Flaw?) | remove(Title) | snapshot
+type Step =
+  | load(Title, Ensemble, List<DrawnBar>)
+  | finish(Title, Flaw?)
+  | revise(Title, Ensemble, List<DrawnBar>)
+  | remove(Title)
+  | snapshot
+
 type Flaw = missing_part | extra_part | extra_bar
 
 fn Title.word(self) -> Word { Word.of(@name) else panic("a title is one word") }
@@ -45,11 +53,21 @@ fn through_snapshot(catalog: Catalog) -> Catalog {
   restored
 }
 
-data Listing { name: Word, score: Frozen<Score>, parts: List<Part>? = none }
+data Listing {
+  name: Word,
+  score: Frozen<Score>,
+  parts: List<Part>? = none,
+  history: List<Errata> = [],
+}
 
 fn Catalog.listings(self) -> List<Listing> {
   :movements(found) = @look_up(:all) else panic("it asked for movements")
-  found.map(it => Listing { name: it.name, score: it.score, parts: it.parts })
+  found.map(it => Listing {
+    name: it.name,
+    score: it.score,
+    parts: it.parts,
+    history: it.history.value,
+  })
 }
 
 fn take_step(edit catalog: Catalog, edit model: List<Listing>, step: Step) {
@@ -78,6 +96,21 @@ fn take_step(edit catalog: Catalog, edit model: List<Listing>, step: Step) {
       } else {
         expect catalog.execute(:finish(name, sent, serial)) fails :incomplete(_) | :wrong(_)
       }
+    }
+    :revise(title, players, bars) => {
+      (name, score) = (title.word(), score_of(players, bars))
+      edit listing = model.first_where(listing => listing.name == name) else {
+        expect catalog.execute(:revise(name, score)) fails :missing
+        return
+      }
+
+      if score != listing.score {
+        listing.history.push(Frozen.of(errata.compare(listing.score.value, score.value)))
+        listing.score = score
+        listing.parts = none
+      }
+
+      expect catalog.execute(:revise(name, score)).revision == listing.history.size + 1
     }
     :remove(title) => {
       name = title.word()
@@ -183,4 +216,12 @@ test "a log or a snapshot from before scores could be revised still opens" {
     Listing { name: "finale", score },
     Listing { name: "adagio", score, parts: parts_of(score.value, none) },
   ]
+
+  serial = catalog.movements["finale"].serial
+  for players in [1, 2] {
+    _ = catalog.execute(:revise("finale", score_of(players, [])))
+  }
+
+  expect catalog.execute(:revise("finale", score)).revision == 4
+  expect catalog.execute(:finish("finale", parts_of(score.value, none), serial)) fails :requeued
 }

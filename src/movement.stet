@@ -1,4 +1,5 @@
 // A movement in the catalog. It can only be finished with a right part for every instrument.
+import ./errata { Erratum }
 import ./notation
 import ./parts { Entry }
 import ./refusal { Refusal }
@@ -6,6 +7,9 @@ import ./score { Bar, Score, Word }
 
 // Scores and parts are Frozen so that connections can share them with the catalog.
 pub type Part = Frozen<List<Entry>>
+
+// What one revision changed. It's Frozen so that adding a revision never copies the earlier ones.
+pub type Errata = Frozen<List<Erratum>>
 
 // One of the scores that a name has had. Each that the catalog accepts gets a new serial number,
 // so work on one can't be taken for work on another, even if they have the same name and bars.
@@ -20,12 +24,24 @@ pub type Movement {
   pub readonly score: Frozen<Score>,
   pub readonly parts: List<Part>? = none,  // in the order of the instruments, once it's done
   pub readonly text_size: Int,  // of all its bars, kept so that a LOAD needn't read every score
+  pub readonly history: Frozen<List<Errata>>,  // for each revision from the second
 }
 
 pub fn Movement.new(name: Word, serial: Int, score: Frozen<Score>) -> Movement {
-  claim not result.is_done()
+  claim not result.is_done() and result.revision() == 1
 
-  Movement { name, serial, score, text_size: score.bars.sum(bar => bar.text_size()) }
+  text_size = score.bars.sum(bar => bar.text_size())
+  Movement { name, serial, score, text_size, history: Frozen.of(List<Errata>()) }
+}
+
+pub fn Movement.revision(self) -> Int { @history.value.size + 1 }
+
+pub fn Movement.revise(edit self, serial: Int, score: Frozen<Score>) {
+  claim @name == old @name and @serial == serial and @score == score and not @is_done()
+
+  changes = Frozen.of(errata.compare(@score.value, score.value))
+  @history.edit_value(history => history.push(changes))
+  self = Movement { ..Movement.new(@name, serial, score), history: @history }
 }
 
 pub fn Movement.edition(self) -> Edition { Edition { name: @name, serial: @serial } }
@@ -70,14 +86,15 @@ pub fn check_part(part: [Entry], score: Score, player: Size) {
 
 // ## Snapshots
 
-// A snapshot has a movement's serial number, its bars, and then the start and the entries of each
-// part.
-pub type Piece = serial(Int) | bar(Bar) | part | entry(Entry)
+// A snapshot has a movement's serial number, each revision's errata, its bars, and then the start
+// and the entries of each part.
+pub type Piece = serial(Int) | errata(List<Erratum>) | bar(Bar) | part | entry(Entry)
 
 // All that a movement holds, as proofs see it.
 pub spec data Contents {
   name: Word,
   serial: Int,
+  history: List<List<Erratum>>,
   instruments: List<Word>,
   bars: List<Bar>,
   parts: List<List<Entry>>?,
@@ -87,6 +104,7 @@ pub spec fn Movement.contents(self) -> Contents {
   Contents {
     name: @name,
     serial: @serial,
+    history: @history.value.map(changes => changes.value),
     instruments: @score.instruments,
     bars: @score.bars,
     parts: if @parts is some(finished) { finished.map(part => part.value) } else { none },
@@ -96,7 +114,7 @@ pub spec fn Movement.contents(self) -> Contents {
 pub spec fn Contents.can_take(self, piece: Piece) -> Bool {
   match piece {
     :bar(bar) => bar.notes.size == @instruments.size
-    :serial(_) | :part => true
+    :serial(_) | :errata(_) | :part => true
     :entry(_) => (@parts else []).size > 0
   }
 }
@@ -105,6 +123,7 @@ pub spec fn Contents.with_piece(self, piece: Piece) -> Contents {
   finished = @parts else []
   match piece {
     :serial(serial) => Contents { ..self, serial }
+    :errata(changes) => Contents { ..self, history: @history + [changes] }
     :bar(bar) => Contents { ..self, bars: @bars + [bar] }
     :part => Contents { ..self, parts: finished + [[]] }
     :entry(entry) => {
@@ -121,6 +140,7 @@ pub fn Movement.restore(edit self, take piece: Piece) {
 
   match take piece {
     :serial(serial) => @serial = serial
+    :errata(changes) => @history.edit_value(history => history.push(Frozen.of(changes)))
     :bar(bar) => {
       @text_size += bar.text_size()
       @score.edit_value(score => {
