@@ -12,12 +12,13 @@ import ./room
 import ./score { Word }
 import ./wire
 
-// LOADs take turns, so that each one's check for room counts all those before it.
+// LOADs and REVISEs take turns, so that each one's check for room counts all those before it.
 pub shared port Loading = semaphore.Semaphore
 
 pub fn respond(edit connection: Connection, request: [Text]) {
   match request {
     ["LOAD", name, ..] => load(edit connection, name, request[2..])
+    ["REVISE", name, ..] => revise(edit connection, name, request[2..])
     ["REMOVE", name] => remove(edit connection, name)
     ["STATUS"] => send_status(edit connection)
     ["REQUEUE", name] => requeue(edit connection, name)
@@ -34,10 +35,7 @@ fn load(edit connection: Connection, name: Str, instruments: [Text]) {
     // A LOAD that's sent again has to learn that it was saved, however full the server is.
     loaded = catalog.all()
     if loaded.any(movement => movement.name == name) { fail Refusal.exists }
-    if not room.has_room(loaded, instruments, lines) {
-      fail error.new(507, "there's no memory for another movement")
-    }
-
+    check_room(loaded, name, instruments, lines)
     catalog.load(notation.parse_word(name), notation.parse_score(instruments, lines))
   }) catch tasks.CancelReason(_) {
     fail EndReason.draining
@@ -46,7 +44,31 @@ fn load(edit connection: Connection, name: Str, instruments: [Text]) {
   connection.send("OK\n")
 }
 
-// This doesn't take a turn with the LOADs, or check for room.
+fn revise(edit connection: Connection, name: Str, instruments: [Text]) {
+  lines = wire.read_block(edit connection, wire.score_limits)
+  title = notation.parse_word(name)
+  revision = semaphore.with_permit(Loading, () => {
+    loaded = catalog.all()
+    present = loaded.first_where(movement => movement.name == title) else fail Refusal.missing
+
+    // A REVISE that's sent again has to learn that it was saved, however full the server is.
+    if notation.reads_as(instruments, lines, present.score.value) { return present.revision() }
+    check_room(loaded, title, instruments, lines)
+    catalog.revise(title, notation.parse_score(instruments, lines))
+  }) catch tasks.CancelReason(_) {
+    fail EndReason.draining
+  }
+
+  confirm_change(edit connection, "OK {revision}\n")
+}
+
+fn check_room(loaded: [Movement], name: Str, instruments: [Text], lines: [List<u8>]) {
+  if not room.has_room(loaded, name, instruments, lines) {
+    fail error.new(507, "there's no memory for another score")
+  }
+}
+
+// This needs no room, so it doesn't wait for a turn.
 fn remove(edit connection: Connection, name: Str) {
   catalog.remove(find(name).name)
   confirm_change(edit connection, "OK\n")
@@ -61,8 +83,13 @@ fn confirm_change(edit connection: Connection, reply: Str) {
 }
 
 fn send_status(edit connection: Connection) {
-  lines = catalog.all().map(movement => "{movement.name} {progress(movement)}\n")
+  lines = catalog.all().map(status_line)
   connection.send("OK\n{lines.join("")}END\n")
+}
+
+fn status_line(movement: Movement) -> Text {
+  revision = if movement.revision() == 1 { "" } else { " rev={movement.revision()}" }
+  "{movement.name} {progress(movement)}{revision}\n"
 }
 
 fn progress(movement: Movement) -> Text {

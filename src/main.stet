@@ -21,7 +21,14 @@ import ./worker
 // reading the catalog until the save.
 claim before catalog.load(_, _) inside semaphore.with_permit {
   last catalog.all returned loaded
-    and last room.has_room(counted, _, _) returned true
+    and last room.has_room(counted, _, _, _) returned true
+    and identical(counted, loaded)
+}
+
+// So is a revision.
+claim before catalog.revise(_, _) inside semaphore.with_permit {
+  last catalog.all returned loaded
+    and last room.has_room(counted, _, _, _) returned true
     and identical(counted, loaded)
 }
 

@@ -107,6 +107,7 @@ test "a worker can't use the librarian's commands" {
       "REQUEUE adagio",
       "DOWNLOAD adagio",
       "LOAD adagio flute\n| c1\nEND",
+      "REVISE adagio flute\n| c1\nEND",
       "REMOVE adagio",
     )
     expect send("ann", "{request}\n") == "ERR unknown that isn't one of your commands\n"
@@ -753,6 +754,92 @@ test "whatever fails, a confirmed removal is kept, and a removed movement reache
     if reply == "OK\n" { expect is_removed }
     if reply.starts_with("ERR unavailable") { expect not is_removed }
     expect join("ann") == if is_removed { "" } else { handout("adagio") }
+  })
+}
+
+// ## Revising
+
+// The horn has a note in bar 2, so the flute's part is as it was.
+const new_bars = bars.replace("| d1 |", "| d1 | c1")
+
+const new_horn_part =
+  horn_part.replace("REST 3 key=C meter=4/4", "REST 1 key=C meter=4/4\nPLAY | c1\nREST 1")
+
+const all_new_parts = "OK\n{(flute_part + new_horn_part).replace("END\n", "")}END\n"
+
+const not_done = "ERR not_done the movement's parts aren't finished\n"
+
+fn revision_of(name: Str) -> Text { "REVISE {name} flute horn\n{new_bars}END" }
+
+fn revise(name: Str) -> Text { ask(revision_of(name)) }
+
+fn new_handout(movement: Str) -> Text { "OK {movement} flute horn\n{new_bars}END\n" }
+
+test "a revised movement is queued again in its old place, whatever its state" {
+  with_server(() => {
+    have_ann_send_parts()
+    expect load("finale") == "OK\n"
+    state = each("queued", "held ann", "done")
+    if state == "queued" { close("ann") }
+    if state == "done" { expect send("ann", "ACK\n") == "OK\n" }
+    expect status().first() == "adagio {state}"
+
+    expect revise("adagio") == "OK 2\n"
+    expect status() == ["adagio queued rev=2", "finale queued"]
+    expect ask("DOWNLOAD adagio flute") == not_done
+    expect join("bo") == new_handout("adagio")
+    expect send("bo", "{flute_part}{new_horn_part}ACK\n") == "OK\nOK\nOK\n"
+    expect ask("DOWNLOAD adagio") == all_new_parts
+  })
+}
+
+test "work on an old score doesn't count, even if a later revision goes back to it" {
+  with_server(() => {
+    have_ann_send_parts()
+    expect revise("adagio") == "OK 2\n"
+    expect ask("REVISE adagio flute horn\n{bars}END") == "OK 3\n"
+    expect send("ann", "{horn_part}ACK\n") == requeued.repeat(2)
+    expect status() == ["adagio queued rev=3"]
+  })
+}
+
+test "a REVISE that's refused, or changes nothing, leaves the worker its movement" {
+  with_server(() => {
+    have_ann_send_parts()
+    (request, reply) = each(
+      ("adagio flute horn\n{bars}", "OK 1"),
+      ("finale flute horn\nSTATUS\n", "ERR missing there's no such movement"),
+      ("adagio flute horn\nSTATUS\n", "ERR syntax line 1: a bar needs one | for each instrument"),
+      ("adagio horn horn\n{bars}", "ERR syntax horn is listed twice"),
+      ("adagio\n{bars}", "ERR syntax a movement has 1 to 128 instruments"),
+      ("adagio flute horn\n", "ERR syntax a movement has 1 to 5000 bars"),
+    )
+    expect ask("REVISE {request}END\nSTATUS") == "{reply}\nOK\nadagio held ann\nEND\n"
+    expect send("ann", "ACK\n") == "OK\n"
+  })
+}
+
+test "a server with no room refuses a new revision, but confirms one that's sent again" {
+  with_server(() => {
+    for name in ["adagio", "finale"] { expect load(name) == "OK\n" }
+    expect revise("adagio") == "OK 2\n"
+    if each(true, false) { runtime.simulate_memory_shortage(true) } else { set_disk_fault(:full) }
+    expect revise("finale").starts_with("ERR unavailable")
+    expect revise("adagio") == "OK 2\n"
+    expect revise("scherzo") == missing
+    expect status() == ["adagio queued rev=2", "finale queued"]
+  })
+}
+
+test "a worker who asks while a revision is being saved gets the new score" {
+  with_server(() => {
+    for name in ["adagio", "finale"] { expect load(name) == "OK\n" }
+    sign_in_librarian("desk")
+    sign_in_worker("ann")
+    set_disk_fault(:slow(2s))
+    begin("desk", "{revision_of("adagio")}\n")
+    begin("ann", "TAKE\n")
+    expect ["desk", "ann"].map(await_reply) == ["OK 2\n", new_handout("adagio")]
   })
 }
 

@@ -55,6 +55,17 @@ pub fn parse_score(names: [Text], lines: [List<u8>]) -> Score {
   Score { instruments, bars }
 }
 
+// Whether `parse_score` would give this score. It reads one bar at a time, so it needs no room.
+pub fn reads_as(names: [Text], lines: [List<u8>], score: Score) -> Bool {
+  if names != score.instruments or lines.size != score.bars.size { return false }
+  for i, line in lines {
+    bar = parse_bar(printable_text(line), names.size) catch _ { return false }
+    if bar != score.bars[i] { return false }
+  }
+
+  true
+}
+
 pub fn parse_part(lines: [List<u8>]) -> List<Entry> { parse_lines(lines, parse_entry) }
 
 fn parse_lines<T: Owned>(lines: [List<u8>], parse: fn(Str) -> T fails Problem) -> List<T> {

@@ -1,4 +1,4 @@
-// Whether there's room in memory for another movement. One that took the room that an earlier one
+// Whether there's room in memory for another score. One that took the room that an earlier one
 // needs would leave that unfinished, or out of reach, until something was removed.
 //
 // These are estimates that err on the high side, and test/drawn_memory.py tries them.
@@ -13,14 +13,17 @@ const memory_per_bar = 128
 const memory_per_cell = 64
 const memory_per_entry = 240
 const logged_per_entry = 32
+const memory_per_erratum = 256
+const memory_per_span = 40
 const memory_per_listing = 512
 const memory_per_listed_part = 16
 
 // `text_size` counts the notes and signs in all the parts together.
 data Extent { players: Int, bars: Int, text_size: Int }
 
-// `instruments` and `lines` are a LOAD's, which haven't been checked yet.
-pub fn has_room(loaded: [Movement], instruments: [Text], lines: [List<u8>]) -> Bool {
+// The rest are a LOAD's or a REVISE's, and haven't been checked yet. A score that's being replaced
+// needs no more room, but what it has isn't counted as free, since a DOWNLOAD may be sending it.
+pub fn has_room(loaded: [Movement], name: Str, instruments: [Text], lines: [List<u8>]) -> Bool {
   players = min(instruments.size, notation.max_instruments)
   score_size = lines.sum(line => line.size)
   signs_size = lines.sum(line => min(line.find_or_end('|'), 3 * max_word_size))
@@ -34,8 +37,12 @@ pub fn has_room(loaded: [Movement], instruments: [Text], lines: [List<u8>]) -> B
   var largest_request = added.for_a_request()
   for movement in loaded {
     extent = extent_of(movement)
-    owed += extent.for_listing() + if movement.is_done() { 0 } else { extent.for_parts() }
-    largest_request = max(largest_request, extent.for_a_request())
+    if movement.name == name {
+      owed += added.for_errata(extent)
+    } else {
+      owed += extent.for_listing() + if movement.is_done() { 0 } else { extent.for_parts() }
+      largest_request = max(largest_request, extent.for_a_request())
+    }
   }
 
   config.has_memory_for_growth(owed + largest_request)
@@ -56,6 +63,11 @@ fn Extent.for_score(self, score_size: Int) -> Int {
 // A part's own list takes about as much as one more entry.
 fn Extent.for_parts(self) -> Int {
   rounded_up(@text_size) + @players * (@bars + 1) * memory_per_entry
+}
+
+// At worst every other bar differs, and every old instrument is dropped.
+fn Extent.for_errata(self, replaced: Extent) -> Int {
+  (@players + replaced.players) * memory_per_erratum + @players * (@bars / 2 + 1) * memory_per_span
 }
 
 // A STATUS or a LOAD has a copy of every movement, apart from its bars and entries.
