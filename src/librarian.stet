@@ -21,6 +21,8 @@ pub fn respond(edit connection: Connection, request: [Text]) {
     ["REVISE", name, ..] => revise(edit connection, name, request[2..])
     ["REMOVE", name] => remove(edit connection, name)
     ["STATUS"] => send_status(edit connection)
+    ["CHANGES", name] => send_changes(edit connection, name, "1")
+    ["CHANGES", name, since] => send_changes(edit connection, name, since)
     ["REQUEUE", name] => requeue(edit connection, name)
     ["DOWNLOAD", name] => download(edit connection, name, none)
     ["DOWNLOAD", name, instrument] => download(edit connection, name, instrument)
@@ -95,6 +97,22 @@ fn status_line(movement: Movement) -> Text {
 fn progress(movement: Movement) -> Text {
   if movement.is_done() { return "done" }
   if Dispatch.holder(movement.edition()) is some(worker) { "held {worker}" } else { "queued" }
+}
+
+// Sends the errata of each revision after `since`, a line at a time, as there may be any number.
+fn send_changes(edit connection: Connection, name: Str, since: Str) {
+  movement = find(name)
+  known = since.parse_digits(10) else fail Refusal.no_revision
+  if not 1 <= known <= movement.revision() { fail Refusal.no_revision }
+
+  connection.send("OK\n")
+  for revision in known + 1..movement.revision() + 1 {
+    for erratum in movement.history.value[revision - 2].value {
+      connection.send("{revision} {notation.write_erratum(erratum)}\n")
+    }
+  }
+
+  connection.send("END\n")
 }
 
 fn requeue(edit connection: Connection, name: Str) {

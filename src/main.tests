@@ -64,8 +64,10 @@ fn sign_in_librarian(connection: Str) {
 
 fn load(name: Str) -> Text { ask("LOAD {name} flute horn\n{bars}END") }
 
-fn status() -> List<Text> {
-  lines = ask("STATUS").lines().map(line => copy line)
+fn status() -> List<Text> { ask_for_block("STATUS") }
+
+fn ask_for_block(request: Str) -> List<Text> {
+  lines = ask(request).lines().map(line => copy line)
   expect lines.first() == "OK" and lines.last() == "END"
   copy lines[1..lines.size - 1]
 }
@@ -109,6 +111,7 @@ test "a worker can't use the librarian's commands" {
       "LOAD adagio flute\n| c1\nEND",
       "REVISE adagio flute\n| c1\nEND",
       "REMOVE adagio",
+      "CHANGES adagio",
     )
     expect send("ann", "{request}\n") == "ERR unknown that isn't one of your commands\n"
     expect status().is_empty()
@@ -683,7 +686,10 @@ test "a movement is removed in any state, and its name then goes to the back of 
     expect status().first() == "adagio {state}"
 
     expect ask("REMOVE adagio") == "OK\n"
-    for command in ["REMOVE", "DOWNLOAD", "REQUEUE"] { expect ask("{command} adagio") == missing }
+    for command in ["REMOVE", "DOWNLOAD", "REQUEUE", "CHANGES"] {
+      expect ask("{command} adagio") == missing
+    }
+
     expect load("adagio") == "OK\n"
     expect status() == ["scherzo queued", "finale queued", "adagio queued"]
     expect ["bo", "cy", "di"].map(join) == ["scherzo", "finale", "adagio"].map(handout)
@@ -840,6 +846,132 @@ test "a worker who asks while a revision is being saved gets the new score" {
     begin("desk", "{revision_of("adagio")}\n")
     begin("ann", "TAKE\n")
     expect ["desk", "ann"].map(await_reply) == ["OK 2\n", new_handout("adagio")]
+  })
+}
+
+// ## A season of corrections
+// Each of these carries on from the one before.
+
+const readme_bars = "key=C meter=4/4 | c2 d2 |\n| e1 |\n| |\nmark=A | |\n| |\n| f1 | g1\n"
+const corrected_bars = readme_bars.replace("| e1 |", "| e1 | c1")
+
+const trio_bars = """
+  key=C meter=4/4 | | c2 d2 |
+  | c1 | e1 |
+  | | |
+  | | |
+  mark=A | | |
+  | g1 | f1 |
+  | | | C1
+
+  """
+
+const tuba_first = "key=C meter=4/4 | |\n| | c1\n| |\n| |\nmark=A | |\n| | g1\n| C1 |\n"
+const horn_first = "key=C meter=4/4 | |\n| c1 |\n| |\n| |\nmark=A | |\n| g1 |\n| | C1\n"
+
+const adagio_errata: List<Text> = [
+  "2 horn 2", "3 horn 4-5 7", "3 flute 4-5 7", "3 tuba added", "4 flute removed",
+]
+
+const no_revision = "ERR missing the movement has no such revision\n"
+
+// Runs the bundled worker until the adagio is done.
+fn finish_adagio() {
+  process = start_command(work_command)
+  expect becomes_true(5s, () => status()[0].starts_with("adagio done"))
+  process.signal(:kill)
+  wait(1s)
+}
+
+fn correct_one_note() {
+  expect ask("REVISE adagio flute horn\n{corrected_bars}END") == "OK 2\n"
+  expect status() == ["adagio queued rev=2"]
+  expect ask("DOWNLOAD adagio flute") == not_done
+  expect ask_for_block("CHANGES adagio") == ["2 horn 2"]
+
+  finish_adagio()
+  expect ask_for_block("DOWNLOAD adagio horn")
+    == ["PART horn", "REST 1 key=C meter=4/4", "PLAY | c1", "REST 1", "REST 2 mark=A", "PLAY | g1"]
+}
+
+fn send_the_correction_again() {
+  finished = ask_for_block("DOWNLOAD adagio")
+  respelled = corrected_bars.replace("key=C meter=4/4 | c2 d2 |", "meter=4/4 key=C |  c2 d2  |")
+  expect ask("REVISE adagio flute horn\n{respelled}END") == "OK 2\n"
+  expect status() == ["adagio done rev=2"]
+  expect ask_for_block("DOWNLOAD adagio") == finished
+}
+
+fn change_the_instruments() {
+  expect ask("REVISE adagio horn flute tuba\n{trio_bars}END") == "OK 3\n"
+  expect ask("REVISE adagio tuba horn\n{tuba_first}END") == "OK 4\n"
+  expect ask_for_block("CHANGES adagio") == adagio_errata
+  expect ask_for_block("CHANGES adagio 3") == ["4 flute removed"]
+  expect ask_for_block("CHANGES adagio 4").is_empty()
+  for since in ["5", "0", "x", "-1", "99999999999999999999"] {
+    expect ask("CHANGES adagio {since}") == no_revision
+  }
+
+  finish_adagio()
+  expect ask_for_block("DOWNLOAD adagio tuba")
+    == ["PART tuba", "REST 4 key=C meter=4/4", "REST 2 mark=A", "PLAY | C1"]
+  expect ask("DOWNLOAD adagio flute").starts_with("ERR missing")
+}
+
+fn revise_a_held_movement() {
+  expect ask("LOAD rondo oboe\n| a1\n|\nEND") == "OK\n"
+  expect join("ann") == "OK rondo oboe\n| a1\n|\nEND\n"
+  expect send("ann", "PART oboe\nPLAY | a1\nREST 1\nEND\n") == "OK\n"
+  expect join("bo") == ""
+
+  expect ask("REVISE rondo oboe\n| b1\n|\nEND") == "OK 2\n"
+  expect receive("bo") == "OK rondo oboe\n| b1\n|\nEND\n"
+  expect send("ann", "ACK\n") == requeued
+  expect status() == ["adagio done rev=4", "rondo held bo rev=2"]
+}
+
+fn remove_it_and_load_it_again() {
+  expect send("bo", "PART oboe\nPLAY | b1\nREST 1\nEND\n") == "OK\n"
+  expect ask("REMOVE rondo") == "OK\n"
+  for command in ["REMOVE", "DOWNLOAD", "CHANGES"] { expect ask("{command} rondo") == missing }
+
+  expect ask("LOAD finale oboe\n| c1\nEND\nLOAD rondo oboe\n| b1\n|\nEND") == "OK\nOK\n"
+  expect send("bo", "ACK\n") == requeued
+  expect status() == ["adagio done rev=4", "finale queued", "rondo queued"]
+  expect ask_for_block("CHANGES rondo").is_empty()
+}
+
+fn be_refused() {
+  finished = ask("DOWNLOAD adagio")
+  sign_in_librarian("desk")
+  expect send("desk", "REVISE largo oboe\n| a1\nEND\n") == missing
+  expect send("desk", "REVISE adagio tuba horn\n| a1\nEND\n").starts_with("ERR syntax")
+  expect send("ann", "REMOVE adagio\n").starts_with("ERR unknown")
+  expect send("desk", "DOWNLOAD adagio\n") == finished
+  expect status()[0] == "adagio done rev=4"
+}
+
+test "a movement is corrected, rescored and reordered, and all of it outlasts a restart" {
+  with_worker_token_of("ed", () => {
+    var server = start_server()
+    expect ask("LOAD adagio flute horn\n{readme_bars}END") == "OK\n"
+    finish_adagio()
+    correct_one_note()
+    send_the_correction_again()
+    change_the_instruments()
+    revise_a_held_movement()
+    remove_it_and_load_it_again()
+    be_refused()
+
+    expect ask("REVISE adagio horn tuba\n{horn_first}END\nREMOVE finale") == "OK 5\nOK\n"
+    for is_clean in [false, true] {
+      server.signal(if is_clean { :term } else { :kill })
+      wait(10s)
+      server = start_server()
+      expect status() == ["adagio queued rev=5", "rondo queued"]
+      expect ask_for_block("CHANGES adagio") == adagio_errata
+      expect join(if is_clean { "cy" } else { "di" }) == "OK adagio horn tuba\n{horn_first}END\n"
+    }
   })
 }
 

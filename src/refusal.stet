@@ -5,6 +5,7 @@ pub type Refusal =
   | exists
   | missing
   | no_instrument
+  | no_revision
   | not_done
   | done
   | no_holder
@@ -23,6 +24,7 @@ pub fn Refusal.reply(self) -> Text {
     :exists => "ERR exists a movement already has that name"
     :missing => "ERR missing there's no such movement"
     :no_instrument => "ERR missing the movement has no such instrument"
+    :no_revision => "ERR missing the movement has no such revision"
     :not_done => "ERR not_done the movement's parts aren't finished"
     :done => "ERR done the movement is already done"
     :no_holder => "ERR not_held no worker holds the movement"
