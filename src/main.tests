@@ -849,6 +849,128 @@ test "a worker who asks while a revision is being saved gets the new score" {
   })
 }
 
+test "an ACK that comes while a change is being saved is refused, and its worker can carry on" {
+  with_server(() => {
+    have_ann_send_parts()
+    expect load("finale") == "OK\n"
+    sign_in_librarian("desk")
+    (request, reply, next) = each(
+      (revision_of("adagio"), "OK 2\n", new_handout("adagio")),
+      (copy "REMOVE adagio", "OK\n", handout("finale")),
+    )
+
+    set_disk_fault(:slow(2s))
+    begin("desk", "{request}\n")
+    begin("ann", "ACK\nTAKE\n")
+    wait(20s)
+    expect ["desk", "ann"].map(receive) == [reply, requeued + next]
+  })
+}
+
+test "when an ACK crosses a change, the old parts are never left to download" {
+  with_server(() => {
+    have_ann_send_parts()
+    sign_in_librarian("desk")
+    set_disk_fault(:slow(20ms), optional: true)
+
+    // After the last two, ann's parts would be right again.
+    reload = "adagio flute horn\n{bars}END\n"
+    (requests, replies, listed) = each(
+      ("{revision_of("adagio")}\n", "OK 2\n", "adagio queued rev=2"),
+      ("{revision_of("adagio")}\nREVISE {reload}", "OK 2\nOK 3\n", "adagio queued rev=3"),
+      ("REMOVE adagio\nLOAD {reload}", "OK\nOK\n", "adagio queued"),
+    )
+    (to_ann, to_desk) = simulate(only: [], () => {
+      tasks.all(() => send("ann", "ACK\n"), () => send("desk", requests))
+    })
+
+    expect to_desk + receive("desk") == replies
+    expect to_ann == "OK\n" or to_ann == requeued
+    expect status() == [listed]
+    expect ask("DOWNLOAD adagio") == not_done
+    expect join("bo").starts_with("OK adagio")
+  })
+}
+
+test "a change whose librarian leaves, or is told it's unsure, still takes the movement back" {
+  with_server(() => {
+    have_ann_send_parts()
+    expect join("bo") == ""
+    sign_in_librarian("desk")
+    if each(true, false) {
+      set_disk_fault(:slow(2s))
+      begin("desk", "{revision_of("adagio")}\n")
+      close("desk")
+    } else {
+      set_disk_fault(:error)
+      expect write_bytes("desk", "{revision_of("adagio")}\n", 5m).bytes().starts_with("ERR unsure")
+    }
+
+    set_disk_fault(:ok)
+    wait(1m)
+    expect receive("bo") == new_handout("adagio")
+    expect send("ann", "ACK\n") == requeued
+    expect revise("adagio") == "OK 2\n"
+    expect status() == ["adagio held bo rev=2"]
+  })
+}
+
+test "revisions that arrive together are numbered in turn, and each is compared with the last" {
+  with_server(() => {
+    expect load("adagio") == "OK\n"
+    desks = ["oboe", "tuba"]
+    for desk in desks { sign_in_librarian(desk) }
+    replies = simulate(only: [], () => {
+      tasks.map(desks, desk => send(desk, "REVISE adagio {desk}\n| c1\nEND\n"))
+    })
+
+    expect replies.sorted() == ["OK 2\n", "OK 3\n"]
+    (first, second) = if replies[0] == "OK 2\n" { ("oboe", "tuba") } else { ("tuba", "oboe") }
+    expect ask_for_block("CHANGES adagio 2") == ["3 {second} added", "3 {first} removed"]
+  })
+}
+
+test "a DOWNLOAD that's under way finishes with the revision that it began with" {
+  with_server(() => {
+    expect ask("LOAD long flute horn\n{long_bars()}END") == "OK\n"
+    expect join("ann") == long_handout()
+    expect send("ann", "{long_parts()}ACK\n") == "OK\nOK\nOK\n"
+    finished = ask("DOWNLOAD long")
+
+    // The LOAD delays the reply until the desk has stopped reading. The STATUS shows that the
+    // DOWNLOAD was still going when the change was made.
+    sign_in_librarian("desk")
+    set_disk_fault(:slow(2s))
+    begin("desk", "LOAD finale flute horn\n{bars}END\nDOWNLOAD long\nSTATUS\n")
+    wait(5s)
+    set_disk_fault(:ok)
+    (request, reply, listed) =
+      each((revision_of("long"), "OK 2\n", "long queued rev=2\n"), (copy "REMOVE long", "OK\n", ""))
+    expect ask(request) == reply
+    expect receive("desk") == "OK\n{finished}OK\n{listed}finale queued\nEND\n"
+  })
+}
+
+test "whatever fails, a confirmed revision is kept, and comes with its errata or not at all" {
+  with_server(() => {
+    have_ann_send_parts()
+    expect send("ann", "ACK\n") == "OK\n"
+    reply = simulate(() => revise("adagio"))
+    wait(5s)
+
+    if status() == ["adagio done"] {
+      expect not reply.starts_with("OK")
+      expect ask_for_block("CHANGES adagio").is_empty()
+      expect ask("DOWNLOAD adagio") == all_parts
+    } else {
+      expect not reply.starts_with("ERR unavailable")
+      expect ask_for_block("CHANGES adagio") == ["2 horn 2"]
+      expect ask("DOWNLOAD adagio") == not_done
+      expect join("bo") == new_handout("adagio")
+    }
+  })
+}
+
 // ## A season of corrections
 // Each of these carries on from the one before.
 
