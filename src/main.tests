@@ -1339,11 +1339,21 @@ type Action =
   | finish(Worker)
   | leave(Worker)
   | requeue(Title)
+  | revise(Title, is_corrected: Bool)
+  | remove(Title)
   | restart(is_clean: Bool)
 
 type Actions = List<Action> where it.size <= 24
 
-data ModelMovement { title: Title, holder: Worker? = none, is_done: Bool = false }
+// A movement that's corrected has `new_bars`.
+data ModelMovement {
+  title: Title,
+  holder: Worker? = none,
+  is_done: Bool = false,
+  is_corrected: Bool = false,
+  revision: Int = 1,
+}
+
 data ModelWorker { was_requeued: Bool = false, has_flute: Bool = false, has_horn: Bool = false }
 
 data Model {
@@ -1361,6 +1371,12 @@ fn Model.forget(edit self, worker: Worker) {
 
   @workers[Int(worker)] = ModelWorker {}
   @line.retain(other => other != worker)
+}
+
+fn Model.take_back(edit self, holder: Worker?) {
+  worker = holder else return
+  @forget(worker)
+  @workers[Int(worker)].was_requeued = true
 }
 
 // The reply to a PART or an ACK, if the worker has no right to send one.
@@ -1389,11 +1405,12 @@ fn Model.act(edit self, action: Action) {
       } else {
         @forget(worker)
         @line.push(worker)
-        expect reply == if @serve_first_in_line() is some(title) { handout(title.name) } else { "" }
+        expect reply == if @serve_first_in_line() is some(held) { held.handout() } else { "" }
       }
     }
     :send_part(worker, is_flute, is_right) => {
-      part = if is_flute { flute_part } else { horn_part }
+      is_corrected = @movements.any(it => it.holder == worker and it.is_corrected)
+      part = if is_flute { flute_part } else if is_corrected { new_horn_part } else { horn_part }
       reply = send(worker.name, if is_right { part } else { part.replace(" mark=A", "") })
       expect reply.starts_with(@refusal(worker) else if is_right { "OK\n" } else { "ERR wrong" })
       if reply == "OK\n" {
@@ -1429,10 +1446,30 @@ fn Model.act(edit self, action: Action) {
         some(ModelMovement { holder: none, .. }) => expect reply.starts_with("ERR not_held")
         some(ModelMovement { holder: some(worker), .. }) => {
           expect reply == "OK\n"
-          @forget(worker)
-          @workers[Int(worker)].was_requeued = true
+          @take_back(worker)
         }
       }
+    }
+    :revise(title, is_corrected) => {
+      reply = ask("REVISE {title.name} flute horn\n{if is_corrected { new_bars } else { bars }}END")
+      place = @movements.find_where(it => it.title == title) else {
+        expect reply == missing
+        return
+      }
+
+      was = @movements[place]
+      if was.is_corrected != is_corrected {
+        @take_back(was.holder)
+        @movements[place] = ModelMovement { title, is_corrected, revision: was.revision + 1 }
+      }
+
+      expect reply == "OK {@movements[place].revision}\n"
+    }
+    :remove(title) => {
+      found = @movements.first_where(it => it.title == title)
+      expect ask("REMOVE {title.name}") == if found is none { missing } else { "OK\n" }
+      @take_back(found?.holder)
+      @movements.retain(it => it.title != title)
     }
     :restart(is_clean) => {
       if is_clean { send_sigterm() } else { power_loss() }
@@ -1443,16 +1480,26 @@ fn Model.act(edit self, action: Action) {
 }
 
 // Gives the oldest free movement to the worker who has waited longest.
-fn Model.serve_first_in_line(edit self) -> Title? {
+fn Model.serve_first_in_line(edit self) -> ModelMovement? {
   edit movement = try @movements.first_where(it => it.holder is none and not it.is_done)
   movement.holder = try @line.first()
   @line.remove(0)
-  movement.title
+  movement
+}
+
+fn ModelMovement.handout(self) -> Text {
+  if @is_corrected { new_handout(@title.name) } else { handout(@title.name) }
+}
+
+fn ModelMovement.download(self) -> Text {
+  if not @is_done { not_done } else if @is_corrected { all_new_parts } else { all_parts }
 }
 
 fn ModelMovement.status_line(self) -> Text {
-  if @is_done { return "{@title.name} done" }
-  if @holder is some(worker) { "{@title.name} held {worker.name}" } else { "{@title.name} queued" }
+  ending = if @revision >= 2 { " rev={@revision}" } else { "" }
+  if @is_done { return "{@title.name} done{ending}" }
+  if @holder is some(worker) { return "{@title.name} held {worker.name}{ending}" }
+  "{@title.name} queued{ending}"
 }
 
 test "the server agrees with a plain model" (actions: Actions) {
@@ -1464,15 +1511,17 @@ test "the server agrees with a plain model" (actions: Actions) {
     opening: List<Action> = [:load(:scherzo), :ask_for_work(:ann), :ask_for_work(:bo)]
     for action in opening + actions {
       model.act(action)
-      while model.line.first() is some(worker) and model.serve_first_in_line() is some(title) {
-        expect receive(worker.name) == handout(title.name)
+      while model.line.first() is some(worker) and model.serve_first_in_line() is some(held) {
+        expect receive(worker.name) == held.handout()
       }
 
       expect status() == model.movements.map(movement => movement.status_line())
     }
 
     for movement in model.movements {
-      expect (ask("DOWNLOAD {movement.title.name}") == all_parts) == movement.is_done
+      expect ask("DOWNLOAD {movement.title.name}") == movement.download()
+      expect ask_for_block("CHANGES {movement.title.name}")
+        == List.filled_by(movement.revision - 1, i => "{i + 2} horn 2")
     }
   })
 }
