@@ -140,6 +140,7 @@ fn download(edit connection: Connection, name: Str, instrument: Str?) {
     fail Refusal.no_instrument
   }
 
+  _kept = room.keep_for_download(movement)
   send_parts(edit connection, movement.score.instruments, finished, instrument)
 }
 

@@ -60,7 +60,8 @@ fn serve(options: ServeOptions) {
   tokens = sign_in.tokens_from_env()
   with catalog.Engine = state_machine.new(),
       dispatch.Dispatch = dispatch.new(),
-      librarian.Loading = semaphore.Semaphore.new(1) {
+      librarian.Loading = semaphore.Semaphore.new(1),
+      room.Downloads = room.DownloadNeeds {} {
     catalog.run(options.data.path(), () => listen(options.listen, tokens))
   }
 }

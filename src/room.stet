@@ -21,8 +21,28 @@ const memory_per_listed_part = 16
 // `text_size` counts the notes and signs in all the parts together.
 data Extent { players: Int, bars: Int, text_size: Int }
 
-// The rest are a LOAD's or a REVISE's, and haven't been checked yet. A score that's being replaced
-// needs no more room, but what it has isn't counted as free, since a DOWNLOAD may be sending it.
+// The room that each DOWNLOAD under way needs, which it keeps if its score leaves the catalog.
+pub shared port Downloads = DownloadNeeds { add, remove, largest }
+pub data DownloadNeeds { sizes: List<Int> = [] }
+
+pub fn DownloadNeeds.add(edit self, size: Int) { @sizes.push(size) }
+
+pub fn DownloadNeeds.remove(edit self, size: Int) {
+  if @sizes.find(size) is some(at) { @sizes.swap_remove(at) }
+}
+
+pub fn DownloadNeeds.largest(self) -> Int { @sizes.max() else 0 }
+
+pub unique type Kept { size: Int } cleanup Downloads.remove(size)
+
+pub fn keep_for_download(movement: Movement) -> Kept {
+  size = extent_of(movement).for_a_request()
+  Downloads.add(size)
+  Kept { size }
+}
+
+// `name`, `instruments` and `lines` are a LOAD's or a REVISE's, and haven't been checked yet. A
+// score that's being replaced needs no more room, but what it has isn't counted as free.
 pub fn has_room(loaded: [Movement], name: Str, instruments: [Text], lines: [List<u8>]) -> Bool {
   players = min(instruments.size, notation.max_instruments)
   score_size = lines.sum(line => line.size)
@@ -34,7 +54,7 @@ pub fn has_room(loaded: [Movement], name: Str, instruments: [Text], lines: [List
   }
 
   var owed = added.for_score(score_size) + added.for_parts() + added.for_listing()
-  var largest_request = added.for_a_request()
+  var largest_request = max(added.for_a_request(), Downloads.largest())
   for movement in loaded {
     extent = extent_of(movement)
     if movement.name == name {

@@ -83,6 +83,11 @@ def load(librarian, name, bars):
     return librarian.ask("END")
 
 
+def revise(librarian, name, bars):
+    heading = " ".join(["REVISE", name, *instruments(bars)])
+    return librarian.ask(heading, *("|".join(bar) for bar in bars), "END")
+
+
 def expected_download(bars):
     """The parts, worked out from SPEC.md and from nothing in the program."""
     lines = []
@@ -116,9 +121,9 @@ def largest_movements():
     return {"tutti": tutti, "solo": solo}
 
 
-def wait_until_done(librarian, names):
+def wait_until_done(librarian, names, ending=""):
     deadline = time.monotonic() + 120
-    while librarian.ask_for_block("STATUS") != [f"{name} done" for name in names]:
+    while librarian.ask_for_block("STATUS") != [f"{name} done{ending}" for name in names]:
         assert time.monotonic() < deadline, "the workers didn't finish"
         time.sleep(0.1)
 
@@ -146,7 +151,7 @@ class SmallServer:
         self.start()
 
     def note_reply(self, name, bars, reply):
-        """Returns whether a LOAD was accepted. It may be refused only for lack of room."""
+        """Returns whether a score was accepted. It may be refused only for lack of room."""
         assert reply == "OK" or reply.startswith("ERR unavailable"), reply
         if reply == "OK":
             self.movements[name] = bars
@@ -155,6 +160,14 @@ class SmallServer:
     def offer(self, bars):
         name = next(self.names)
         return self.note_reply(name, bars, load(self.librarian, name, bars))
+
+    def offer_revision(self, name, bars):
+        reply = revise(self.librarian, name, bars)
+        return self.note_reply(name, bars, reply.rstrip("0123456789 "))
+
+    def remove(self, name):
+        assert self.librarian.ask(f"REMOVE {name}") == "OK"
+        del self.movements[name]
 
     def offer_together(self, bars, count):
         """Ends that many LOADs at the same moment, and returns how many were accepted."""
