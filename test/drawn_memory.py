@@ -40,6 +40,19 @@ def requeue(server, _bars):
         server.requeue_after_hangs()
 
 
+def revise(server, bars):
+    """Some small movements are made longer, for as long as there's room."""
+    longer = (bars * 2)[:MAX_BARS]
+    for name in list(server.movements)[1::2]:
+        if not server.offer_revision(name, longer):
+            return
+
+
+def remove(server, _bars):
+    for name in list(server.movements)[3::4]:
+        server.remove(name)
+
+
 def restart(server, _bars):
     server.restart()
 
@@ -58,6 +71,9 @@ def run(seed):
     large = draw_bars(rng, 12_000_000, 14_000_000)
     has_slow_worker = rng.random() < 0.5
     steps.insert(rng.choice([i for i, step in enumerate(steps) if step is fill][:2]) + 1, requeue)
+    for step in [revise, remove, revise]:
+        steps.insert(rng.randrange(steps.index(requeue) + 1, len(steps) + 1), step)
+
     print(f"seed {seed}: {len(bars)} bars of {len(bars[0]) - 1},", *(s.__name__ for s in steps), flush=True)
 
     server = SmallServer("drawn", "130M")

@@ -3,8 +3,8 @@
 import subprocess
 
 from harness import (
-    LIBRARIAN_TOKEN, MAX_BARS, WORKER_TOKEN, Client, expected_download, largest_movements, load,
-    start_server, start_worker, wait_until_done,
+    LIBRARIAN_TOKEN, MAX_BARS, WORKER_TOKEN, Client, expected_download, instruments, largest_movements,
+    load, revise, start_server, start_worker, wait_until_done,
 )
 
 
@@ -22,6 +22,36 @@ def check_a_long_line_of_workers(librarian, bars):
         worker.close()
 
 
+def check_the_largest_revisions(librarian, movements):
+    """Every other bar of every part changes, which makes the longest errata."""
+    errata = {}
+    for name, bars in movements.items():
+        changed = [[bar[0], *("x" * max(len(notes), 1) for notes in bar[1:])] for bar in bars]
+        movements[name] = [changed[i] if i % 2 else bar for i, bar in enumerate(bars)]
+        for _ in range(2):
+            assert revise(librarian, name, movements[name]) == "OK 2"
+
+        numbers = " ".join(map(str, range(2, len(bars) + 1, 2)))
+        errata[name] = [f"2 {instrument} {numbers}" for instrument in instruments(bars)]
+
+    wait_until_done(librarian, movements, " rev=2")
+    return errata
+
+
+def check_restarts(server, movements, errata):
+    # A kill leaves a log to replay, and a clean stop leaves a snapshot.
+    for stop, exit_code in [(subprocess.Popen.kill, -9), (subprocess.Popen.terminate, 0)]:
+        stop(server)
+        assert server.wait(60) == exit_code
+        server = start_server()
+        librarian = Client(LIBRARIAN_TOKEN)
+        for name, bars in movements.items():
+            assert librarian.ask_for_block(f"DOWNLOAD {name}") == expected_download(bars), name
+            assert librarian.ask_for_block(f"CHANGES {name}") == errata[name], name
+
+    return server
+
+
 def main():
     movements = {"tacet": [["", ""]] * MAX_BARS, **largest_movements()}
     server = start_server()
@@ -36,16 +66,18 @@ def main():
         start_worker()
 
     wait_until_done(librarian, movements)
+    server = check_restarts(server, movements, {name: [] for name in movements})
 
-    # A kill leaves a log to replay, and a clean stop leaves a snapshot.
-    for stop, exit_code in [(subprocess.Popen.kill, -9), (subprocess.Popen.terminate, 0)]:
-        stop(server)
-        assert server.wait(60) == exit_code
-        server = start_server()
-        librarian = Client(LIBRARIAN_TOKEN)
-        for name, bars in movements.items():
-            assert librarian.ask_for_block(f"DOWNLOAD {name}") == expected_download(bars), name
+    too_long = movements["solo"] + [["", ""]]
+    assert revise(Client(LIBRARIAN_TOKEN), "solo", too_long).startswith("ERR too_long")
+    errata = check_the_largest_revisions(Client(LIBRARIAN_TOKEN), movements)
+    server = check_restarts(server, movements, errata)
 
+    librarian = Client(LIBRARIAN_TOKEN)
+    for name in movements:
+        assert librarian.ask(f"REMOVE {name}") == "OK"
+
+    assert librarian.ask_for_block("STATUS") == []
     server.terminate()
     assert server.wait(60) == 0
 
