@@ -249,6 +249,9 @@ fn Catalog.execute(edit self, command: Command) -> Saved {
       if not @movements.has(name) { fail Refusal.missing }
       @version += 1
       @movements.retain((other, _) => other != name)
+
+      // A Map keeps its room as it empties. A full server may have no room to copy a large one.
+      if @movements.size < 1_000 { @movements.shrink_to_fit() }
     }
   }
 

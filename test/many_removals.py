@@ -1,0 +1,25 @@
+#!/usr/bin/env python3
+"""Thousands of short movements leave next to nothing behind, even on the smallest server."""
+from harness import SmallServer
+
+
+def count_what_fits(server, bars):
+    while server.offer(bars):
+        server.fill(bars)
+        server.finish()
+
+    names = list(server.movements)
+    for name in names:
+        server.remove(name)
+    return len(names)
+
+
+server = SmallServer("short", "16M")
+longer = [["", *["c4"] * 30]] * 20
+before = count_what_fits(server, longer)
+assert count_what_fits(server, [["", "c4"]]) > 5_000
+
+# The catalog's empty slots would cost a quarter, if it kept them.
+after = count_what_fits(server, longer)
+assert after >= 0.85 * before, (before, after)
+server.stop()
