@@ -154,6 +154,11 @@ pub fn load(name: Word, take score: Score) {
 }
 
 pub fn finish(edition: Edition, take parts: List<Part>) {
+  // The catalog is always told which score the parts came from.
+  claim before state_machine.execute<Catalog, Command, Query, Saved>(_, command) {
+    command is :finish(name, _, some(serial)) and name == edition.name and serial == edition.serial
+  }
+
   // Room was kept for these parts, so they may go past the 70% of memory where scores are refused.
   if serving.lasts_past(78, 0) { fail error.new(507, "there's no memory for the parts") }
   _ = state_machine.execute(Engine, :finish(edition.name, parts, edition.serial))
@@ -189,7 +194,10 @@ fn Catalog.execute(edit self, command: Command) -> Saved {
   claim match command {
     :load(name, score) => succeeds == not (old @movements).has(name)
       and if succeeds {
-        @movements.get(name) is some(loaded) and loaded.score == score and not loaded.is_done()
+        @movements.get(name) is some(loaded)
+          and loaded.score == score
+          and not loaded.is_done()
+          and loaded.revision() == 1
       }
     :finish(name, sent, serial) => succeeds
         == ((old @movements).get(name) is some(was)
@@ -204,10 +212,21 @@ fn Catalog.execute(edit self, command: Command) -> Saved {
           and if was.score == score {
             identical(self, old self)
           } else {
-            now.score == score and not now.is_done() and now.revision() == was.revision() + 1
+            now.score == score and not now.is_done() and now.is_revision_of(was)
           }
       }
     :remove(name) => succeeds == (old @movements).has(name) and not @movements.has(name)
+  }
+
+  spec named = match command {
+    :load(name, _) | :finish(name, _, _) | :revise(name, _) | :remove(name) => name
+  }
+
+  // The version moves on whenever the queue has to, and a new score takes it as its serial number.
+  claim if succeeds and command is not :finish(_, _, _) {
+    identical(self, old self)
+      or (@version > old @version
+        and if @movements.get(named) is some(now) { now.serial == @version })
   }
 
   // No command changes a movement's place, and a new one goes to the back.
@@ -215,10 +234,6 @@ fn Catalog.execute(edit self, command: Command) -> Saved {
     :load(name, _) if succeeds => (old @movements).keys() + [name]
     :remove(name) => (old @movements).keys().filter(other => other != name)
     else => (old @movements).keys()
-  }
-
-  spec named = match command {
-    :load(name, _) | :finish(name, _, _) | :revise(name, _) | :remove(name) => name
   }
 
   claim every other: Word {

@@ -5,7 +5,7 @@ import tasks
 import server/listener { Connection, EndReason }
 import ./catalog
 import ./dispatch { Dispatch }
-import ./movement { Movement, Part }
+import ./movement { Errata, Movement, Part }
 import ./notation
 import ./refusal { Refusal }
 import ./room
@@ -99,20 +99,63 @@ fn progress(movement: Movement) -> Text {
   if Dispatch.holder(movement.edition()) is some(worker) { "held {worker}" } else { "queued" }
 }
 
-// Sends the errata of each revision after `since`, a line at a time, as there may be any number.
 fn send_changes(edit connection: Connection, name: Str, since: Str) {
+  claim before send_errata(_, history, known) {
+    last find(name) returned movement
+      and history == movement.history.value
+      and since.parse_digits(10) == known
+  }
+
   movement = find(name)
   known = since.parse_digits(10) else fail Refusal.no_revision
   if not 1 <= known <= movement.revision() { fail Refusal.no_revision }
+  send_errata(edit connection, movement.history.value, known)
+}
+
+// Sends those of each revision after `known`, a line at a time, as there may be any number.
+fn send_errata(edit connection: Connection, history: [Errata], known: Size) {
+  require 1 <= known <= history.size + 1
+
+  spec lines = errata_lines(history, known + 1)
+  claim if succeeds { Connection.send.calls.size == lines.size + 2 }
+  claim before Connection.send(_, text) {
+    sent = Connection.send.calls.size
+    if sent == 0 {
+      text == "OK\n"
+    } else if lines.get(sent - 1) is some(line) {
+      text == line
+    } else {
+      text == "END\n"
+    }
+  }
 
   connection.send("OK\n")
-  for revision in known + 1..movement.revision() + 1 {
-    for erratum in movement.history.value[revision - 2].value {
+  for revision in known + 1..history.size + 2 {
+    invariant 1 <= Connection.send.calls.size <= lines.size + 1
+    invariant lines[Connection.send.calls.size - 1..] == errata_lines(history, revision)
+
+    for at, erratum in history[revision - 2].value {
+      invariant 1 <= Connection.send.calls.size <= lines.size + 1
+      invariant lines[Connection.send.calls.size - 1..]
+        == lines_of(history[revision - 2], revision)[at..] + errata_lines(history, revision + 1)
+
       connection.send("{revision} {notation.write_erratum(erratum)}\n")
     }
   }
 
   connection.send("END\n")
+}
+
+// The lines of CHANGES, from this revision on.
+spec fn errata_lines(history: [Errata], revision: Int) -> [[u8]] {
+  decreases history.size + 2 - revision
+
+  if not 2 <= revision <= history.size + 1 { return [] }
+  lines_of(history[revision - 2], revision) + errata_lines(history, revision + 1)
+}
+
+spec fn lines_of(errata: Errata, revision: Size) -> [[u8]] {
+  errata.value.map(erratum => decimal(revision) + " " + notation.text_of_erratum(erratum) + "\n")
 }
 
 fn requeue(edit connection: Connection, name: Str) {

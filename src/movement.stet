@@ -36,8 +36,16 @@ pub fn Movement.new(name: Word, serial: Int, score: Frozen<Score>) -> Movement {
 
 pub fn Movement.revision(self) -> Int { @history.value.size + 1 }
 
+// It has the earlier errata, and then those that lead from the earlier score to its own.
+pub spec fn Movement.is_revision_of(self, was: Movement) -> Bool {
+  @history.value.last() is some(newest)
+    and @history.value == was.history.value + [newest]
+    and errata.are_errata(newest.value, was.score.value, @score.value)
+}
+
 pub fn Movement.revise(edit self, serial: Int, score: Frozen<Score>) {
   claim @name == old @name and @serial == serial and @score == score and not @is_done()
+  claim @is_revision_of(old self)
 
   changes = Frozen.of(errata.compare(@score.value, score.value))
   @history.edit_value(history => history.push(changes))

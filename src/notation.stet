@@ -57,6 +57,13 @@ pub fn parse_score(names: [Text], lines: [List<u8>]) -> Score {
 
 // Whether `parse_score` would give this score. It reads one bar at a time, so it needs no room.
 pub fn reads_as(names: [Text], lines: [List<u8>], score: Score) -> Bool {
+  // A revision that changes anything is never taken for one that was sent again.
+  claim if result {
+    score.instruments == names
+      and score.bars.size == lines.size
+      and every i, bar in score.bars { is_reading_of(bar, lines[i]) }
+  }
+
   if names != score.instruments or lines.size != score.bars.size { return false }
   for i, line in lines {
     bar = parse_bar(printable_text(line), names.size) catch _ { return false }
@@ -193,6 +200,8 @@ pub fn write_entry(entry: Entry) -> Text {
 }
 
 pub fn write_erratum(erratum: Erratum) -> Text {
+  claim result == text_of_erratum(erratum)
+
   match erratum.change {
     :added => "{erratum.instrument} added"
     :removed => "{erratum.instrument} removed"
@@ -201,6 +210,8 @@ pub fn write_erratum(erratum: Erratum) -> Text {
 }
 
 fn write_span(span: Span) -> Text {
+  claim result == text_of_span(span)
+
   if span.first == span.last { "{span.first}" } else { "{span.first}-{span.last}" }
 }
 
@@ -262,6 +273,18 @@ spec fn words_of(signs: Signs) -> [[u8]] {
 
 spec fn labeled(label: [u8], sign: Word?) -> [[u8]] {
   if sign is some(value) { [label + value] } else { [] }
+}
+
+pub spec fn text_of_erratum(erratum: Erratum) -> [u8] {
+  erratum.instrument + match erratum.change {
+    :added => " added"
+    :removed => " removed"
+    :bars(spans) => spans.flat_map(span => " " + text_of_span(span))
+  }
+}
+
+spec fn text_of_span(span: Span) -> [u8] {
+  decimal(span.first) + if span.last == span.first { "" } else { "-" + decimal(span.last) }
 }
 
 // No note or sign can forge a line, or end a download early: each entry is one line of its own.

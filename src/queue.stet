@@ -187,6 +187,6 @@ pub fn Queue.retire(edit self, movement: Edition) {
 
   claim @saving == old @saving
 
-  @movements.retain(other => other != movement)
   if @lease_of(movement) is not none { @leases.swap_remove(movement.name) }
+  @movements.retain(other => other != movement)
 }
