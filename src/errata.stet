@@ -79,7 +79,6 @@ fn erratum_for(was: Score, now: Score, instrument: Word) -> Erratum? {
 
   var spans = List<Span>()
   for at in 0..max(was.bars.size, now.bars.size) {
-    invariant are_tidy(spans) and every span in spans { span.last <= at }
     invariant every number: Int {
       covers(spans, number) == (number <= at and differs(was, now, instrument, number))
     }

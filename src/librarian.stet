@@ -131,11 +131,9 @@ fn send_errata(edit connection: Connection, history: [Errata], known: Size) {
 
   connection.send("OK\n")
   for revision in known + 1..history.size + 2 {
-    invariant 1 <= Connection.send.calls.size <= lines.size + 1
     invariant lines[Connection.send.calls.size - 1..] == errata_lines(history, revision)
 
     for at, erratum in history[revision - 2].value {
-      invariant 1 <= Connection.send.calls.size <= lines.size + 1
       invariant lines[Connection.send.calls.size - 1..]
         == lines_of(history[revision - 2], revision)[at..] + errata_lines(history, revision + 1)
 
