@@ -1,5 +1,5 @@
 # Orchestral Part Extractor
-A server that turns a score into parts. The librarian loads movements, workers on other machines each take one and send back a part for every instrument, and the librarian downloads the parts. In a part, each run of empty bars is one multirest, and a rehearsal mark, key or meter starts a new run. The server refuses any part that isn't right for its score.
+A server that turns a score into parts. The librarian loads movements, workers on other machines each take one and send back a part for every instrument, and the librarian downloads the parts. In a part, each run of empty bars is one multirest, and a rehearsal mark, key or meter starts a new run. The server refuses any part that isn't right for its score. The librarian can also correct or remove a score, and list which bars of which parts need reprinting.
 
 ## Running it
 Build it with `stet build`, which writes tmp/main. The same program is the server and a worker.
@@ -9,7 +9,7 @@ Build it with `stet build`, which writes tmp/main. The same program is the serve
     TOKENS=librarian:$librarian,ann:$ann tmp/main serve --listen 127.0.0.1:7400 --data data &
     WORKER_TOKEN=$ann tmp/main work --server 127.0.0.1:7400 &
 
-In TOKENS, the token named `librarian` is the librarian's, and any others are workers'. For workers on other machines, listen on an address that they can reach. Nothing is encrypted, so use a network that you trust, or a tunnel. Stop the server with SIGTERM before you start a new build on the same data.
+In TOKENS, the token named `librarian` is the librarian's, and any others are workers'. For workers on other machines, listen on an address that they can reach. Nothing is encrypted, so use a network that you trust, or a tunnel. Stop the server with SIGTERM before you start a new build on the same data. A build from before REVISE can't open data that this one has saved.
 
 The librarian can use any TCP client. In bash, once the server is listening:
 
@@ -43,7 +43,10 @@ Lines are UTF-8, and end with LF or CR LF. A *block* is any number of lines and 
 | Who | Request | Reply |
 |-|-|-|
 | librarian | `LOAD movement instrument…`, and a block of bars | `OK`, once it's on disk |
-| librarian | `STATUS` | `OK`, and a block with `movement queued`, `movement held worker` or `movement done` for each |
+| librarian | `REVISE movement instrument…`, and a block of bars | `OK n`, with the revision's number, once it's on disk |
+| librarian | `REMOVE movement` | `OK`, once that's on disk. Its parts and errata go too |
+| librarian | `STATUS` | `OK`, and a block with `movement queued`, `movement held worker` or `movement done` for each. From revision 2, the line ends with ` rev=n` |
+| librarian | `CHANGES movement [n]` | `OK`, and a block with the errata of each revision after n, which is 1 if it's left out |
 | librarian | `REQUEUE movement` | `OK`, having taken it back from its worker |
 | librarian | `DOWNLOAD movement [instrument]` | `OK`, and a block with `PART instrument` before each part's lines |
 | worker | `TAKE` | When it's this worker's turn, `OK movement instrument…`, and a block of bars |
@@ -52,15 +55,18 @@ Lines are UTF-8, and end with LF or CR LF. A *block* is any number of lines and 
 
 - **A bar** is its signs, and then `| notes` for each instrument. The signs are any of `mark=…`, `key=…` and `meter=…`. Notes are any text without a `|`, and an instrument with none rests for the bar.
 - **A line of a part** is `PLAY signs | notes` or `REST count signs`.
+- **A revision** replaces the whole score, and may change its instruments and length. A LOAD is revision 1. The movement is queued again in its old place, and has no parts until a worker has finished it. If the score is as it stands, nothing changes and the reply has the present number, so it's safe to send a REVISE again.
+- **A removal** works in any state, and however full the memory is. If the name is loaded again, it starts at revision 1, at the back of the queue. A worker whose movement is revised or removed gets `requeued`, and a DOWNLOAD under way finishes with the revision that it began with.
+- **A line of errata** is `3 horn 4-5 7`, `3 tuba added` or `3 harp removed`: a revision, an instrument, and what differs from the revision before. A bar differs if its signs or that instrument's notes do, or if only one of the two scores has it. Instruments are matched by name, and listed in the revision's order, with dropped ones last. Bars are matched by number, from 1, so **an inserted or deleted bar shifts all those after it,** and each that then differs is listed.
 - **Limits.** A movement has up to 5,000 bars, 128 instruments, 64 KiB in a bar and 16 MiB in all. A name or a sign's value is one word of up to 64 bytes. The server keeps everything in memory, and the largest movements take 100 to 250 MB each. It keeps room to work in too, so it accepts one of those only with 400 to 800 MB in all. To set its limit, use a setting such as `STET_MEMORY=2G`.
 
 Any other reply is `ERR word explanation`. The request then changed nothing, unless the word is `unsure`.
 
 | Word | Meaning |
 |-|-|
-| `syntax`, `exists`, `missing` | The request is malformed, its name is taken, or there's no such movement or instrument |
+| `syntax`, `exists`, `missing` | The request is malformed, its name is taken, or there's no such movement, instrument or revision |
 | `wrong`, `incomplete` | A part is wrong at the bar that's named, or one hasn't been sent |
-| `holding`, `not_held`, `requeued` | The worker already holds a movement, no movement is held, or the librarian took it back |
+| `holding`, `not_held`, `requeued` | The worker already holds a movement, no movement is held, or the librarian requeued, revised or removed it |
 | `not_done`, `done`, `saving` | It's too early to download, or too late to requeue |
 | `unavailable`, `unsure` | The disk or memory is full or failing. It's safe to send the request again |
 | `denied`, `unknown`, `too_long`, `busy` | The token or the command isn't known, a limit was passed, or the server is full. These close the connection |
@@ -71,25 +77,29 @@ Each of these is proved of the functions that do the job. None says that a reque
 - **Parts.** The worker's extraction always makes a right part, and the server's check accepts right parts and no others. A right part has exactly the movement's number of bars, with every note and sign in its bar. No multirest runs through a rehearsal mark, key or meter, and one follows another only at such a sign.
 - **Reading a score.** In a score that's accepted, each bar has exactly the signs on its line, and each instrument has the notes in its own cell, without the spaces around them. That a valid score is accepted is only tested.
 - **The text that a player gets.** A DOWNLOAD sends each part that was asked for once, under its own instrument's name, with one `PLAY` or `REST` line for each entry, showing its signs and its notes or count. No note or sign in a score that LOAD has read can add a line to a part, or end it early. The proof stops where the text is handed to the connection.
-- **The catalog.** A movement is marked done only with a right part for every instrument, and such parts are always accepted. No command removes a movement, changes its score or its place, or makes a done one unfinished. A command that the catalog refuses leaves it as it was.
-- **Loading.** A movement is loaded only after a check for room that was given every movement in the catalog. That LOADs take turns, and that the check's estimate is enough, is only tested.
-- **Snapshots.** Restoring a snapshot's rows in order gives back every movement's name, score and parts, in the same order, whichever of them are done. That assumes that each has an instrument, which LOAD requires. Turning the rows into bytes, and reading them back from disk, is only tested.
-- **The queue.** It grants the oldest movement that nobody holds, and always grants one if any is free. A movement keeps its place until it's retired. When a worker gives up its hold, that frees its own movement and no other. A hold that has ended is never honored again. One that's being saved can't be revoked, and stays so until its save ends, it's released or its movement is retired.
-- **A worker's requests.** One that's refused leaves the worker's accepted parts as they were, though after `unavailable` or `unsure` that's only tested. Between requests, they're dropped only if the queue no longer honors its hold. An ACK saves parts only after the queue has honored the worker's hold and marked it as being saved, and says `OK` only after the catalog has confirmed them. That no other client acts between that check and that mark is only tested.
+- **Errata.** A revision's errata name every instrument and bar that it changed, and no others, in order and with neighboring bars joined. CHANGES sends one line for each, for just the revisions after n. That proof also stops at the connection.
+- **The catalog.** A movement is marked done only with a right part for every instrument, sent under the serial number of its present score, and such parts are always accepted. No serial number is used twice, even for a name that's loaded again with the same bars. Only REVISE changes a movement's score or makes a done one unfinished. Unless the score is the same, it always drops the parts, and adds one revision's errata to the earlier ones. Only REMOVE removes a movement, and no command changes their order. A command that the catalog refuses leaves it as it was.
+- **Loading and revising.** A score is saved only after a check for room that was given every movement in the catalog. The check for a REVISE that's been sent again never passes one that changes something. That requests take turns, and that the estimate of room is enough, is only tested.
+- **Snapshots.** Restoring a snapshot's rows in order gives back every movement's name, serial number, score, errata and parts, in the same order, whichever of them are done. That assumes that each has an instrument, which LOAD requires. Keeping the count of serial numbers, turning the rows into bytes, and reading them back from disk, is only tested.
+- **The queue.** It grants the oldest movement that nobody holds, and always grants one if any is free. Given an outline of the catalog, it queues the unfinished movements in that order, and ends just the holds whose scores have gone. Otherwise a movement keeps its place until it's retired. When a worker gives up its hold, that frees its own movement and no other. A hold that has ended is never honored again. One that's being saved can't be revoked, and stays so until its save ends, it's released, or its movement is retired, revised or removed.
+- **A worker's requests.** One that's refused leaves the worker's accepted parts as they were, though after `unavailable` or `unsure` that's only tested. Between requests, they're dropped only if the queue no longer honors its hold. An ACK saves parts only under its hold's serial number, after the queue has honored that hold and marked it as being saved, and says `OK` only after the catalog has confirmed them. That no other client acts between that check and that mark is only tested.
 - **Roles.** No command runs until the library has accepted the client's token, and then only that role's handler runs. Which commands each handler takes is only tested.
 
 ## What's checked at run time
 - Every name and sign is one printable word, and every bar has notes for each instrument. That includes those that are read from disk.
 - A DOWNLOAD checks that a done movement has one part for each instrument. Parts that are read from a snapshot aren't checked against their score again.
+- No score in a snapshot has a serial number that its catalog hasn't reached.
 
 ## What's only tested
 - Splitting requests into lines and words, the score's text on its way to a worker, reading a worker's part, and which reply each refusal gets.
 - That the commands, the queue and the catalog work together. Drawn runs of the whole server are compared with a plain model.
 - That workers are served in order of arrival, that a disconnect gives a movement back, and that no movement is with two workers when many act at once.
 - What a REQUEUE does during a save, or while its worker has stopped reading.
-- That confirmed movements and parts survive crashes, power failures and a full disk.
+- That the queue follows each REVISE and REMOVE, even if its librarian has left, and what happens when one meets an ACK, a TAKE or a DOWNLOAD.
+- That confirmed movements, parts, revisions, errata and removals survive crashes, power failures and a full disk.
+- That data from before REVISE still opens, with every movement at revision 1.
 - The time limits in NOTES.md, and the limits on size.
-- That there's memory to finish, list and download every movement that was accepted, even after a restart or a REQUEUE.
+- That there's memory to finish, list and download every movement that was accepted, even after a restart or a REQUEUE. That replaced and removed scores give theirs back, and that a full server can be emptied.
 - That a machine which has gone silent is noticed. slow/silent_machine.py takes four minutes, so it's run by hand.
 - That no token reaches a reply, the log or the disk.
 
