@@ -78,7 +78,7 @@ Each of these is proved of the functions that do the job. None says that a reque
 - **Reading a score.** In a score that's accepted, each bar has exactly the signs on its line, and each instrument has the notes in its own cell, without the spaces around them. That a valid score is accepted is only tested.
 - **The text that a player gets.** A DOWNLOAD sends each part that was asked for once, under its own instrument's name, with one `PLAY` or `REST` line for each entry, showing its signs and its notes or count. No note or sign in a score that LOAD has read can add a line to a part, or end it early. The proof stops where the text is handed to the connection.
 - **Errata.** A revision's errata name every instrument and bar that it changed, and no others, in order and with neighboring bars joined. CHANGES sends one line for each, for just the revisions after n. That proof also stops at the connection.
-- **The catalog.** A movement is marked done only with a right part for every instrument, sent under the serial number of its present score, and such parts are always accepted. No serial number is used twice, even for a name that's loaded again with the same bars. Only REVISE changes a movement's score or makes a done one unfinished. Unless the score is the same, it always drops the parts, and adds one revision's errata to the earlier ones. Only REMOVE removes a movement, and no command changes their order. A command that the catalog refuses leaves it as it was.
+- **The catalog.** A movement is marked done only with a right part for every instrument, sent under the serial number of its present score, and such parts are always accepted. Those in a log from before REVISE have no number to check. No serial number is used twice, even for a name that's loaded again with the same bars. Only REVISE changes a movement's score or makes a done one unfinished. Unless the score is the same, it always drops the parts, and adds one revision's errata to the earlier ones. Only REMOVE removes a movement, and no command changes their order. A command that the catalog refuses leaves it as it was.
 - **Loading and revising.** A score is saved only after a check for room that was given every movement in the catalog. The check for a REVISE that's been sent again never passes one that changes something. That requests take turns, and that the estimate of room is enough, is only tested.
 - **Snapshots.** Restoring a snapshot's rows in order gives back every movement's name, serial number, score, errata and parts, in the same order, whichever of them are done. That assumes that each has an instrument, which LOAD requires. Keeping the count of serial numbers, turning the rows into bytes, and reading them back from disk, is only tested.
 - **The queue.** It grants the oldest movement that nobody holds, and always grants one if any is free. Given an outline of the catalog, it queues the unfinished movements in that order, and ends just the holds whose scores have gone. Otherwise a movement keeps its place until it's retired. When a worker gives up its hold, that frees its own movement and no other. A hold that has ended is never honored again. One that's being saved can't be revoked, and stays so until its save ends, it's released, or its movement is retired, revised or removed.
