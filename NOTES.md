@@ -1,13 +1,12 @@
 # Notes
 
 ## Open questions
-- **Does a REVISE need room beside the old score?** We take it that it does, since the old one stays until the new one is saved, and a DOWNLOAD may still be sending it. So a server that's too full for a LOAD may refuse a correction of the same size, until something is removed.
-- **Does "however full the server is" include its disk?** We take it to mean memory. A removal has to be written down, so on a disk with no room at all it gets `unavailable`.
+- **How does a cue show a rehearsal mark, key or meter that starts in its bar?** The ticket's line, `CUE other | notes`, has no place for one, but rule 2 says that every sign is in its bar. So the signs go before the `|`, as they do in PLAY: `CUE flute mark=B | f29`. The alternative is to leave such a bar as a rest, which would cost the player that cue.
 
 ## Rules that must always hold
 1. No multirest runs through a rehearsal mark, a key change or a meter change.
-2. Every part has exactly as many bars as its movement, and every note and sign is in the bar where the score has it.
-3. A player reads one multirest for each run of empty bars, and never two where one would do.
+2. Every part has exactly as many bars as its movement, and every note and sign is in the bar where the score has it. That includes a part with cues.
+3. A player reads one multirest for each run of empty bars, and never two where one would do. A bar that shows a cue isn't empty.
 4. No two workers hold the same movement at once.
 5. If a worker leaves before acknowledging, its movement goes to the worker who has waited longest.
 6. Whatever the server has confirmed survives a crash: a movement, its parts, a revision with its errata, or a removal.
@@ -15,13 +14,19 @@
 8. A movement that's accepted has the memory to be finished and downloaded.
 9. Once a REVISE or REMOVE is confirmed, no later DOWNLOAD sends the old score's parts, and no work on the old score makes a movement done, even one loaded again under that name.
 10. CHANGES names every instrument and bar that a revision changed, and no others.
+11. A cue shows exactly the notes that the named instrument has in that bar, in the same revision as the rest of the part.
+12. Asking for cues changes nothing that's stored, and a DOWNLOAD that doesn't ask has none.
 
 ## Other rules
 - A multirest may begin at a marked bar. A key or meter that's restated starts a new run, since the player must see it.
 - A single empty bar is a multirest of 1.
+- An entrance is found from the player's own notes, so a cue doesn't interrupt the count of 8 empty bars, and nor does a sign.
+- A DOWNLOAD of an unfinished movement gets `not_done`, even if its instrument, or the one that it takes cues from, isn't in the movement.
 - Notes are copied without being interpreted or transposed, and without the spaces around them. So a bar of written-out rests isn't empty.
 - Names are compared exactly, including their case, and one that isn't UTF-8 is refused. Tabs and other control characters aren't allowed in names, signs or notes.
 - A LOAD is refused if the movement, its parts and the parts of every unfinished movement wouldn't all fit in memory, with room left to finish or download the largest. That's an estimate which errs on the high side, so a LOAD may be accepted once others are done. A REVISE is judged in the same way, with its errata, and without the room that was kept for the score that it replaces. LOADs and REVISEs that arrive together take turns.
+- A REVISE needs room beside the old score. So a server that's too full for a LOAD may refuse a correction of the same size, until something is removed.
+- "However full the server is" means its memory. On a disk with no room at all, a REMOVE gets `unavailable`.
 - A LOAD whose name is taken gets `exists`, however full the server is. Its bars are checked only if there's room for it.
 - A REVISE of an unknown movement gets `missing`, and one that changes nothing gets its present number, however full the server is. Any other has its bars checked only if there's room for it.
 - A REVISE that changes nothing leaves a worker its movement. One that goes back to an earlier score is a new revision.
