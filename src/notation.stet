@@ -7,7 +7,12 @@
 //
 //     PLAY mark=A | c4 d4 e4
 //     REST 24 meter=2/2
+//
+// A part that's downloaded with cues also has bars of another instrument's notes:
+//
+//     CUE flute mark=B | g2.
 import unicode
+import ./cues { Line }
 import ./errata { Erratum, Span }
 import ./parts { Entry, RestLength }
 import ./refusal { Refusal }
@@ -192,10 +197,23 @@ pub fn write_part(part: [Entry]) -> Text {
 pub fn write_entry(entry: Entry) -> Text {
   claim result == line_of(entry)
 
-  signs = sign_words(entry.signs).map(sign => " {sign}").join("")
+  signs = write_signs(entry.signs)
   match entry.music {
     :play(notes) => "PLAY{signs} | {notes}"
     :rest(bars) => "REST {bars}{signs}"
+  }
+}
+
+// `other` is the instrument that the cues are taken from.
+pub fn write_cued_part(lines: [Line], other: Word) -> Text {
+  lines.map(line => "{write_line(line, other)}\n").join("")
+}
+
+fn write_line(line: Line, other: Word) -> Text {
+  match line.music {
+    :play(notes) => write_entry(Entry { signs: line.signs, music: :play(notes) })
+    :rest(bars) => write_entry(Entry { signs: line.signs, music: :rest(bars) })
+    :cue(notes) => "CUE {other}{write_signs(line.signs)} | {notes}"
   }
 }
 
@@ -214,6 +232,8 @@ fn write_span(span: Span) -> Text {
 
   if span.first == span.last { "{span.first}" } else { "{span.first}-{span.last}" }
 }
+
+fn write_signs(signs: Signs) -> Text { sign_words(signs).map(sign => " {sign}").join("") }
 
 fn sign_words(signs: Signs) -> List<Text> {
   claim result == words_of(signs)

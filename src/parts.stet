@@ -89,7 +89,7 @@ fn entry_at(score: Score, player: Size, at: Size) -> Entry {
   Entry { signs: bar.signs, music: :rest(RestLength(end - at)) }
 }
 
-fn Entry.bars(self) -> Int {
+pub fn Entry.bars(self) -> Int {
   match @music {
     :play(_) => 1
     :rest(bars) => Int(bars)
