@@ -4,12 +4,13 @@ import semaphore
 import tasks
 import server/listener { Connection, EndReason }
 import ./catalog
+import ./cues
 import ./dispatch { Dispatch }
 import ./movement { Errata, Movement, Part }
 import ./notation
 import ./refusal { Refusal }
 import ./room
-import ./score { Word }
+import ./score { Score, Word }
 import ./wire
 
 // LOADs and REVISEs take turns, so that each one's check for room counts all those before it.
@@ -26,6 +27,8 @@ pub fn respond(edit connection: Connection, request: [Text]) {
     ["REQUEUE", name] => requeue(edit connection, name)
     ["DOWNLOAD", name] => download(edit connection, name, none)
     ["DOWNLOAD", name, instrument] => download(edit connection, name, instrument)
+    ["DOWNLOAD", name, instrument, "CUE", other] =>
+      download_with_cues(edit connection, name, instrument, other)
     else => fail Refusal.unknown
   }
 }
@@ -224,6 +227,33 @@ spec fn wanted_players(owners: [Word], instrument: Str?, first: Int) -> [Int] {
   owner = owners.get(first) else return []
   later = wanted_players(owners, instrument, first + 1)
   if instrument is none or instrument == owner { [first] + later } else { later }
+}
+
+// The part and its cues come from one look at the catalog, so they're of the same revision.
+fn download_with_cues(edit connection: Connection, name: Str, instrument: Str, source: Str) {
+  movement = find(name)
+  finished = movement.parts else fail Refusal.not_done
+  player = movement.score.player(instrument) else fail Refusal.no_instrument
+  other = movement.score.player(source) else fail Refusal.no_instrument
+
+  _kept = room.keep_for_download(movement)
+  send_cued_part(edit connection, movement.score.value, finished, player, other)
+}
+
+fn send_cued_part(
+  edit connection: Connection,
+  score: Score,
+  parts: [Part],
+  player: Size,
+  other: Size,
+) {
+  require parts.size == score.instruments.size, player < parts.size, other < parts.size
+
+  lines = cues.add_cues(parts[player].value, score, player, other)
+  text = notation.write_cued_part(lines, score.instruments[other])
+  connection.send("OK\nPART {score.instruments[player]}\n")
+  connection.send(text)
+  connection.send("END\n")
 }
 
 fn find(name: Str) -> Movement {

@@ -108,6 +108,7 @@ test "a worker can't use the librarian's commands" {
       "STATUS",
       "REQUEUE adagio",
       "DOWNLOAD adagio",
+      "DOWNLOAD adagio horn CUE flute",
       "LOAD adagio flute\n| c1\nEND",
       "REVISE adagio flute\n| c1\nEND",
       "REMOVE adagio",
@@ -997,10 +998,10 @@ const adagio_errata: List<Text> = [
 
 const no_revision = "ERR missing the movement has no such revision\n"
 
-// Runs the bundled worker until the adagio is done.
-fn finish_adagio() {
+// Runs the bundled worker until the movement is done.
+fn finish(name: Str) {
   process = start_command(work_command)
-  expect becomes_true(5s, () => status()[0].starts_with("adagio done"))
+  expect becomes_true(5s, () => status().any(line => line.starts_with("{name} done")))
   process.signal(:kill)
   wait(1s)
 }
@@ -1011,7 +1012,7 @@ fn correct_one_note() {
   expect ask("DOWNLOAD adagio flute") == not_done
   expect ask_for_block("CHANGES adagio") == ["2 horn 2"]
 
-  finish_adagio()
+  finish("adagio")
   expect ask_for_block("DOWNLOAD adagio horn")
     == ["PART horn", "REST 1 key=C meter=4/4", "PLAY | c1", "REST 1", "REST 2 mark=A", "PLAY | g1"]
 }
@@ -1034,7 +1035,7 @@ fn change_the_instruments() {
     expect ask("CHANGES adagio {since}") == no_revision
   }
 
-  finish_adagio()
+  finish("adagio")
   expect ask_for_block("DOWNLOAD adagio tuba")
     == ["PART tuba", "REST 4 key=C meter=4/4", "REST 2 mark=A", "PLAY | C1"]
   expect ask("DOWNLOAD adagio flute").starts_with("ERR missing")
@@ -1077,7 +1078,7 @@ test "a movement is corrected, rescored and reordered, and all of it outlasts a 
   with_worker_token_of("ed", () => {
     var server = start_server()
     expect ask("LOAD adagio flute horn\n{readme_bars}END") == "OK\n"
-    finish_adagio()
+    finish("adagio")
     correct_one_note()
     send_the_correction_again()
     change_the_instruments()
@@ -1094,6 +1095,162 @@ test "a movement is corrected, rescored and reordered, and all of it outlasts a 
       expect ask_for_block("CHANGES adagio") == adagio_errata
       expect join(if is_clean { "cy" } else { "di" }) == "OK adagio horn tuba\n{horn_first}END\n"
     }
+  })
+}
+
+// ## Cues
+
+const no_instrument = "ERR missing the movement has no such instrument\n"
+
+fn largo_bar(number: Int) -> Text {
+  signs = match number {
+    1 => "key=C meter=4/4"
+    23 => "mark=A"
+    30 => "mark=B"
+    else => ""
+  }
+
+  oboe = if number is 8 | 28 { "o{number}" } else { "" }
+  horn = if number is 9 | 17 | 30 { "h{number}" } else { "" }
+  "{signs} | f{number} | {oboe} | {horn}\n"
+}
+
+fn largo() -> Text {
+  "largo flute oboe horn\n{List.filled_by(40, i => largo_bar(i + 1)).join("")}END"
+}
+
+const horn_cued_by_flute = """
+  OK
+  PART horn
+  REST 6 key=C meter=4/4
+  CUE flute | f7
+  CUE flute | f8
+  PLAY | h9
+  REST 7
+  PLAY | h17
+  REST 5
+  REST 5 mark=A
+  CUE flute | f28
+  CUE flute | f29
+  PLAY mark=B | h30
+  REST 10
+  END
+
+  """
+
+const horn_cued_by_oboe = """
+  OK
+  PART horn
+  REST 7 key=C meter=4/4
+  CUE oboe | o8
+  PLAY | h9
+  REST 7
+  PLAY | h17
+  REST 5
+  REST 5 mark=A
+  CUE oboe | o28
+  REST 1
+  PLAY mark=B | h30
+  REST 10
+  END
+
+  """
+
+const horn_without_cues = """
+  OK
+  PART horn
+  REST 8 key=C meter=4/4
+  PLAY | h9
+  REST 7
+  PLAY | h17
+  REST 5
+  REST 7 mark=A
+  PLAY mark=B | h30
+  REST 10
+  END
+
+  """
+
+fn with_finished_largo(scenario: fn(scenarios.HostProcess)) {
+  with_worker_token_of("ed", () => {
+    server = start_server()
+    expect ask("LOAD {largo()}") == "OK\n"
+    finish("largo")
+    scenario(server)
+  })
+}
+
+test "a part is cued from the instrument that's named, and nothing is stored" {
+  with_finished_largo(_ => {
+    writes = count_writes_containing("")
+    expect ask("DOWNLOAD largo horn CUE flute") == horn_cued_by_flute
+    expect ask("DOWNLOAD largo horn CUE oboe") == horn_cued_by_oboe
+    expect ask("DOWNLOAD largo horn") == horn_without_cues
+    expect ask("DOWNLOAD largo horn CUE horn") == horn_without_cues
+
+    expect status() == ["largo done"]
+    expect writes > 0 and count_writes_containing("") == writes
+  })
+}
+
+test "a part with no entrance, or nothing to hear before one, is sent plain" {
+  with_finished_largo(_ => {
+    for (instrument, other) in [("flute", "oboe"), ("oboe", "horn")] {
+      expect ask_for_block("DOWNLOAD largo {instrument} CUE {other}")
+        == ask_for_block("DOWNLOAD largo {instrument}")
+    }
+  })
+}
+
+test "a request for cues is refused as any DOWNLOAD is, and the connection carries on" {
+  with_finished_largo(_ => {
+    expect load("finale") == "OK\n"
+    sign_in_librarian("desk")
+    for (request, reply) in [
+      ("largo horn CUE tuba", no_instrument),
+      ("largo tuba CUE flute", no_instrument),
+      ("presto horn CUE flute", missing),
+      ("finale horn CUE flute", not_done),
+      ("finale horn CUE tuba", not_done),
+      ("largo horn CUE flute", horn_cued_by_flute),
+    ] {
+      expect send("desk", "DOWNLOAD {request}\n") == reply
+    }
+  })
+}
+
+test "a request for cues in any other form isn't a command" {
+  with_server(() => {
+    ending = each("horn CUE", "CUE flute", "horn cue flute", "horn CUE flute oboe")
+    expect ask("DOWNLOAD largo {ending}\nSTATUS") == "ERR unknown that isn't one of your commands\n"
+  })
+}
+
+test "cues follow a revision of the other instrument, and need neither a worker nor the disk" {
+  with_finished_largo(server => {
+    expect ask("DOWNLOAD largo horn CUE flute") == horn_cued_by_flute
+    expect ask("REVISE {largo().replace("f8", "g8")}") == "OK 2\n"
+    expect ask_for_block("CHANGES largo") == ["2 flute 8"]
+    expect ask("DOWNLOAD largo horn CUE flute") == not_done
+
+    finish("largo")
+    corrected = horn_cued_by_flute.replace("f8", "g8")
+    expect ask("DOWNLOAD largo horn CUE flute") == corrected
+
+    server.signal(:kill)
+    wait(10s)
+    _ = start_server()
+    set_disk_fault(:full, optional: true)  // Nothing should run into it.
+    expect ask("DOWNLOAD largo horn CUE flute") == corrected
+  })
+}
+
+test "a worker can't send a cue" {
+  with_server(() => {
+    expect ask("LOAD {largo()}") == "OK\n"
+    expect join("ann").starts_with("OK largo")
+    expect send("ann", horn_cued_by_flute.trim_prefix("OK\n"))
+      == "ERR syntax line 2: expected PLAY signs | notes, or REST count signs\n"
   })
 }
 
