@@ -1245,6 +1245,23 @@ test "cues follow a revision of the other instrument, and need neither a worker 
   })
 }
 
+test "a request for cues that crosses a revision gets the old part with the old cues, or neither" {
+  with_finished_largo(_ => {
+    for desk in ["desk", "other desk"] { sign_in_librarian(desk) }
+    set_disk_fault(:slow(20ms), optional: true)
+    (to_reviser, to_reader) = simulate(only: [], () => {
+      tasks.all(
+        () => send("desk", "REVISE {largo().replace("f8 | o8 |", "g8 | o8 | h8")}\n"),
+        () => send("other desk", "DOWNLOAD largo horn CUE flute\n"),
+      )
+    })
+
+    expect to_reviser == "OK 2\n"
+    expect to_reader == horn_cued_by_flute or to_reader == not_done
+    expect send("other desk", "DOWNLOAD largo horn CUE flute\n") == not_done
+  })
+}
+
 test "a worker can't send a cue" {
   with_server(() => {
     expect ask("LOAD {largo()}") == "OK\n"
@@ -1652,6 +1669,15 @@ fn ModelMovement.download(self) -> Text {
   if not @is_done { not_done } else if @is_corrected { all_new_parts } else { all_parts }
 }
 
+// No rest in these scores is long enough for a cue.
+fn ModelMovement.cued_horn(self) -> Text {
+  if @is_done {
+    "OK\n{if @is_corrected { new_horn_part } else { horn_part }}"
+  } else {
+    not_done
+  }
+}
+
 fn ModelMovement.status_line(self) -> Text {
   ending = if @revision >= 2 { " rev={@revision}" } else { "" }
   if @is_done { return "{@title.name} done{ending}" }
@@ -1677,6 +1703,7 @@ test "the server agrees with a plain model" (actions: Actions) {
 
     for movement in model.movements {
       expect ask("DOWNLOAD {movement.title.name}") == movement.download()
+      expect ask("DOWNLOAD {movement.title.name} horn CUE flute") == movement.cued_horn()
       expect ask_for_block("CHANGES {movement.title.name}")
         == List.filled_by(movement.revision - 1, i => "{i + 2} horn 2")
     }

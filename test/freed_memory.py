@@ -3,8 +3,8 @@
 import time
 
 from harness import (
-    LIBRARIAN_TOKEN, MAX_INSTRUMENTS, Client, SmallServer, expected_download, instruments, revise,
-    start_worker,
+    LIBRARIAN_TOKEN, MAX_INSTRUMENTS, Client, SmallServer, cue_request, expected_cued_download,
+    expected_download, instruments, most_cues, revise, start_worker,
 )
 
 
@@ -132,6 +132,21 @@ def check_a_download_outlasts_its_movement():
     server.stop()
 
 
+def check_cues_outlast_their_revision():
+    server = SmallServer("cueing", "200M")
+    bars = most_cues("c" * 15_000)
+    assert server.offer(bars)
+    server.finish()
+    reader = Client(LIBRARIAN_TOKEN)
+    assert reader.ask(cue_request("copy-0", bars)) == "OK"
+
+    assert server.offer_revision("copy-0", most_cues("d4"))
+    fill_with_finished(server, plain(300, 30))
+    assert list(iter(reader.read_line, "END")) == expected_cued_download(bars)
+    server.check_everything_can_be_had()
+    server.stop()
+
+
 check_a_full_server_takes_200_corrections()
 check_hung_workers_keep_no_old_scores()
 check_an_emptied_server_takes_as_much_again(plain(300, 30))
@@ -139,3 +154,4 @@ check_an_emptied_server_takes_as_much_again(plain(1, MAX_INSTRUMENTS))
 check_a_server_past_its_limit_can_be_emptied()
 check_errata_can_fill_a_server()
 check_a_download_outlasts_its_movement()
+check_cues_outlast_their_revision()

@@ -1,6 +1,6 @@
 #!/usr/bin/env python3
 """Particular ways of filling a small server, after which everything has to be there to be had."""
-from harness import MAX_INSTRUMENTS, SmallServer
+from harness import MAX_INSTRUMENTS, SmallServer, most_cues
 
 LONG_SOLO = [["", "c" * 65_000]] * 250
 
@@ -28,6 +28,18 @@ def check_a_large_part_outlasts_small_movements(is_held):
 
     for _ in range(4):
         server.fill(plain(300, 30))
+        server.finish()
+
+    server.check_everything_can_be_had()
+    server.stop()
+
+
+def check_cues_outlast_small_movements(notes, memory):
+    """With its cues, a part can be far larger than it is as stored."""
+    server = SmallServer(f"cues-{memory}", memory)
+    assert server.offer(most_cues(notes))
+    for _ in range(4):
+        server.fill(plain(100, 30))
         server.finish()
 
     server.check_everything_can_be_had()
@@ -63,6 +75,8 @@ def check_requeued_workers_who_stay_connected():
 check_a_full_server_can_restart()
 check_a_large_part_outlasts_small_movements(is_held=False)
 check_a_large_part_outlasts_small_movements(is_held=True)
+check_cues_outlast_small_movements("c" * 15_000, "150M")
+check_cues_outlast_small_movements("c", "20M")
 check_many_short_movements()
 check_loads_that_arrive_together()
 check_requeued_workers_who_stay_connected()

@@ -3,6 +3,7 @@ import atexit
 import itertools
 import os
 import random
+import re
 import signal
 import socket
 import subprocess
@@ -107,6 +108,31 @@ def expected_download(bars):
     return lines
 
 
+def cue_request(name, bars):
+    """Asks for the last instrument's part, with cues from the first."""
+    return f"DOWNLOAD {name} {instruments(bars)[-1]} CUE {instruments(bars)[0]}"
+
+
+def expected_cued_download(bars):
+    """The reply to that. A cue is written as if the player had its notes, and then relabeled."""
+    merged = [[bar[0], bar[-1]] for bar in bars]
+    for at in range(8, len(bars)):
+        if bars[at][-1] and not any(bar[-1] for bar in bars[at - 8:at]):
+            for cued in [at - 2, at - 1]:
+                merged[cued][1] = bars[cued][1]
+
+    cue = f"CUE {instruments(bars)[0]}"
+    labels = ("PLAY" if bar[-1] else cue for bar, (_, notes) in zip(bars, merged) if notes)
+    lines = [re.sub("^PLAY", lambda _: next(labels), line) for line in expected_download(merged)[1:]]
+    return [f"PART {instruments(bars)[-1]}", *lines]
+
+
+def most_cues(notes):
+    """The second instrument enters as often as it can, and the first plays only its cues."""
+    passage = [["", "", ""]] * 6 + [["", notes, ""], ["mark=A", notes, ""], ["", "", "g1"]]
+    return passage * (MAX_BARS // len(passage))
+
+
 def largest_movements():
     rng = random.Random(1)
     signs = [""] * 20 + ["mark=A", "key=F♯m", "meter=6/8", "mark=B key=D meter=2/2"]
@@ -118,7 +144,9 @@ def largest_movements():
     # This fills a line and the block exactly, so its part is larger than any score may be.
     solo = [["", "c" * (MAX_LINE - 1)], ["", "c" * (MAX_LINE - 3)]]
     solo += [["", "c" * (MAX_LINE - 2)]] * (MAX_BLOCK // MAX_LINE - 2)
-    return {"tutti": tutti, "solo": solo}
+
+    # Nearly the whole block is sent as cues.
+    return {"tutti": tutti, "solo": solo, "duet": most_cues("c" * 15_000)}
 
 
 def wait_until_done(librarian, names, ending=""):
@@ -234,5 +262,7 @@ class SmallServer:
         expected = {}
         for name, bars in self.movements.items():
             if id(bars) not in expected:
-                expected[id(bars)] = expected_download(bars)
-            assert self.librarian.ask_for_block(f"DOWNLOAD {name}") == expected[id(bars)], name
+                expected[id(bars)] = expected_download(bars), expected_cued_download(bars)
+            plain, cued = expected[id(bars)]
+            assert self.librarian.ask_for_block(f"DOWNLOAD {name}") == plain, name
+            assert self.librarian.ask_for_block(cue_request(name, bars)) == cued, name

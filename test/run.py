@@ -3,8 +3,9 @@
 import subprocess
 
 from harness import (
-    LIBRARIAN_TOKEN, MAX_BARS, WORKER_TOKEN, Client, expected_download, instruments, largest_movements,
-    load, revise, start_server, start_worker, wait_until_done,
+    LIBRARIAN_TOKEN, MAX_BARS, WORKER_TOKEN, Client, cue_request, expected_cued_download,
+    expected_download, instruments, largest_movements, load, revise, start_server, start_worker,
+    wait_until_done,
 )
 
 
@@ -47,6 +48,7 @@ def check_restarts(server, movements, errata):
         librarian = Client(LIBRARIAN_TOKEN)
         for name, bars in movements.items():
             assert librarian.ask_for_block(f"DOWNLOAD {name}") == expected_download(bars), name
+            assert librarian.ask_for_block(cue_request(name, bars)) == expected_cued_download(bars), name
             assert librarian.ask_for_block(f"CHANGES {name}") == errata[name], name
 
     return server
@@ -58,7 +60,7 @@ def main():
     librarian = Client(LIBRARIAN_TOKEN)
     check_a_long_line_of_workers(librarian, movements["tacet"])
 
-    for name in ["tutti", "solo"]:
+    for name in ["tutti", "solo", "duet"]:
         assert load(librarian, name, movements[name]) == "OK"
     assert load(Client(LIBRARIAN_TOKEN), "over", movements["solo"] + [["", ""]]).startswith("ERR too_long")
 
