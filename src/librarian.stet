@@ -231,6 +231,14 @@ spec fn wanted_players(owners: [Word], instrument: Str?, first: Int) -> [Int] {
 
 // The part and its cues come from one look at the catalog, so they're of the same revision.
 fn download_with_cues(edit connection: Connection, name: Str, instrument: Str, source: Str) {
+  claim before send_cued_part(_, score, parts, player, other) {
+    last find(name) returned movement
+      and score == movement.score.value
+      and movement.parts == parts
+      and score.instruments.get(player) == instrument
+      and score.instruments.get(other) == source
+  }
+
   movement = find(name)
   finished = movement.parts else fail Refusal.not_done
   player = movement.score.player(instrument) else fail Refusal.no_instrument
@@ -248,6 +256,16 @@ fn send_cued_part(
   other: Size,
 ) {
   require parts.size == score.instruments.size, player < parts.size, other < parts.size
+
+  claim if succeeds { Connection.send.calls.size == 3 }
+  claim before Connection.send(_, sent) {
+    match Connection.send.calls.size {
+      0 => sent == "OK\nPART " + score.instruments[player] + "\n"
+      1 => last cues.add_cues(parts[player].value, score, player, other) returned cued
+        and sent == notation.text_of_cued_part(cued, score.instruments[other])
+      else => sent == "END\n"
+    }
+  }
 
   lines = cues.add_cues(parts[player].value, score, player, other)
   text = notation.write_cued_part(lines, score.instruments[other])

@@ -206,10 +206,14 @@ pub fn write_entry(entry: Entry) -> Text {
 
 // `other` is the instrument that the cues are taken from.
 pub fn write_cued_part(lines: [Line], other: Word) -> Text {
+  claim result == text_of_cued_part(lines, other)
+
   lines.map(line => "{write_line(line, other)}\n").join("")
 }
 
 fn write_line(line: Line, other: Word) -> Text {
+  claim result == text_of_line(line, other)
+
   match line.music {
     :play(notes) => write_entry(Entry { signs: line.signs, music: :play(notes) })
     :rest(bars) => write_entry(Entry { signs: line.signs, music: :rest(bars) })
@@ -233,7 +237,11 @@ fn write_span(span: Span) -> Text {
   if span.first == span.last { "{span.first}" } else { "{span.first}-{span.last}" }
 }
 
-fn write_signs(signs: Signs) -> Text { sign_words(signs).map(sign => " {sign}").join("") }
+fn write_signs(signs: Signs) -> Text {
+  claim result == text_of_signs(signs)
+
+  sign_words(signs).map(sign => " {sign}").join("")
+}
 
 fn sign_words(signs: Signs) -> List<Text> {
   claim result == words_of(signs)
@@ -274,13 +282,28 @@ spec fn has_no_line_break(bar: Bar) -> Bool {
 pub spec fn text_of_part(part: [Entry]) -> [u8] { part.flat_map(entry => line_of(entry) + "\n") }
 
 spec fn line_of(entry: Entry) -> [u8] {
-  signs = spaced("mark=", entry.signs.mark)
-    + spaced("key=", entry.signs.key)
-    + spaced("meter=", entry.signs.meter)
+  signs = text_of_signs(entry.signs)
   match entry.music {
     :play(notes) => "PLAY" + signs + " | " + notes
     :rest(bars) => "REST " + decimal(bars) + signs
   }
+}
+
+pub spec fn text_of_cued_part(lines: [Line], other: Word) -> [u8] {
+  lines.flat_map(line => text_of_line(line, other) + "\n")
+}
+
+spec fn text_of_line(line: Line, other: Word) -> [u8] {
+  signs = text_of_signs(line.signs)
+  match line.music {
+    :play(notes) => "PLAY" + signs + " | " + notes
+    :rest(bars) => "REST " + decimal(bars) + signs
+    :cue(notes) => "CUE " + other + signs + " | " + notes
+  }
+}
+
+spec fn text_of_signs(signs: Signs) -> [u8] {
+  spaced("mark=", signs.mark) + spaced("key=", signs.key) + spaced("meter=", signs.meter)
 }
 
 spec fn spaced(label: [u8], sign: Word?) -> [u8] {
@@ -338,4 +361,27 @@ proof fn line_is_unbroken(entry: Entry) {
   if entry.signs.mark is some(mark) { score.printable_is_unbroken(mark) }
   if entry.signs.key is some(key) { score.printable_is_unbroken(key) }
   if entry.signs.meter is some(meter) { score.printable_is_unbroken(meter) }
+}
+
+// Nor can a cue, or the name of its instrument.
+pub proof fn each_cued_line_is_one_line(lines: [Line], loaded: Score, player: Size, other: Size) {
+  require cues.is_cued_part(lines, loaded, player, other), other < loaded.instruments.size
+  require every bar in loaded.bars { has_no_line_break(bar) }
+
+  spec name = loaded.instruments[other]
+  claim every line in lines {
+    not text_of_line(line, name).has('\n') and text_of_line(line, name) != "END"
+  } by {
+    cued_line_is_unbroken(line, name)
+  }
+}
+
+proof fn cued_line_is_unbroken(line: Line, other: Word) {
+  require if line.music is :play(notes) | :cue(notes) { not notes.has('\n') }
+  claim not text_of_line(line, other).has('\n')
+
+  score.printable_is_unbroken(other)
+  if line.signs.mark is some(mark) { score.printable_is_unbroken(mark) }
+  if line.signs.key is some(key) { score.printable_is_unbroken(key) }
+  if line.signs.meter is some(meter) { score.printable_is_unbroken(meter) }
 }

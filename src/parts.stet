@@ -22,7 +22,7 @@ spec fn is_start_of_part(entries: [Entry], score: Score, player: Int) -> Bool {
   every i in 0..entries.size { is_entry(entries[i], score, player, bar_count(entries[..i])) }
 }
 
-spec fn bar_count(entries: [Entry]) -> Int { entries.sum(entry => length(entry)) }
+pub spec fn bar_count(entries: [Entry]) -> Int { entries.sum(entry => length(entry)) }
 
 spec fn length(entry: Entry) -> Int {
   match entry.music {
@@ -41,12 +41,12 @@ spec fn is_entry(entry: Entry, score: Score, player: Int, at: Int) -> Bool {
   }
 }
 
-spec fn is_silent(score: Score, player: Int, at: Int) -> Bool {
+pub spec fn is_silent(score: Score, player: Int, at: Int) -> Bool {
   0 <= at < score.bars.size and score.bars[at].notes.get(player) == ""
 }
 
 // A bar with a rehearsal mark, a key or a meter always starts a new run.
-spec fn continues_rest(score: Score, player: Int, at: Int) -> Bool {
+pub spec fn continues_rest(score: Score, player: Int, at: Int) -> Bool {
   is_silent(score, player, at)
     and score.bars[at].signs.mark is none
     and score.bars[at].signs.key is none
