@@ -137,6 +137,7 @@ fn send_errata(edit connection: Connection, history: [Errata], known: Size) {
     invariant lines[Connection.send.calls.size - 1..] == errata_lines(history, revision)
 
     for at, erratum in history[revision - 2].value {
+      // What's left to send is the rest of this revision's lines, and then the later revisions'.
       invariant lines[Connection.send.calls.size - 1..]
         == lines_of(history[revision - 2], revision)[at..] + errata_lines(history, revision + 1)
 
