@@ -1,5 +1,5 @@
 # Orchestral Part Extractor
-A server that turns a score into parts. The librarian loads movements, workers on other machines each take one and send back a part for every instrument, and the librarian downloads the parts. In a part, each run of empty bars is one multirest, and a rehearsal mark, key or meter starts a new run. The server refuses any part that isn't right for its score. The librarian can also correct or remove a score, and list which bars of which parts need reprinting.
+A server that turns a score into parts. The librarian loads movements, workers on other machines each take one and send back a part for every instrument, and the librarian downloads the parts. In a part, each run of empty bars is one multirest, and a rehearsal mark, key or meter starts a new run. The server refuses any part that isn't right for its score. The librarian can also correct or remove a score, list which bars of which parts need reprinting, and download a part with cues from another instrument.
 
 ## Running it
 Build it with `stet build`, which writes tmp/main. The same program is the server and a worker.
@@ -49,15 +49,18 @@ Lines are UTF-8, and end with LF or CR LF. A *block* is any number of lines and 
 | librarian | `CHANGES movement [n]` | `OK`, and a block with the errata of each revision after n, which is 1 if it's left out |
 | librarian | `REQUEUE movement` | `OK`, having taken it back from its worker |
 | librarian | `DOWNLOAD movement [instrument]` | `OK`, and a block with `PART instrument` before each part's lines |
+| librarian | `DOWNLOAD movement instrument CUE other` | The same for that one part, with cues from `other` |
 | worker | `TAKE` | When it's this worker's turn, `OK movement instrument…`, and a block of bars |
 | worker | `PART instrument`, and a block of the part's lines | `OK` if the part is right |
 | worker | `ACK`, after all the parts | `OK`, once they're on disk and the movement is done |
 
 - **A bar** is its signs, and then `| notes` for each instrument. The signs are any of `mark=…`, `key=…` and `meter=…`. Notes are any text without a `|`, and an instrument with none rests for the bar.
 - **A line of a part** is `PLAY signs | notes` or `REST count signs`.
+- **A cue** is the line `CUE other signs | notes`, with the other instrument's notes for one bar, and that bar's signs if it has any. An *entrance* is a bar in which the player has notes, straight after 8 or more in which they have none. Each of the two bars before an entrance comes out of the rest and is sent as a cue, unless the other instrument has no notes in it. So an instrument that's cued from itself gets its plain part. Cues are worked out for each DOWNLOAD, and workers never send them.
 - **A revision** replaces the whole score, and may change its instruments and length. A LOAD is revision 1. The movement is queued again in its old place, and has no parts until a worker has finished it. If the score is as it stands, nothing changes and the reply has the present number, so it's safe to send a REVISE again.
 - **A removal** works in any state, and however full the memory is. If the name is loaded again, it starts at revision 1, at the back of the queue. A worker whose movement is revised or removed gets `requeued`, and a DOWNLOAD under way finishes with the revision that it began with.
 - **A line of errata** is `3 horn 4-5 7`, `3 tuba added` or `3 harp removed`: a revision, an instrument, and what differs from the revision before. A bar differs if its signs or that instrument's notes do, or if only one of the two scores has it. Instruments are matched by name, and listed in the revision's order, with dropped ones last. Bars are matched by number, from 1, so **an inserted or deleted bar shifts all those after it,** and each that then differs is listed.
+- **A cued copy needs the other instrument's errata checked too,** since CHANGES lists only an instrument's own bars.
 - **Limits.** A movement has up to 5,000 bars, 128 instruments, 64 KiB in a bar and 16 MiB in all. A name or a sign's value is one word of up to 64 bytes. The server keeps everything in memory, and the largest movements take 100 to 250 MB each. It keeps room to work in too, so it accepts one of those only with 400 to 800 MB in all. To set its limit, use a setting such as `STET_MEMORY=2G`.
 
 Any other reply is `ERR word explanation`. The request then changed nothing, unless the word is `unsure`.
@@ -76,7 +79,8 @@ Each of these is proved of the functions that do the job. None says that a reque
 
 - **Parts.** The worker's extraction always makes a right part, and the server's check accepts right parts and no others. A right part has exactly the movement's number of bars, with every note and sign in its bar. No multirest runs through a rehearsal mark, key or meter, and one follows another only at such a sign.
 - **Reading a score.** In a score that's accepted, each bar has exactly the signs on its line, and each instrument has the notes in its own cell, without the spaces around them. That a valid score is accepted is only tested.
-- **The text that a player gets.** A DOWNLOAD sends each part that was asked for once, under its own instrument's name, with one `PLAY` or `REST` line for each entry, showing its signs and its notes or count. No note or sign in a score that LOAD has read can add a line to a part, or end it early. The proof stops where the text is handed to the connection.
+- **The text that a player gets.** A DOWNLOAD without cues sends each part that was asked for once, under its own instrument's name, with one `PLAY` or `REST` line for each entry, showing its signs and its notes or count. No note or sign in a score that LOAD has read can add a line to a part, or end it early. The proof stops where the text is handed to the connection.
+- **Cues.** Given a right part, the cued one has a cue in just the bars that should have one, with exactly the named instrument's notes for that bar. It still has the movement's number of bars, with every sign and each of the player's own notes in its bar, and one rest follows another only at a sign. The part and its cues come from one revision, and are sent under the names that were asked for. No name, note or sign can add a line or end the part early. That proof also stops at the connection.
 - **Errata.** A revision's errata name every instrument and bar that it changed, and no others, in order and with neighboring bars joined. CHANGES sends one line for each, for just the revisions after n. That proof also stops at the connection.
 - **The catalog.** A movement is marked done only with a right part for every instrument, sent under the serial number of its present score, and such parts are always accepted. Those in a log from before REVISE have no number to check. No serial number is used twice, even for a name that's loaded again with the same bars. Only REVISE changes a movement's score or makes a done one unfinished. Unless the score is the same, it always drops the parts, and adds one revision's errata to the earlier ones. Only REMOVE removes a movement, and no command changes their order. A command that the catalog refuses leaves it as it was.
 - **Loading and revising.** A score is saved only after a check for room that was given every movement in the catalog. The check for a REVISE that's been sent again never passes one that changes something. That requests take turns, and that the estimate of room is enough, is only tested.
@@ -96,10 +100,11 @@ Each of these is proved of the functions that do the job. None says that a reque
 - That workers are served in order of arrival, that a disconnect gives a movement back, and that no movement is with two workers when many act at once.
 - What a REQUEUE does during a save, or while its worker has stopped reading.
 - That the queue follows each REVISE and REMOVE, even if its librarian has left, and what happens when one meets an ACK, a TAKE or a DOWNLOAD.
+- That asking for cues stores nothing, and that a worker's cue is refused.
 - That confirmed movements, parts, revisions, errata and removals survive crashes, power failures and a full disk.
 - That data from before REVISE still opens, with every movement at revision 1.
 - The time limits in NOTES.md, and the limits on size.
-- That there's memory to finish, list and download every movement that was accepted, even after a restart or a REQUEUE. That replaced and removed scores give theirs back, and that a full server can be emptied.
+- That there's memory to finish, list and download every movement that was accepted, with or without cues, even after a restart or a REQUEUE. That replaced and removed scores give theirs back, and that a full server can be emptied.
 - That a machine which has gone silent is noticed. slow/silent_machine.py takes four minutes, so it's run by hand.
 - That no token reaches a reply, the log or the disk.
 
