@@ -75,19 +75,22 @@ Any other reply is `ERR word explanation`. The request then changed nothing, unl
 | `denied`, `unknown`, `too_long`, `busy` | The token or the command isn't known, a limit was passed, or the server is full. These close the connection |
 
 ## What's proved
-Each of these is proved of the functions that do the job. None says that a request can't panic or run out of memory.
+Each rule is proved of the functions that do that job. The steps between them are only tested: that a request reaches the right function with the movement that it names, and that a reply's text reaches the client. No proof says that a request can't panic, or be cut off for lack of memory.
+
+The *catalog* is the saved movements. It gives each score a *serial number*, which tells it from any other that has had the same name. A *hold* is a worker's right to the movement that it took.
 
 - **Parts.** The worker's extraction always makes a right part, and the server's check accepts right parts and no others. A right part has exactly the movement's number of bars, with every note and sign in its bar. No multirest runs through a rehearsal mark, key or meter, and one follows another only at such a sign.
 - **Reading a score.** In a score that's accepted, each bar has exactly the signs on its line, and each instrument has the notes in its own cell, without the spaces around them. That a valid score is accepted is only tested.
-- **The text that a player gets.** A DOWNLOAD without cues sends each part that was asked for once, under its own instrument's name, with one `PLAY` or `REST` line for each entry, showing its signs and its notes or count. No note or sign in a score that LOAD has read can add a line to a part, or end it early. The proof stops where the text is handed to the connection.
-- **Cues.** Given a right part, the cued one has a cue in just the bars that should have one, with exactly the named instrument's notes for that bar. It still has the movement's number of bars, with every sign and each of the player's own notes in its bar, and one rest follows another only at a sign. The part and its cues come from one revision, and are sent under the names that were asked for. No name, note or sign can add a line or end the part early. That proof also stops at the connection.
-- **Errata.** A revision's errata name every instrument and bar that it changed, and no others, in order and with neighboring bars joined. CHANGES sends one line for each, for just the revisions after n. That proof also stops at the connection.
-- **The catalog.** A movement is marked done only with a right part for every instrument, sent under the serial number of its present score, and such parts are always accepted. Those in a log from before REVISE have no number to check. No serial number is used twice, even for a name that's loaded again with the same bars. Only REVISE changes a movement's score or makes a done one unfinished. Unless the score is the same, it always drops the parts, and adds one revision's errata to the earlier ones. Only REMOVE removes a movement, and no command changes their order. A command that the catalog refuses leaves it as it was.
-- **Loading and revising.** A score is saved only after a check for room that was given every movement in the catalog. The check for a REVISE that's been sent again never passes one that changes something. That requests take turns, and that the estimate of room is enough, is only tested.
-- **Snapshots.** Restoring a snapshot's rows in order gives back every movement's name, serial number, score, errata and parts, in the same order, whichever of them are done. That assumes that each has an instrument, which LOAD requires. Keeping the count of serial numbers, turning the rows into bytes, and reading them back from disk, is only tested.
-- **The queue.** It grants the oldest movement that nobody holds, and always grants one if any is free. Given an outline of the catalog, it queues the unfinished movements in that order, and ends just the holds whose scores have gone. Otherwise a movement keeps its place until it's retired. When a worker gives up its hold, that frees its own movement and no other. A hold that has ended is never honored again. One that's being saved can't be revoked, and stays so until its save ends, it's released, or its movement is retired, revised or removed.
-- **A worker's requests.** One that's refused leaves the worker's accepted parts as they were, though after `unavailable` or `unsure` that's only tested. Between requests, they're dropped only if the queue no longer honors its hold. An ACK saves parts only under its hold's serial number, after the queue has honored that hold and marked it as being saved, and says `OK` only after the catalog has confirmed them. That no other client acts between that check and that mark is only tested.
-- **Roles.** No command runs until the library has accepted the client's token, and then only that role's handler runs. Which commands each handler takes is only tested.
+- **The text that a player gets.** A DOWNLOAD without cues sends each part that was asked for once, under its own instrument's name. Each played bar or multirest is one line, with its signs and its notes or count. With or without cues, no note or sign can add a line to a right part, or end it early.
+- **Cues.** Given a right part, the cued one has a cue in just the bars that should have one, with exactly the named instrument's notes for that bar. It still has the movement's number of bars, with every sign and each of the player's own notes in its bar, and one rest follows another only at a sign. The part and its cues come from one revision.
+- **Errata.** A revision's errata name every instrument and bar that it changed, and no others, in order and with neighboring bars joined. CHANGES sends one line for each, for just the revisions after n.
+- **Finishing a movement.** A movement is marked done only with a right part for every instrument, made for its present score. The catalog accepts all such parts, though a full or failing disk or memory can still keep them from being saved. Parts in a log from before REVISE have no serial number, so only their contents are checked.
+- **Changing the catalog.** Only REVISE changes a movement's score or makes a done one unfinished. One that changes anything is never taken for a repeat: it drops the parts, and adds its errata to the earlier ones. Only REMOVE removes a movement, and no command changes their order. A command that the catalog refuses leaves it as it was. No command gives out a serial number twice, even for a name that's loaded again with the same bars.
+- **Room.** A score is saved only after it passes a check for room, which is given every movement in the catalog. That the check asks for enough, and that requests take turns at it, is only tested.
+- **Snapshots.** A snapshot is a copy of the catalog, in rows. Restoring the rows gives back every movement's name, serial number, score, errata and parts, in the same order. That assumes that each has an instrument, which LOAD requires. Writing the rows to disk and reading them back is only tested, and so is that serial numbers carry on after a restart.
+- **The queue.** It hands out the oldest movement that nobody holds, and always hands one out if any is free. When it's told of a change to the catalog, it queues the unfinished movements in the catalog's order, and ends just the holds whose scores were revised or removed. A movement that's given back or requeued keeps its place. A worker who gives one back frees no other, and a hold that has ended never counts again. A REQUEUE can't end a hold that's marked as being saved.
+- **A worker's requests.** One that's refused leaves the worker's accepted parts as they were, though after `unavailable` or `unsure` that's only tested. Between requests, they're dropped only if its hold has ended. An ACK checks its hold, marks it as being saved, and only then saves the parts, under that score's serial number. It says `OK` only after the catalog has confirmed them. That no other client acts between the check and the mark is only tested.
+- **Roles.** No command runs until Stet's server library has accepted the client's token. Then only the librarian's token reaches the librarian's code, and only a worker's reaches the worker's. Which commands each of those takes is only tested.
 
 ## What's checked at run time
 - Every name and sign is one printable word, and every bar has notes for each instrument. That includes those that are read from disk.
