@@ -4,24 +4,14 @@ import time
 
 from harness import (
     LIBRARIAN_TOKEN, MAX_INSTRUMENTS, Client, SmallServer, cue_request, expected_cued_download,
-    expected_download, instruments, most_cues, revise, start_worker,
+    expected_download, instruments, most_cues, plain, revise, start_worker,
 )
-
-
-def plain(bar_count, players, notes="c4"):
-    return [["", *[notes] * players]] * bar_count
-
-
-def fill_with_finished(server, bars):
-    while server.offer(bars):
-        server.fill(bars)
-        server.finish()
 
 
 def check_a_full_server_takes_200_corrections():
     server = SmallServer("corrected")
     bars = plain(500, 30)
-    fill_with_finished(server, bars)
+    server.fill_with_finished(bars)
     assert not server.offer_revision("copy-0", plain(500, 30, "d4"))
     assert revise(server.librarian, "copy-0", bars) == "OK 1"
     for name in list(server.movements)[:10]:
@@ -72,7 +62,7 @@ def check_an_emptied_server_takes_as_much_again(bars):
     server = SmallServer(f"emptied-{len(bars)}", "40M")
     counts = []
     for _ in range(3):
-        fill_with_finished(server, bars)
+        server.fill_with_finished(bars)
         counts.append(len(server.movements))
         for name in list(server.movements):
             server.remove(name)
@@ -83,7 +73,7 @@ def check_an_emptied_server_takes_as_much_again(bars):
 
 def check_a_server_past_its_limit_can_be_emptied():
     server = SmallServer("shrunk")
-    fill_with_finished(server, plain(500, 30))
+    server.fill_with_finished(plain(500, 30))
     server.memory = "100M"
     server.restart()
     assert not server.offer(plain(1, 1))
@@ -126,8 +116,8 @@ def check_a_download_outlasts_its_movement():
     assert reader.ask("DOWNLOAD copy-0") == "OK"
 
     server.remove("copy-0")
-    fill_with_finished(server, plain(300, 30))
-    assert list(iter(reader.read_line, "END")) == expected_download(bars)
+    server.fill_with_finished(plain(300, 30))
+    assert reader.read_block() == expected_download(bars)
     assert server.offer(plain(300, 30))
     server.stop()
 
@@ -141,8 +131,8 @@ def check_cues_outlast_their_revision():
     assert reader.ask(cue_request("copy-0", bars)) == "OK"
 
     assert server.offer_revision("copy-0", most_cues("d4"))
-    fill_with_finished(server, plain(300, 30))
-    assert list(iter(reader.read_line, "END")) == expected_cued_download(bars)
+    server.fill_with_finished(plain(300, 30))
+    assert reader.read_block() == expected_cued_download(bars)
     server.check_everything_can_be_had()
     server.stop()
 

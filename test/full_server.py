@@ -1,12 +1,8 @@
 #!/usr/bin/env python3
 """Particular ways of filling a small server, after which everything has to be there to be had."""
-from harness import MAX_INSTRUMENTS, SmallServer, most_cues
+from harness import MAX_INSTRUMENTS, SmallServer, most_cues, plain
 
 LONG_SOLO = [["", "c" * 65_000]] * 250
-
-
-def plain(bar_count, players):
-    return [["", *["c4"] * players]] * bar_count
 
 
 def check_a_full_server_can_restart():

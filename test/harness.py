@@ -4,6 +4,7 @@ import itertools
 import os
 import random
 import re
+import resource
 import signal
 import socket
 import subprocess
@@ -61,9 +62,12 @@ class Client:
         self.send(*lines)
         return self.read_line()
 
+    def read_block(self):
+        return list(iter(self.read_line, "END"))
+
     def ask_for_block(self, request):
         assert self.ask(request) == "OK"
-        return list(iter(self.read_line, "END"))
+        return self.read_block()
 
     def close(self):
         self.replies.close()
@@ -73,6 +77,13 @@ class Client:
 # A movement here is a list of bars, and a bar is a list of its signs and each instrument's notes.
 def instruments(bars):
     return [f"player-{i}".ljust(64, "x") for i in range(len(bars[0]) - 1)]
+
+
+def plain(bar_count, players, notes="c4"):
+    return [["", *[notes] * players]] * bar_count
+
+
+FILLER = plain(100, 30, "c4 d4")
 
 
 def begin_load(librarian, name, bars):
@@ -217,11 +228,21 @@ class SmallServer:
         while self.offer(bars):
             pass
 
+    def fill_with_finished(self, bars):
+        while self.offer(bars):
+            self.fill(bars)
+            self.finish()
+
+    def set_disk_full(self, is_full):
+        """A limit on the size of its files stands in for a full disk."""
+        size = 1 if is_full else resource.RLIM_INFINITY
+        resource.prlimit(self.process.pid, resource.RLIMIT_FSIZE, (size, resource.RLIM_INFINITY))
+
     def have_a_worker_hang(self, has_sent_parts=False):
         """A worker takes the next movement, and never acknowledges."""
         worker = Client(WORKER_TOKEN)
         name = worker.ask("TAKE").split()[1]
-        list(iter(worker.read_line, "END"))
+        worker.read_block()
         self.hung[name] = worker
         if has_sent_parts:
             for part in "\n".join(["", *expected_download(self.movements[name])]).split("\nPART ")[1:]:
