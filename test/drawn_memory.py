@@ -8,23 +8,7 @@ import random
 import shutil
 import sys
 
-from harness import MAX_BARS, MAX_INSTRUMENTS, MAX_LINE, SmallServer
-
-
-def draw_size(rng, low, high):
-    """Each doubling is as likely as the next."""
-    return round(low * (high / low) ** rng.random())
-
-
-def draw_bars(rng, least, most):
-    """A movement whose parts take roughly between that many bytes."""
-    while True:
-        bar_count, players = draw_size(rng, 1, MAX_BARS), draw_size(rng, 1, MAX_INSTRUMENTS)
-        notes = "c" * draw_size(rng, 1, MAX_LINE // players - 200)
-        value = "A" * draw_size(rng, 1, 64)
-        signs = rng.choice(["", f"mark={value}", f"mark={value} key={value} meter={value}"])
-        if least < bar_count * players * (100 + len(notes) + len(signs)) < most:
-            return [[signs, *[notes] * players]] * bar_count
+from harness import MAX_BARS, SmallServer, draw_bars
 
 
 def fill(server, bars):

@@ -86,6 +86,22 @@ def plain(bar_count, players, notes="c4"):
 FILLER = plain(100, 30, "c4 d4")
 
 
+def draw_size(rng, low, high):
+    """Each doubling is as likely as the next."""
+    return round(low * (high / low) ** rng.random())
+
+
+def draw_bars(rng, least, most):
+    """A movement whose parts take roughly between that many bytes."""
+    while True:
+        bar_count, players = draw_size(rng, 1, MAX_BARS), draw_size(rng, 1, MAX_INSTRUMENTS)
+        notes = "c" * draw_size(rng, 1, MAX_LINE // players - 200)
+        value = "A" * draw_size(rng, 1, 64)
+        signs = rng.choice(["", f"mark={value}", f"mark={value} key={value} meter={value}"])
+        if least < bar_count * players * (100 + len(notes) + len(signs)) < most:
+            return [[signs, *[notes] * players]] * bar_count
+
+
 def begin_load(librarian, name, bars):
     librarian.send(" ".join(["LOAD", name, *instruments(bars)]), *("|".join(bar) for bar in bars))
 
@@ -227,6 +243,16 @@ class SmallServer:
     def fill(self, bars):
         while self.offer(bars):
             pass
+
+    def make_room_for(self, bars):
+        """Removes the newest fillers until the score is accepted, and returns its name."""
+        while not self.offer(bars):
+            self.remove_fillers(1)
+        return list(self.movements)[-1]
+
+    def remove_fillers(self, count):
+        for name in [name for name, bars in self.movements.items() if bars is FILLER][-count:]:
+            self.remove(name)
 
     def fill_with_finished(self, bars):
         while self.offer(bars):

@@ -1,0 +1,108 @@
+#!/usr/bin/env python3
+"""Once a full disk has room again, a server has the memory that it had before, and all goes on.
+
+Each run leaves clients partway through drawn jobs on a nearly full server, and then has a drawn
+change fail for lack of disk. To try other runs, pass their seeds as arguments.
+"""
+import random
+import shutil
+import sys
+import time
+
+from harness import (
+    FILLER, LIBRARIAN_TOKEN, WORKER_TOKEN, Client, SmallServer, cue_request, draw_bars,
+    expected_cued_download, expected_download, load, plain, revise,
+)
+
+
+# Each of these begins a job, and returns a function that ends it.
+def download(server, name):
+    return pause(f"DOWNLOAD {name}", expected_download(server.movements[name]))
+
+
+def download_with_cues(server, name):
+    bars = server.movements[name]
+    return pause(cue_request(name, bars), expected_cued_download(bars))
+
+
+def pause(request, expected):
+    reader = Client(LIBRARIAN_TOKEN)
+    assert reader.ask(request) == "OK"
+
+    def read_on():
+        assert reader.read_block() == expected
+    return read_on
+
+
+def take(server, name):
+    worker = Client(WORKER_TOKEN)
+    assert worker.ask("TAKE").startswith(f"OK {name} ")
+
+    def read_on():
+        assert len(worker.read_block()) == len(server.movements[name])
+        worker.close()
+    return read_on
+
+
+def hold(server, name):
+    server.have_a_worker_hang()
+    return server.hung[name].close
+
+
+def send_parts(server, name):
+    server.have_a_worker_hang(has_sent_parts=True)
+
+    def acknowledge():
+        assert server.hung[name].ask("ACK") == "OK"
+    return acknowledge
+
+
+def run(seed):
+    rng = random.Random(seed)
+    reading = rng.choice([download, download_with_cues])
+    jobs = [reading, *rng.sample([take, hold, send_parts], 2)]
+    restart = rng.choice([None, "stop", "kill"])
+    change = rng.choice(["LOAD", "REVISE", "REMOVE"])
+    print(f"seed {seed}:", *(job.__name__ for job in jobs), restart, change, flush=True)
+
+    server = SmallServer("drawn", "100M")
+    assert server.offer(draw_bars(rng, 5_000_000, 6_000_000))
+    server.fill_with_finished(FILLER)
+    names = ["copy-0", *(server.make_room_for(draw_bars(rng, 3_000_000, 4_000_000)) for _ in range(2))]
+    if restart:
+        server.restart(is_clean=restart == "stop")
+
+    endings = [job(server, name) for job, name in zip(jobs, names)]
+
+    # This leaves room for a filler, and less to spare than any of those movements takes.
+    server.fill(FILLER)
+    server.make_room_for(FILLER)
+    server.remove_fillers(4)
+
+    server.set_disk_full(True)
+    if change == "REMOVE":
+        reply = server.librarian.ask(f"REMOVE {rng.choice(names)}")
+    elif change == "REVISE":
+        reply = revise(server.librarian, "copy-1", plain(1, 1))
+    else:
+        reply = load(server.librarian, "encore", plain(1, 1))
+
+    assert reply.startswith("ERR unavailable"), reply
+    assert len(Client(LIBRARIAN_TOKEN).ask_for_block("STATUS")) == len(server.movements)
+    server.set_disk_full(False)
+
+    deadline = time.monotonic() + 20
+    while not server.offer(FILLER):
+        assert time.monotonic() < deadline, "the server has less room than it had"
+        time.sleep(0.2)
+
+    for end in endings:
+        end()
+
+    server.check_everything_can_be_had()
+    server.stop()
+    shutil.rmtree(server.folder)
+
+
+for seed in sys.argv[1:] or range(4):
+    run(int(seed))
