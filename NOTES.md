@@ -16,6 +16,7 @@
 10. CHANGES names every instrument and bar that a revision changed, and no others.
 11. A cue shows exactly the notes that the named instrument has in that bar, in the same revision as the rest of the part.
 12. Asking for cues changes nothing that's stored, and a DOWNLOAD that doesn't ask has none.
+13. Once a full disk has room again, the librarian can list, requeue and remove, and every accepted movement can be finished and downloaded.
 
 ## Other rules
 - A multirest may begin at a marked bar. A key or meter that's restated starts a new run, since the player must see it.

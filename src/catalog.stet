@@ -4,13 +4,19 @@ import bytes { Bytes }
 import error
 import serving
 import server/state_machine
+import ./loans { Loan, Loans }
 import ./movement { Contents, Edition, Movement, Part, Piece, Standing, are_parts_of }
 import ./refusal { Refusal }
 import ./score { Score, Word }
 
 // The movements are in the order that they were loaded. `version` rises whenever the scores change,
-// and is the serial number of the score that came in then.
-pub type Catalog { movements: Map<Word, Movement> = Map(), version: Size = 0 }
+// and is the serial number of the score that came in then. `lent` is what connections had when the
+// catalog was loaded, which it shares with them.
+pub type Catalog {
+  movements: Map<Word, Movement> = Map(),
+  version: Size = 0,
+  lent: Map<Word, Movement> = Map(),
+}
   claim every name, movement in @movements { movement.name == name and movement.serial <= @version }
 
   // A serial number is never used again. While a movement keeps its number, it keeps its score and
@@ -49,7 +55,12 @@ pub Catalog is state_machine.InRows {
         @version = version
       }
       :movement(name, instruments) => {
-        if not @movements.is_empty() { @movements.value_at(@movements.size - 1).trim_last_list() }
+        if not @movements.is_empty() {
+          edit previous = @movements.value_at(@movements.size - 1)
+          previous.trim_last_list()  // This copies a list that was shared.
+          if @lent.get(previous.name) is some(lent) { previous.share_with(lent) }
+        }
+
         @movements[name] = Movement.new(name, 0, Frozen.of(Score { instruments, bars: [] }))
       }
       :piece(piece) => {
@@ -57,7 +68,9 @@ pub Catalog is state_machine.InRows {
           panic("a score is newer than its catalog")
         }
 
-        @movements.value_at(@movements.size - 1).restore(piece)
+        edit movement = @movements.value_at(@movements.size - 1)
+        movement.restore(piece)
+        if @lent.get(movement.name) is some(lent) { movement.share_with(lent) }
       }
     }
   }
@@ -70,6 +83,12 @@ pub type Command =
   | finish(name: Word, parts: List<Part>, serial: Int?)
   | revise(name: Word, score: Frozen<Score>)
   | remove(name: Word)
+
+fn Command.name(self) -> Word {
+  match self {
+    :load(name, _) | :finish(name, _, _) | :revise(name, _) | :remove(name) => name
+  }
+}
 
 // A command as the log has it.
 pub type LoggedCommand =
@@ -133,9 +152,13 @@ pub fn run(folder: Path, serve: concurrent fn()) {
   state_machine.run(
     Engine,
     folder,
-    () => Catalog {},
+    () => Catalog { lent: Loans.by_name() },
     state_machine.Config<Command> { may_grow: brings_a_score },
-    execute: (catalog, command) => catalog.execute(command),
+    execute: (catalog, command) => {
+      saved = catalog.execute(command)
+      catalog.share_if_lent(command.name())
+      saved
+    },
     look_up: (catalog, query) => catalog.look_up(query),
     serve: serve,
   )
@@ -172,10 +195,11 @@ pub fn revise(name: Word, take score: Score) -> Int {
 
 pub fn remove(name: Word) { _ = state_machine.execute(Engine, :remove(name)) }
 
-// Returns the movements in the order that they were loaded.
+// Returns the movements in the order that they were loaded. They aren't on loan, so drop them
+// before you wait for anything.
 pub fn all() -> List<Movement> { select(:all) }
 
-pub fn find(name: Word) -> Movement? { select(:named(name)).first() }
+pub fn find(name: Word) -> Loan? { loans.lend(try select(:named(name)).first()) }
 
 fn select(query: Query) -> List<Movement> {
   :movements(found) = state_machine.look_up(Engine, query) else panic("it asked for movements")
@@ -271,6 +295,18 @@ fn Catalog.execute(edit self, command: Command) -> Saved {
   }
 
   Saved {}
+}
+
+// Call this after each command, since the engine doesn't say which ones it's replaying.
+fn Catalog.share_if_lent(edit self, name: Word) {
+  claim @movements == old @movements and @version == old @version
+
+  lent = @lent.get(name) else return
+  if edit @movements.get(name) is some(movement) and movement.serial == lent.serial {
+    movement.share_with(lent)
+  } else if lent.serial <= @version {
+    @lent.swap_remove(name)  // That score has come and gone.
+  }
 }
 
 fn Catalog.look_up(self, query: Query) -> Found {

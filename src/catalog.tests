@@ -43,8 +43,8 @@ fn parts_of(score: Score, flaw: Flaw?) -> List<Part> {
   sent.map(part => Frozen.of(part))
 }
 
-fn through_snapshot(catalog: Catalog) -> Catalog {
-  var saved = List<List<u8>>(), restored = Catalog {}
+fn through_snapshot(catalog: Catalog, lent: Map<Word, Movement> = Map()) -> Catalog {
+  var saved = List<List<u8>>(), restored = Catalog { lent }
   catalog.each_row(row => saved.push(bytes.encode(row)))
   for row in saved {
     restored.restore(bytes.try_decode<SnapshotRow>(row) else panic("a saved row can be read"))
@@ -152,6 +152,25 @@ test "a snapshot keeps any mix of done and unfinished movements" (
   }
 
   expect through_snapshot(catalog).listings() == model
+}
+
+test "whatever connections have, a catalog is loaded again as it was" (
+  before_loans: List<Step>,
+  after_loans: List<Step>,
+) {
+  var catalog = Catalog {}, model = List<Listing>()
+  for step in before_loans { take_step(edit catalog, edit model, step) }
+  lent = catalog.movements
+  for step in after_loans { take_step(edit catalog, edit model, step) }
+
+  var restored = through_snapshot(catalog, lent)
+  for title in Title.all { restored.share_if_lent(title.word()) }
+  expect restored.listings() == model
+
+  // It keeps no score that it has no use for.
+  expect restored.lent.all(
+    (name, movement) => catalog.movements.get(name)?.serial == movement.serial
+  )
 }
 
 test "right parts are refused if they were made from a score with another serial number" {

@@ -5,7 +5,8 @@ import server/listener { Connection }
 import server/state_machine
 import server/waiters
 import ./catalog { Outline }
-import ./movement { Edition, Movement }
+import ./loans { Loan, Loans }
+import ./movement { Edition }
 import ./queue { Lease, Queue, Revocation }
 import ./score { Score, Word }
 
@@ -87,7 +88,9 @@ fn Dispatcher.openings(self) -> Size {
 // However a worker's connection ends, its Hold is dropped, and that gives the movement back.
 pub unique type Hold { pub readonly lease: Lease } cleanup Dispatch.release(lease)
 
-pub data Assignment { hold: Hold, score: Frozen<Score> }
+pub data Assignment { hold: Hold, loan: Loan }
+
+pub fn Assignment.score(self) -> read Score { @loan.movement.score.value }
 
 type Turn = assigned(Assignment) | failed(error.Error)
 
@@ -111,28 +114,30 @@ pub fn wait_for_movement(edit connection: Connection, worker: Str) -> Assignment
 fn take_turn(worker: Str) -> Turn? {
   hold = try Dispatch.grant(worker)
   found = find_or_catch_up(hold.lease.edition) catch failure { return :failed(failure) }
-  movement = try found
+  loan = try take found
 
   // Its last worker may have left without learning that its parts were saved.
-  if movement.is_done() {
-    Dispatch.retire(movement.edition())
+  if loan.movement.is_done() {
+    Dispatch.retire(loan.movement.edition())
     return none
   }
 
-  :assigned(Assignment { hold, score: movement.score })
+  :assigned(Assignment { hold, loan })
 }
 
 // Returns none if the score has left the catalog since the queue was made.
-fn find_or_catch_up(edition: Edition) -> Movement? {
+fn find_or_catch_up(edition: Edition) -> Loan? {
   found = catalog.find(edition.name)
-  if found is some(movement) and movement.edition() == edition { return found }
+  if found is some(loan) and loan.movement.edition() == edition { return found }
   catch_up()
   none
 }
 
-// Brings the queue up to date with all that the catalog has saved.
+// Brings the queue and the loans up to date with all that the catalog has saved.
 pub fn catch_up() {
-  if catalog.outline_unless(Dispatch.version()) is some(outline) { Dispatch.follow(outline) }
+  outline = catalog.outline_unless(Dispatch.version()) else return
+  Loans.follow(outline.version, outline.movements)
+  Dispatch.follow(outline)
 }
 
 // Queues the unfinished movements, and then follows each change once it's on disk. The librarian's

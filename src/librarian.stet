@@ -6,6 +6,7 @@ import server/listener { Connection, EndReason }
 import ./catalog
 import ./cues
 import ./dispatch { Dispatch }
+import ./loans { Loan }
 import ./movement { Errata, Movement, Part }
 import ./notation
 import ./refusal { Refusal }
@@ -38,9 +39,8 @@ fn load(edit connection: Connection, name: Str, instruments: [Text]) {
   lines = wire.read_block(edit connection, wire.score_limits)
   semaphore.with_permit(Loading, () => {
     // A LOAD that's sent again has to learn that it was saved, however full the server is.
-    loaded = catalog.all()
-    if loaded.any(movement => movement.name == name) { fail Refusal.exists }
-    check_room(loaded, name, instruments, lines)
+    if Word.of(name) is some(title) and catalog.find(title) is not none { fail Refusal.exists }
+    check_room(name, instruments, lines)
     catalog.load(notation.parse_word(name), notation.parse_score(instruments, lines))
   }) catch tasks.CancelReason(_) {
     fail EndReason.draining
@@ -53,12 +53,12 @@ fn revise(edit connection: Connection, name: Str, instruments: [Text]) {
   lines = wire.read_block(edit connection, wire.score_limits)
   title = notation.parse_word(name)
   revision = semaphore.with_permit(Loading, () => {
-    loaded = catalog.all()
-    present = loaded.first_where(movement => movement.name == title) else fail Refusal.missing
+    loan = find(title)
+    present = loan.movement
 
     // A REVISE that's sent again has to learn that it was saved, however full the server is.
     if notation.reads_as(instruments, lines, present.score.value) { return present.revision() }
-    check_room(loaded, title, instruments, lines)
+    check_room(title, instruments, lines)
     catalog.revise(title, notation.parse_score(instruments, lines))
   }) catch tasks.CancelReason(_) {
     fail EndReason.draining
@@ -67,15 +67,15 @@ fn revise(edit connection: Connection, name: Str, instruments: [Text]) {
   confirm_change(edit connection, "OK {revision}\n")
 }
 
-fn check_room(loaded: [Movement], name: Str, instruments: [Text], lines: [List<u8>]) {
-  if not room.has_room(loaded, name, instruments, lines) {
+fn check_room(name: Str, instruments: [Text], lines: [List<u8>]) {
+  if not room.has_room(catalog.all(), name, instruments, lines) {
     fail error.new(507, "there's no memory for another score")
   }
 }
 
 // This needs no room, so it doesn't wait for a turn.
 fn remove(edit connection: Connection, name: Str) {
-  catalog.remove(find(name).name)
+  catalog.remove(find(name).movement.name)
   confirm_change(edit connection, "OK\n")
 }
 
@@ -87,10 +87,10 @@ fn confirm_change(edit connection: Connection, reply: Str) {
   connection.send(reply)
 }
 
-fn send_status(edit connection: Connection) {
-  lines = catalog.all().map(status_line)
-  connection.send("OK\n{lines.join("")}END\n")
-}
+fn send_status(edit connection: Connection) { connection.send(status_reply()) }
+
+// The movements are dropped when this returns, and so aren't kept while the reply is sent.
+fn status_reply() -> Text { "OK\n{catalog.all().map(status_line).join("")}END\n" }
 
 fn status_line(movement: Movement) -> Text {
   revision = if movement.revision() == 1 { "" } else { " rev={movement.revision()}" }
@@ -104,12 +104,13 @@ fn progress(movement: Movement) -> Text {
 
 fn send_changes(edit connection: Connection, name: Str, since: Str) {
   claim before send_errata(_, history, known) {
-    last find(name) returned movement
-      and history == movement.history.value
-      and since.parse_digits(10) == known
+    any find(asked) returned loan {
+      asked == name and history == loan.movement.history.value and since.parse_digits(10) == known
+    }
   }
 
-  movement = find(name)
+  loan = find(name)
+  movement = loan.movement
   known = since.parse_digits(10) else fail Refusal.no_revision
   if not 1 <= known <= movement.revision() { fail Refusal.no_revision }
   send_errata(edit connection, movement.history.value, known)
@@ -161,7 +162,8 @@ spec fn lines_of(errata: Errata, revision: Size) -> [[u8]] {
 }
 
 fn requeue(edit connection: Connection, name: Str) {
-  movement = find(name)
+  loan = find(name)
+  movement = loan.movement
   if movement.is_done() { fail Refusal.done }
   match Dispatch.revoke(movement.name) {
     :revoked => connection.send("OK\n")
@@ -173,13 +175,16 @@ fn requeue(edit connection: Connection, name: Str) {
 // Sends one instrument's part, or else all of them.
 fn download(edit connection: Connection, name: Str, instrument: Str?) {
   claim before send_parts(_, owners, parts, wanted) {
-    last find(name) returned movement
-      and owners == movement.score.instruments
-      and movement.parts == parts
-      and wanted == instrument
+    any find(asked) returned loan {
+      asked == name
+        and owners == loan.movement.score.instruments
+        and loan.movement.parts == parts
+        and wanted == instrument
+    }
   }
 
-  movement = find(name)
+  loan = find(name)
+  movement = loan.movement
   finished = movement.parts else fail Refusal.not_done
   if instrument is some(wanted) and movement.score.player(wanted) is none {
     fail Refusal.no_instrument
@@ -233,14 +238,17 @@ spec fn wanted_players(owners: [Word], instrument: Str?, first: Int) -> [Int] {
 // The part and its cues come from one look at the catalog, so they're of the same revision.
 fn download_with_cues(edit connection: Connection, name: Str, instrument: Str, source: Str) {
   claim before send_cued_part(_, score, parts, player, other) {
-    last find(name) returned movement
-      and score == movement.score.value
-      and movement.parts == parts
-      and score.instruments.get(player) == instrument
-      and score.instruments.get(other) == source
+    any find(asked) returned loan {
+      asked == name
+        and score == loan.movement.score.value
+        and loan.movement.parts == parts
+        and score.instruments.get(player) == instrument
+        and score.instruments.get(other) == source
+    }
   }
 
-  movement = find(name)
+  loan = find(name)
+  movement = loan.movement
   finished = movement.parts else fail Refusal.not_done
   player = movement.score.player(instrument) else fail Refusal.no_instrument
   other = movement.score.player(source) else fail Refusal.no_instrument
@@ -275,6 +283,6 @@ fn send_cued_part(
   connection.send("END\n")
 }
 
-fn find(name: Str) -> Movement {
+fn find(name: Str) -> Loan {
   catalog.find(notation.parse_word(name)) else fail Refusal.missing
 }

@@ -12,6 +12,7 @@ import server/state_machine
 import ./catalog
 import ./dispatch
 import ./librarian
+import ./loans
 import ./room
 import ./sign_in
 import ./talk
@@ -61,6 +62,7 @@ fn serve(options: ServeOptions) {
   with catalog.Engine = state_machine.new(),
       dispatch.Dispatch = dispatch.new(),
       librarian.Loading = semaphore.Semaphore.new(1),
+      loans.Loans = loans.Ledger {},
       room.Downloads = room.DownloadNeeds {} {
     catalog.run(options.data.path(), () => listen(options.listen, tokens))
   }

@@ -78,6 +78,20 @@ pub fn Movement.finish(edit self, finished: [Part]) {
   @parts = copy finished
 }
 
+// Swaps what it has in common with `other` for that one's copy. It's called for each piece that's
+// restored, so it compares little but sizes until the score or a part is whole.
+pub fn Movement.share_with(edit self, other: Movement) {
+  claim self == old self
+
+  has_entries = @parts?.first() is some(first) and not first.value.is_empty()
+  if has_entries {
+    if @parts?.last() == other.parts?.last() and @parts == other.parts { @parts = other.parts }
+  } else if @score == other.score {
+    @score = other.score
+    if @history == other.history { @history = other.history }
+  }
+}
+
 pub fn check_part(part: [Entry], score: Score, player: Size) {
   require player < score.instruments.size
   claim succeeds == parts.is_part(part, score, player)

@@ -54,7 +54,7 @@ fn Session.take_movement(edit self, edit connection: Connection) {
   @has_lost_job = false
 
   assignment = dispatch.wait_for_movement(edit connection, @worker)
-  score = assignment.score
+  score = assignment.score()
   connection.send("OK {assignment.hold.lease.edition.name} {score.instruments.join(" ")}\n")
   connection.send("{notation.write_bars(score.bars)}END\n")
   @job = Job { assignment }
@@ -65,9 +65,9 @@ fn Session.receive_part(edit self, edit connection: Connection, instrument: Str)
   claim if succeeds {
     old @job is some(was)
       and @job is some(job)
-      and job.assignment.score.player(instrument) is some(player)
+      and job.assignment.score().player(instrument) is some(player)
       and job.parts.get(instrument) is some(part)
-      and is_part(part.value, job.assignment.score.value, player)
+      and is_part(part.value, job.assignment.score(), player)
       and identical(job.assignment, was.assignment)
       and every other: Text {
         other == instrument or job.parts.get(other) == was.parts.get(other)
@@ -78,10 +78,10 @@ fn Session.receive_part(edit self, edit connection: Connection, instrument: Str)
   edit job = @job else fail @why_no_job()
   if not job.is_held() { fail Refusal.requeued }
 
-  score = job.assignment.score
+  score = job.assignment.score()
   player = score.player(instrument) else fail Refusal.no_instrument
   part = notation.parse_part(lines)
-  movement.check_part(part, score.value, player)
+  movement.check_part(part, score, player)
   job.parts[instrument] = Frozen.of(part)
   connection.send("OK\n")
 }
@@ -107,7 +107,7 @@ fn Session.acknowledge(edit self, edit connection: Connection) {
   if not job.is_held() { fail Refusal.requeued }
 
   var parts = List<Part>()
-  for instrument in job.assignment.score.instruments {
+  for instrument in job.assignment.score().instruments {
     parts.push(
       job.parts.get(instrument) else fail Refusal.incomplete("{instrument} has no part yet")
     )

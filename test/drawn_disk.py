@@ -7,7 +7,6 @@ change fail for lack of disk. To try other runs, pass their seeds as arguments.
 import random
 import shutil
 import sys
-import time
 
 from harness import (
     FILLER, LIBRARIAN_TOKEN, WORKER_TOKEN, Client, SmallServer, cue_request, draw_bars,
@@ -91,11 +90,7 @@ def run(seed):
     assert len(Client(LIBRARIAN_TOKEN).ask_for_block("STATUS")) == len(server.movements)
     server.set_disk_full(False)
 
-    deadline = time.monotonic() + 20
-    while not server.offer(FILLER):
-        assert time.monotonic() < deadline, "the server has less room than it had"
-        time.sleep(0.2)
-
+    assert server.offer_for(20, FILLER), "the server has less room than it had"
     for end in endings:
         end()
 
@@ -104,5 +99,5 @@ def run(seed):
     shutil.rmtree(server.folder)
 
 
-for seed in sys.argv[1:] or range(4):
+for seed in sys.argv[1:] or range(6):
     run(int(seed))

@@ -18,7 +18,7 @@ def check_workers_who_hold_movements():
     server = SmallServer("held", "256M")
     bars = plain(50, 1, "c" * 60_000)
     for _ in range(24):
-        assert any(server.offer(bars) or time.sleep(0.1) for _ in range(100))
+        assert server.offer_for(10, bars)
 
     for _ in range(24):
         server.have_a_worker_hang(has_sent_parts=True)

@@ -254,8 +254,17 @@ class SmallServer:
         for name in [name for name, bars in self.movements.items() if bars is FILLER][-count:]:
             self.remove(name)
 
+    def offer_for(self, seconds, bars):
+        """A snapshot takes up room for a moment, so one refusal doesn't show that it's full."""
+        deadline = time.monotonic() + seconds
+        while not self.offer(bars):
+            if time.monotonic() > deadline:
+                return False
+            time.sleep(0.05)
+        return True
+
     def fill_with_finished(self, bars):
-        while self.offer(bars):
+        while self.offer_for(0.3, bars):
             self.fill(bars)
             self.finish()
 
