@@ -62,6 +62,15 @@ class Client:
         self.send(*lines)
         return self.read_line()
 
+    def ask_slowly(self, heading, lines):
+        """The runtime samples memory every 10 ms, so a request that's quicker may get past it."""
+        self.send(heading)
+        step = len(lines) // 4 + 1
+        for at in range(0, len(lines), step):
+            self.send(*lines[at:at + step])
+            time.sleep(0.015)
+        return self.ask("END")
+
     def read_block(self):
         return list(iter(self.read_line, "END"))
 

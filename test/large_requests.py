@@ -1,0 +1,75 @@
+#!/usr/bin/env python3
+"""A score that's too large for the memory left is answered, and known if it's sent again."""
+import shutil
+
+from harness import FILLER, LIBRARIAN_TOKEN, Client, SmallServer, instruments, plain
+
+
+def send_score(request, bars, librarian=None):
+    """It's sent on a new connection by default, as the runtime is strictest with those."""
+    librarian = librarian or Client(LIBRARIAN_TOKEN)
+    return librarian.ask_slowly(" ".join([request, *instruments(bars)]), ["|".join(bar) for bar in bars])
+
+
+def check_refusals(bar_count):
+    librarian, block = Client(LIBRARIAN_TOKEN), plain(bar_count, 16, "c" * 200)
+    status = librarian.ask_for_block("STATUS")
+    assert send_score("LOAD big", block, librarian).startswith("ERR unavailable")
+    assert send_score("REVISE copy-0", block, librarian).startswith("ERR unavailable")
+    assert send_score("LOAD copy-0", block, librarian).startswith("ERR exists")
+    assert send_score("REVISE no", block, librarian).startswith("ERR missing")
+    assert librarian.ask_for_block("STATUS") == status
+
+    for request in ["LOAD big", "REVISE copy-0"]:
+        too_long = plain(257, 1, "c" * 65_534)
+        assert send_score(request, too_long).startswith("ERR too_long")
+
+
+def check_a_large_block(memory, bar_count, least_taken=1):
+    server = SmallServer(memory, memory)
+    server.fill_with_finished(FILLER)
+    assert len(server.movements) >= least_taken
+    check_refusals(bar_count)
+    server.stop()
+    shutil.rmtree(server.folder)
+
+
+def check_a_block_as_large_as_the_server():
+    server = SmallServer("tiny", "16M")
+    assert server.offer(plain(1, 1))
+    check_refusals(5_000)
+    server.stop()
+
+
+def check_a_padded_score_can_be_sent_again():
+    server = SmallServer("padded", "256M")
+    padded = plain(5_000, 16, "c4 d4".ljust(200))
+    assert server.offer(padded)
+    server.fill_with_finished(FILLER)
+    assert send_score("LOAD copy-0", padded).startswith("ERR exists")
+    assert send_score("REVISE copy-0", padded) == "OK 1"
+
+    changed = [*padded[:-1], [*padded[-1][:-1], "e4 d4".ljust(200)]]
+    assert send_score("REVISE copy-0", changed).startswith("ERR unavailable")
+    server.stop()
+
+
+def check_a_score_can_be_sent_again_to_the_smallest_server():
+    server = SmallServer("smallest", "16M")
+    signs = " ".join(f"{kind}={'A' * 17}" for kind in ["mark", "key", "meter"])
+    bars = [[signs, *["c" * 33] * 9]] * 513
+    assert server.offer(bars)
+    server.fill_with_finished(plain(10, 10, "c4 d4"))
+    for _ in range(4):
+        assert send_score("LOAD copy-0", bars).startswith("ERR exists")
+    for _ in range(4):
+        assert send_score("REVISE copy-0", bars) == "OK 1"
+    server.stop()
+
+
+check_a_large_block("256M", 5_000, least_taken=320)
+check_a_large_block("120M", 2_500)
+check_a_large_block("40M", 1_250)
+check_a_block_as_large_as_the_server()
+check_a_padded_score_can_be_sent_again()
+check_a_score_can_be_sent_again_to_the_smallest_server()
