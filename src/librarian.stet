@@ -6,13 +6,13 @@ import server/listener { Connection, EndReason }
 import ./catalog
 import ./cues
 import ./dispatch { Dispatch }
+import ./incoming { ScoreBlock }
 import ./loans { Loan }
 import ./movement { Errata, Movement, Part }
 import ./notation
 import ./refusal { Refusal }
 import ./room
 import ./score { Score, Word }
-import ./wire
 
 // LOADs and REVISEs take turns, so that each one's check for room counts all those before it.
 pub shared port Loading = semaphore.Semaphore
@@ -35,12 +35,11 @@ pub fn respond(edit connection: Connection, request: [Text]) {
 }
 
 fn load(edit connection: Connection, name: Str, instruments: [Text]) {
-  // The whole block is read before anything is refused, so that no bar is taken for a command.
-  lines = wire.read_block(edit connection, wire.score_limits)
+  block = incoming.read_score(edit connection, revised: none)
   semaphore.with_permit(Loading, () => {
     // A LOAD that's sent again has to learn that it was saved, however full the server is.
     if Word.of(name) is some(title) and catalog.find(title) is not none { fail Refusal.exists }
-    check_room(name, instruments, lines)
+    lines = lines_if_room(name, instruments, block)
     catalog.load(notation.parse_word(name), notation.parse_score(instruments, lines))
   }) catch tasks.CancelReason(_) {
     fail EndReason.draining
@@ -50,15 +49,15 @@ fn load(edit connection: Connection, name: Str, instruments: [Text]) {
 }
 
 fn revise(edit connection: Connection, name: Str, instruments: [Text]) {
-  lines = wire.read_block(edit connection, wire.score_limits)
+  block = incoming.read_score(edit connection, revised: Word.of(name))
   title = notation.parse_word(name)
   revision = semaphore.with_permit(Loading, () => {
     loan = find(title)
     present = loan.movement
 
     // A REVISE that's sent again has to learn that it was saved, however full the server is.
-    if notation.reads_as(instruments, lines, present.score.value) { return present.revision() }
-    check_room(title, instruments, lines)
+    if block.repeats(instruments, present.score.value) { return present.revision() }
+    lines = lines_if_room(title, instruments, block)
     catalog.revise(title, notation.parse_score(instruments, lines))
   }) catch tasks.CancelReason(_) {
     fail EndReason.draining
@@ -67,10 +66,12 @@ fn revise(edit connection: Connection, name: Str, instruments: [Text]) {
   confirm_change(edit connection, "OK {revision}\n")
 }
 
-fn check_room(name: Str, instruments: [Text], lines: [List<u8>]) {
-  if not room.has_room(catalog.all(), name, instruments, lines) {
-    fail error.new(507, "there's no memory for another score")
+fn lines_if_room(name: Str, instruments: [Text], block: ScoreBlock) -> [List<u8>] {
+  if block.kept() is some(lines) and room.has_room(catalog.all(), name, instruments, lines) {
+    return lines
   }
+
+  fail error.new(507, "there's no memory for another score")
 }
 
 // This needs no room, so it doesn't wait for a turn.

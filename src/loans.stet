@@ -8,7 +8,9 @@ import ./score { Word }
 pub shared port Loans = Ledger { add, remove, follow, by_name }
 pub data Ledger { lent: Map<Int, Movement> = Map(), loans_made: Int = 0 }
 
-pub fn Ledger.add(edit self, movement: Movement) -> Int {
+// This takes the movement, since the runtime would want room for all that the caller has before it
+// let a copy be made here.
+pub fn Ledger.add(edit self, take movement: Movement) -> Int {
   @loans_made += 1
   @lent[@loans_made] = movement
   @loans_made

@@ -838,6 +838,39 @@ test "a server with no room refuses a new revision, but confirms one that's sent
   })
 }
 
+test "a REVISE that runs out of room partway is compared whole, with the score at its end" {
+  with_server(() => {
+    expect load("adagio") == "OK\n"
+    sign_in_librarian("desk")
+    (sent, is_same) = each((bars, true), (new_bars, false), (bars.replace("g1", "a1"), false))
+    cut = sent.lines()[..each(0..=6)].sum(line => line.size + 1)
+    expect send("desk", "REVISE adagio flute horn\n{sent[..cut]}") == ""
+    runtime.simulate_memory_shortage(true)
+    expect send("desk", sent[cut..]) == ""
+
+    runtime.simulate_memory_shortage(false)
+    is_revised_meanwhile = each(false, true)
+    if is_revised_meanwhile { expect ask("REVISE adagio tuba\n| c1\nEND") == "OK 2\n" }
+    runtime.simulate_memory_shortage(true)
+
+    reply = if is_same and not is_revised_meanwhile { "OK 1\n" } else { "ERR unavailable" }
+    expect send("desk", "END\n").starts_with(reply)
+    expect send("desk", "STATUS\n").starts_with("OK\nadagio queued")
+  })
+}
+
+test "a score whose bars were dropped isn't saved, even if there's room by its end" {
+  with_server(() => {
+    expect load("adagio") == "OK\n"
+    sign_in_librarian("desk")
+    runtime.simulate_memory_shortage(true)
+    expect send("desk", "{each("LOAD finale", "REVISE adagio")} flute horn\n{new_bars}") == ""
+    runtime.simulate_memory_shortage(false)
+    expect send("desk", "| c1 | c1\nEND\n").starts_with("ERR unavailable")
+    expect status() == ["adagio queued"]
+  })
+}
+
 test "a worker who asks while a revision is being saved gets the new score" {
   with_server(() => {
     for name in ["adagio", "finale"] { expect load(name) == "OK\n" }

@@ -60,22 +60,12 @@ pub fn parse_score(names: [Text], lines: [List<u8>]) -> Score {
   Score { instruments, bars }
 }
 
-// Whether `parse_score` would give this score. It reads one bar at a time, so it needs no room.
-pub fn reads_as(names: [Text], lines: [List<u8>], score: Score) -> Bool {
-  // A revision that changes anything is never taken for one that was sent again.
-  claim if result {
-    score.instruments == names
-      and score.bars.size == lines.size
-      and every i, bar in score.bars { is_reading_of(bar, lines[i]) }
-  }
+// Whether `parse_score` would read this line as this bar.
+pub fn reads_as(line: [u8], bar: Bar) -> Bool {
+  claim if result { is_reading_of(bar, line) }
 
-  if names != score.instruments or lines.size != score.bars.size { return false }
-  for i, line in lines {
-    bar = parse_bar(printable_text(line), names.size) catch _ { return false }
-    if bar != score.bars[i] { return false }
-  }
-
-  true
+  parsed = parse_bar(printable_text(line), bar.notes.size) catch _ { return false }
+  parsed == bar
 }
 
 pub fn parse_part(lines: [List<u8>]) -> List<Entry> { parse_lines(lines, parse_entry) }
@@ -256,7 +246,7 @@ fn sign_words(signs: Signs) -> List<Text> {
 // ## What the librarian wrote
 
 // The bar has the signs before the line's first |, and each instrument has its own cell's notes.
-spec fn is_reading_of(bar: Bar, line: [u8]) -> Bool {
+pub spec fn is_reading_of(bar: Bar, line: [u8]) -> Bool {
   cells = line.parts('|')
   cells.size == bar.notes.size + 1
     and are_signs_of(bar.signs, cells[0].word_list())

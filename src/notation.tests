@@ -117,12 +117,3 @@ test "a bad line of a part is refused" {
     each("", "PLAY c1", "REST", "REST 0", "REST -1", "REST 4294967296", "REST 2 | c1", "REST 2 A")
   expect parse_part([copy line.bytes]) fails :syntax(_)
 }
-
-test "lines read as a score exactly when parsing them gives that score" {
-  score = duet("key=C meter=4/4 | c2 d2 |\n| | e1")
-  names = each<List<Text>>(["flute", "horn"], ["horn", "flute"], ["flute"], [])
-  first = each("meter=4/4  key=C |  c2 d2| ", "key=C | c2 d2 |", "key=C meter=4/4 | c2  d2 |", "?")
-  lines = lines_of(first + each("\n| | e1", "\n| e1 |", "\n| | e1\t", "\n| | e1\n| |", ""))
-  is_same = (parse_score(names, lines) == score) catch _ { false }
-  expect reads_as(names, lines, score) == is_same
-}

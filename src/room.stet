@@ -9,6 +9,7 @@ import ./score { max_word_size }
 import ./wire
 
 // What each of these takes besides its text. A cell is one bar of one instrument.
+const memory_per_line = 64
 const memory_per_bar = 128
 const memory_per_cell = 64
 const memory_per_entry = 240
@@ -17,6 +18,10 @@ const memory_per_erratum = 256
 const memory_per_span = 40
 const memory_per_listing = 512
 const memory_per_listed_part = 16
+
+// For a request that works a line at a time, and for the program itself, which counts toward the
+// limit on a small server.
+const working_room = 2 << 20
 
 // `text_size` counts the notes and signs in all the parts together.
 data Extent { players: Int, bars: Int, text_size: Int }
@@ -65,7 +70,12 @@ pub fn has_room(loaded: [Movement], name: Str, instruments: [Text], lines: [List
     }
   }
 
-  config.has_memory_for_growth(owed + largest_request)
+  config.has_memory_for_growth(owed + max(largest_request, working_room))
+}
+
+// Whether a block that's arriving may keep its lines. Of any score, it asks less than `has_room`.
+pub fn has_room_to_read(lines: Size, size: Size) -> Bool {
+  config.has_memory_for_growth(2 * size + lines * memory_per_line + working_room)
 }
 
 fn extent_of(movement: Movement) -> Extent {

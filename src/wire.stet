@@ -13,7 +13,7 @@ pub const score_limits = Limits { line: 64 << 10, block: 16 << 20 }
 // For what's made from a score, which may have spaces and words that the librarian didn't send.
 pub const derived_limits = Limits { line: 2 * score_limits.line, block: 2 * score_limits.block }
 
-// Each line takes memory, even if it's empty.
+// A line that's kept takes memory, even if it's empty.
 const max_block_lines = 100_000
 
 // Ends the connection if the peer's machine stops answering for this long.
@@ -32,13 +32,15 @@ pub fn read_words(edit connection: Connection, max_size: Size) -> List<Text> {
   system.decode_file_name(connection.read_line(max_size)).words().map(word => copy word)
 }
 
-pub fn read_block(edit connection: Connection, limits: Limits) -> List<List<u8>> {
-  var lines = List<List<u8>>(), size = 0
+// Passes each line to `receive` as it arrives.
+pub fn read_block(edit connection: Connection, limits: Limits, receive: fn(take List<u8>)) {
+  var count = 0, size = 0
   loop {
     line = connection.read_line(limits.line)
-    if line == "END" { return lines }
+    if line == "END" { return }
+    count += 1
     size += line.size + 1
-    if size > limits.block or lines.size == max_block_lines { fail listener.EndReason.too_long }
-    lines.push(line)
+    if size > limits.block or count > max_block_lines { fail listener.EndReason.too_long }
+    receive(line)
   }
 }

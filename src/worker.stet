@@ -53,7 +53,9 @@ fn work(server: settings.Peer, token: settings.Secret) {
 fn extract_next_movement(edit connection: Connection) {
   heading = ask(edit connection, "TAKE\n")
   name = heading.first() else fail Refused { reply: "OK" }
-  score = notation.parse_score(heading[1..], wire.read_block(edit connection, wire.derived_limits))
+  var lines = List<List<u8>>()
+  wire.read_block(edit connection, wire.derived_limits, line => lines.push(line))
+  score = notation.parse_score(heading[1..], lines)
   for player, instrument in score.instruments {
     part = notation.write_part(parts.extract(score, player))
     _ = ask(edit connection, "PART {instrument}\n{part}END\n")

@@ -74,7 +74,8 @@ fn Session.receive_part(edit self, edit connection: Connection, instrument: Str)
       }
   }
 
-  lines = wire.read_block(edit connection, wire.derived_limits)
+  var lines = List<List<u8>>()
+  wire.read_block(edit connection, wire.derived_limits, line => lines.push(line))
   edit job = @job else fail @why_no_job()
   if not job.is_held() { fail Refusal.requeued }
 

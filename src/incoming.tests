@@ -1,0 +1,29 @@
+import ./loans { Ledger, Loans }
+import ./movement { Movement }
+
+with Loans = Ledger {}
+
+fn lines_of(text: Str) -> List<List<u8>> { text.lines().map(line => copy line.bytes) }
+
+fn duet(text: Str) -> Score { notation.parse_score(["flute", "horn"], lines_of(text)) }
+
+test "a block repeats a score exactly when it parses as that, wherever its room ran out" {
+  present = duet("key=C meter=4/4 | c2 d2 |\n| | e1")
+  names = each<List<Text>>(["flute", "horn"], ["horn", "flute"], ["flute"], [])
+  first = each("meter=4/4  key=C |  c2 d2| ", "key=C | c2 d2 |", "key=C meter=4/4 | c2  d2 |", "?")
+  lines = lines_of(first + each("\n| | e1", "\n| e1 |", "\n| | e1\t", "\n| | e1\n| |", ""))
+
+  var block = ScoreBlock {}
+  last_with_room = each(0..=lines.size)
+  for i, line in lines {
+    block.add(line)
+    if i == last_with_room {
+      block.drop_lines(loans.lend(Movement.new("adagio", 1, Frozen.of(present))))
+    }
+  }
+
+  is_same = (notation.parse_score(names, lines) == present) catch _ { false }
+  expect block.repeats(names, present) == is_same
+  expect not block.repeats(names, duet("key=C meter=4/4 | c2 d2 |\n| | g1"))
+  expect (block.kept() is none) == (last_with_room < lines.size)
+}
