@@ -4,6 +4,8 @@ import server/listener { Connection }
 import ./catalog
 import ./loans { Loan }
 import ./notation { is_reading_of }
+import ./parts { Entry }
+import ./refusal { Refusal }
 import ./room
 import ./score { Score, Word }
 import ./wire
@@ -111,4 +113,50 @@ pub fn ScoreBlock.repeats(self, instruments: [Text], score: Score) -> Bool {
     :start_of(loan, count) => count == score.bars.size and loan.movement.score.value == score
     :dropped => false
   }
+}
+
+// ## Parts
+
+// A part as far as its first wrong entry, which shows its first mistake as the whole would. So it
+// takes little more than the room that was kept for the right one.
+pub type PartBlock {
+  entries: List<Entry> = [],
+  next_bar: Size? = 0,  // none after a wrong entry
+  lines_read: Size = 0,
+  malformed: Refusal? = none,
+}
+
+pub fn read_part(edit connection: Connection, score: Score, player: Size) -> PartBlock {
+  require player < score.instruments.size
+
+  var block = PartBlock {}
+  wire.read_block(edit connection, wire.derived_limits, line => block.add(line, score, player))
+  block
+}
+
+// For a part that will be refused whatever it holds.
+pub fn skip_part(edit connection: Connection) -> PartBlock {
+  wire.read_block(edit connection, wire.derived_limits, _ => {})
+  PartBlock {}
+}
+
+fn PartBlock.add(edit self, line: [u8], score: Score, player: Size) {
+  require player < score.instruments.size
+
+  if @malformed is not none { return }
+  @lines_read += 1
+  entry = notation.parse_part_line(line, @lines_read) catch refusal {
+    @malformed = refusal
+    return
+  }
+
+  at = @next_bar else return
+  @next_bar = if parts.is_entry_at(entry, score, player, at) { at + entry.bars() } else { none }
+  @entries.push(entry)
+}
+
+// Fails if any line was malformed, even after a wrong one.
+pub fn PartBlock.into_entries(take self) -> List<Entry> {
+  if @malformed is some(refusal) { fail refusal }
+  take @entries
 }

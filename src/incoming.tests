@@ -27,3 +27,38 @@ test "a block repeats a score exactly when it parses as that, wherever its room 
   expect not block.repeats(names, duet("key=C meter=4/4 | c2 d2 |\n| | g1"))
   expect (block.kept() is none) == (last_with_room < lines.size)
 }
+
+// What a worker is told about the flute's part.
+fn verdict(score: Score, entries: fn() -> List<Entry> fails Refusal) -> Text {
+  movement.check_part(entries(), score, 0) catch refusal { return refusal.reply() }
+  "OK"
+}
+
+type UpToThree = Int where 0 <= it <= 3
+
+table PartLine | text: Str {
+  note         | "PLAY | c1"
+  short_rest   | "REST 1"
+  long_rest    | "REST 2"
+  marked       | "REST 1 mark=A"
+  malformed    | "REST"
+}
+
+test "a part gets the reply that it would if all its lines were kept" (
+  right_lines: UpToThree,
+  others: List<PartLine>,
+) {
+  held = duet("| c1 |\n| |\n| |\nmark=A | |")
+  right: List<PartLine> = [:note, :long_rest, :marked]
+  lines = (right[..right_lines] + others).map(line => line.text)
+
+  var block = PartBlock {}
+  for line in lines { block.add(line, held, 0) }
+  expect block.entries.size <= right.size + 1
+
+  whole = verdict(held, () => {
+    List.filled_by(lines.size, i => notation.parse_part_line(lines[i], i + 1))
+  })
+
+  expect verdict(held, () => (copy block).into_entries()) == whole
+}

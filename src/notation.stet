@@ -56,7 +56,11 @@ pub fn parse_score(names: [Text], lines: [List<u8>]) -> Score {
     instruments.push(instrument)
   }
 
-  bars = parse_lines(lines, line => parse_bar(line, instruments.size))
+  var bars = List<Bar>()
+  for i, line in lines {
+    bars.push(parse_line(line, i + 1, text => parse_bar(text, instruments.size)))
+  }
+
   Score { instruments, bars }
 }
 
@@ -68,19 +72,12 @@ pub fn reads_as(line: [u8], bar: Bar) -> Bool {
   parsed == bar
 }
 
-pub fn parse_part(lines: [List<u8>]) -> List<Entry> { parse_lines(lines, parse_entry) }
+pub fn parse_part_line(line: [u8], number: Size) -> Entry { parse_line(line, number, parse_entry) }
 
-fn parse_lines<T: Owned>(lines: [List<u8>], parse: fn(Str) -> T fails Problem) -> List<T> {
-  var items = List<T>()
-  for index, line in lines {
-    item = parse(printable_text(line)) catch problem {
-      fail Refusal.syntax("line {index + 1}: {problem.message}")
-    }
-
-    items.push(item)
+fn parse_line<T: Owned>(line: [u8], number: Size, parse: fn(Str) -> T fails Problem) -> T {
+  parse(printable_text(line)) catch problem {
+    fail Refusal.syntax("line {number}: {problem.message}")
   }
-
-  items
 }
 
 // What one client sends is shown to others, so it mustn't be able to control their terminals.

@@ -101,6 +101,13 @@ pub fn Entry.bars(self) -> Int {
 // Where a part first goes wrong. `expected` is none if the part goes on after the last bar.
 pub data Mistake { bar_number: Int, expected: Entry? }
 
+// Whether the right part has this entry, given that one of its entries starts at this bar.
+pub fn is_entry_at(entry: Entry, score: Score, player: Size, at: Size) -> Bool {
+  require player < score.instruments.size
+
+  at < score.bars.size and entry == entry_at(score, player, at)
+}
+
 pub fn find_mistake(part: [Entry], score: Score, player: Size) -> Mistake? {
   require player < score.instruments.size
   claim (result is none) == is_part(part, score, player)

@@ -2,11 +2,11 @@
 import server/listener { Connection }
 import ./catalog
 import ./dispatch { Assignment, Dispatch }
+import ./incoming { PartBlock }
 import ./movement { Part }
 import ./notation
 import ./parts { is_part }
 import ./refusal { Refusal }
-import ./wire
 
 // The parts stay here until the worker acknowledges, so one who leaves has saved none of them.
 data Job { assignment: Assignment, parts: Map<Text, Part> = Map() }
@@ -74,17 +74,24 @@ fn Session.receive_part(edit self, edit connection: Connection, instrument: Str)
       }
   }
 
-  var lines = List<List<u8>>()
-  wire.read_block(edit connection, wire.derived_limits, line => lines.push(line))
+  block = @read_part(edit connection, instrument)
   edit job = @job else fail @why_no_job()
   if not job.is_held() { fail Refusal.requeued }
 
   score = job.assignment.score()
   player = score.player(instrument) else fail Refusal.no_instrument
-  part = notation.parse_part(lines)
+  part = block.into_entries()
   movement.check_part(part, score, player)
   job.parts[instrument] = Frozen.of(part)
   connection.send("OK\n")
+}
+
+fn Session.read_part(self, edit connection: Connection, instrument: Str) -> PartBlock {
+  if @job is some(job) and job.assignment.score().player(instrument) is some(player) {
+    incoming.read_part(edit connection, job.assignment.score(), player)
+  } else {
+    incoming.skip_part(edit connection)
+  }
 }
 
 // If the parts can't be saved, the worker still holds the movement, and may acknowledge again.
