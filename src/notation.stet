@@ -97,28 +97,27 @@ fn parse_bar(line: Str, instrument_count: Size) -> Bar {
   claim if succeeds { is_reading_of(result, line) }
   claim if succeeds and not line.has('\n') { has_no_line_break(result) }
 
-  cells = line.split('|').list()
-  if cells.size != instrument_count + 1 {
+  // They're counted first, since a list of any number of cells could be far larger than the line.
+  if line.count("|") != instrument_count {
     fail Problem { message: "a bar needs one | for each instrument" }
   }
 
-  Bar { signs: parse_signs(cells[0].words().list()), notes: cells[1..].map(parse_notes) }
+  cells = line.split('|').list()
+  Bar { signs: parse_signs(cells[0].words()), notes: cells[1..].map(parse_notes) }
 }
 
 fn parse_entry(line: Str) -> Entry {
   (head, cell) = line.cut('|')
-  words = head.words().list()
-  match (words[..], cell) {
-    (["PLAY", ..], some(notes)) => Entry {
-      signs: parse_signs(words[1..]),
-      music: :play(parse_notes(notes)),
-    }
-    (["REST", count, ..], none) => {
-      bars = parse_count(count)
-        else fail Problem { message: "a rest needs a count of 1 or more bars" }
-      Entry { signs: parse_signs(words[2..]), music: :rest(bars) }
-    }
-    else => fail Problem { message: "expected PLAY signs | notes, or REST count signs" }
+  var words = head.words()
+  kind = words.next()
+  if kind == "PLAY" and cell is some(notes) {
+    Entry { signs: parse_signs(words), music: :play(parse_notes(notes)) }
+  } else if kind == "REST" and cell is none and words.next() is some(count) {
+    bars = parse_count(count)
+      else fail Problem { message: "a rest needs a count of 1 or more bars" }
+    Entry { signs: parse_signs(words), music: :rest(bars) }
+  } else {
+    fail Problem { message: "expected PLAY signs | notes, or REST count signs" }
   }
 }
 
@@ -131,12 +130,16 @@ fn parse_notes(cell: Str) -> Text {
   unicode.trim(cell)
 }
 
-fn parse_signs(words: [Str]) -> Signs {
-  claim if succeeds { are_signs_of(result, words) }
+// It makes no list of the words, as there may be any number.
+fn parse_signs(words: WordParts) -> Signs {
+  spec all = words.remaining()
+  claim if succeeds { are_signs_of(result, all) }
 
   var signs = Signs {}
-  for i, word in words {
-    invariant are_signs_of(signs, words[..i])
+  for word in copy words {
+    invariant _rest.remaining().size <= all.size
+    invariant _rest.remaining() == all[all.size - _rest.remaining().size..]
+    invariant are_signs_of(signs, all[..all.size - _rest.remaining().size])
 
     match word.cut('=') {
       ("mark", some(value)) => set_sign(edit signs.mark, value)

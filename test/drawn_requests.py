@@ -46,6 +46,7 @@ def send_a_score(rng, server, revisions):
         lines = draw_junk(rng, rng.choice(["", "|" * len(names)]), MAX_LINE, MAX_BLOCK)
         if rng.random() < 0.5:
             lines = [line[:-len(names)] + "|" * len(names) for line in lines[:200]]
+        lines[-1] = ""  # Otherwise it might be a score.
     elif kind == "names":
         names = ["a"] * (MAX_REQUEST // 2 - 10)
 

@@ -2,7 +2,9 @@
 """A score that's too large for the memory left is answered, and known if it's sent again."""
 import shutil
 
-from harness import FILLER, LIBRARIAN_TOKEN, Client, SmallServer, instruments, plain
+from harness import (
+    FILLER, LIBRARIAN_TOKEN, MAX_LINE, WORKER_TOKEN, Client, SmallServer, instruments, plain,
+)
 
 
 def send_score(request, bars, librarian=None):
@@ -67,9 +69,27 @@ def check_a_score_can_be_sent_again_to_the_smallest_server():
     server.stop()
 
 
+def check_lines_of_many_pieces():
+    """A list of a line's words or cells would be many times the size of the line."""
+    server = SmallServer("pieces", "16M")
+    bars = plain(2, 1, "c" * 65_000)
+    assert server.offer(bars)
+    server.have_a_worker_hang()
+    server.fill_with_finished(plain(10, 10))
+    for bar in [[""] * MAX_LINE, ["a " * (MAX_LINE // 2 - 1), ""]]:
+        lines = ["|".join(bar)] * 8
+        reply = Client(LIBRARIAN_TOKEN).ask_slowly(f"REVISE copy-0 {instruments(bars)[0]}", lines)
+        assert reply.startswith("ERR unavailable")
+
+    lines = ["PLAY " + "a " * (MAX_LINE - 4) + "|c"] * 8
+    assert server.hung["copy-0"].ask_slowly(f"PART {instruments(bars)[0]}", lines).startswith("ERR syntax")
+    server.stop()
+
+
 check_a_large_block("256M", 5_000, least_taken=320)
 check_a_large_block("120M", 2_500)
 check_a_large_block("40M", 1_250)
 check_a_block_as_large_as_the_server()
 check_a_padded_score_can_be_sent_again()
 check_a_score_can_be_sent_again_to_the_smallest_server()
+check_lines_of_many_pieces()
