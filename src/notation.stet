@@ -260,7 +260,7 @@ spec fn are_signs_of(signs: Signs, words: [[u8]]) -> Bool {
 }
 
 spec fn are_notes_of(notes: [u8], cell: [u8]) -> Bool {
-  is_utf8(cell) and notes == unicode.trim(cell)
+  cell.size <= Size.max_items() and is_utf8(cell) and notes == unicode.trim(cell)
 }
 
 spec fn has_no_line_break(bar: Bar) -> Bool {
