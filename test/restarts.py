@@ -1,0 +1,27 @@
+#!/usr/bin/env python3
+"""A server that says it's listening can be used from that moment."""
+import shutil
+
+from harness import SmallServer, expected_download, plain, start_worker
+
+
+def check_a_download_straight_after_a_crash(memory, bar_count):
+    bars = plain(bar_count, 1, "c" * 65_534)
+    expected = expected_download(bars)
+    for _ in range(10):
+        server = SmallServer("crashed", memory)
+        assert server.offer(bars)
+        worker = start_worker()
+        while server.librarian.ask_for_block("STATUS") != ["copy-0 done"]:
+            assert worker.poll() is None
+
+        server.restart(is_clean=False)
+        worker.kill()
+        assert server.librarian.ask_for_block("DOWNLOAD copy-0") == expected
+        server.stop(is_clean=False)
+        shutil.rmtree(server.folder)
+
+
+check_a_download_straight_after_a_crash("128M", 256)
+check_a_download_straight_after_a_crash("64M", 128)
+check_a_download_straight_after_a_crash("32M", 64)
