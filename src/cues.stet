@@ -7,7 +7,7 @@ import ./score { Score, Signs }
 const long_rest = 8
 
 // Its signs are those of the first bar that it covers. It borrows its text, so that a DOWNLOAD
-// with cues fits in the room that's kept for one without.
+// with cues needs little memory.
 pub data Line { signs: read Signs, music: Music }
 
 pub type Music = play(notes: Str) | rest(bars: RestLength) | cue(notes: Str)

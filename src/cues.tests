@@ -4,7 +4,7 @@ import ./notation
 fn cued_horn(bars: Str) -> List<Text> {
   duet = notation.parse_score(["flute", "horn"], bars.lines().map(line => copy line.bytes))
   part = parts.extract(duet, 1)
-  notation.write_cued_part(add_cues(part, duet, 1, 0), "flute").lines().map(line => copy line)
+  add_cues(part, duet, 1, 0).map(line => notation.write_line(line, "flute"))
 }
 
 fn flute_alone(bars: Size) -> Text { "| f |\n".repeat(bars) }

@@ -4,7 +4,7 @@ import semaphore
 import tasks
 import server/listener { Connection, EndReason }
 import ./catalog
-import ./cues
+import ./cues { Line }
 import ./dispatch { Dispatch }
 import ./incoming { ScoreBlock }
 import ./loans { Loan }
@@ -13,6 +13,7 @@ import ./notation
 import ./refusal { Refusal }
 import ./room
 import ./score { Score, Word }
+import ./wire { Reply }
 
 // LOADs and REVISEs take turns, so that each one's check for room counts all those before it.
 pub shared port Loading = semaphore.Semaphore
@@ -191,49 +192,50 @@ fn download(edit connection: Connection, name: Str, instrument: Str?) {
     fail Refusal.no_instrument
   }
 
-  _kept = room.keep_for_download(movement)
   send_parts(edit connection, movement.score.instruments, finished, instrument)
 }
 
 fn send_parts(edit connection: Connection, owners: [Word], parts: [Part], instrument: Str?) {
   require parts.size == owners.size
 
-  // Each part that was asked for is sent once, in the score's order, under its own instrument.
-  spec players = wanted_players(owners, instrument, 0)
-  claim if succeeds { Connection.send.calls.size == players.size + 2 }
-  claim before Connection.send(_, text) {
-    sent = Connection.send.calls.size
-    if sent == 0 {
-      text == "OK\n"
-    } else if players.get(sent - 1) is some(i) {
-      text == "PART " + owners[i] + "\n" + notation.text_of_part(parts[i].value)
-    } else {
-      text == "END\n"
-    }
-  }
+  spec whole = "OK\n" + text_of_parts(owners, parts, instrument, 0) + "END\n"
+  claim before Reply.add(reply, _, text) { whole.starts_with(reply.text() + text) }
+  claim before Reply.end(reply, _) { reply.text() == whole }
+  claim if succeeds { Reply.end.calls.size == 1 }
+  claim never uses Connection.send except [Reply.add, Reply.end]
 
-  connection.send("OK\n")
+  var reply = Reply.new()
+  reply.add(edit connection, "OK\n")
   for player, owner in owners {
-    invariant 1 <= Connection.send.calls.size <= players.size + 1
-    invariant players[Connection.send.calls.size - 1..]
-      == wanted_players(owners, instrument, player)
+    invariant reply.text() + text_of_parts(owners, parts, instrument, player) + "END\n" == whole
 
-    if instrument is none or instrument == owner {
-      connection.send("PART {owner}\n{notation.write_part(parts[player].value)}")
+    if instrument is some(wanted) and wanted != owner { continue }
+    reply.add(edit connection, "PART {owner}\n")
+    for at, entry in parts[player].value {
+      invariant reply.text()
+          + notation.text_of_part(parts[player].value[at..])
+          + text_of_parts(owners, parts, instrument, player + 1)
+          + "END\n"
+        == whole
+
+      reply.add(edit connection, "{notation.write_entry(entry)}\n")
     }
   }
 
-  connection.send("END\n")
+  reply.add(edit connection, "END\n")
+  reply.end(edit connection)
 }
 
-// The positions, from `first` on, of the instruments that a DOWNLOAD asks for.
-spec fn wanted_players(owners: [Word], instrument: Str?, first: Int) -> [Int] {
+// Each part from `first` on that was asked for, once, in the score's order and under its
+// instrument.
+spec fn text_of_parts(owners: [Word], parts: [Part], instrument: Str?, first: Int) -> [u8] {
   decreases owners.size - first
-  claim every player in result { 0 <= player < owners.size }
 
-  owner = owners.get(first) else return []
-  later = wanted_players(owners, instrument, first + 1)
-  if instrument is none or instrument == owner { [first] + later } else { later }
+  owner = owners.get(first) else return ""
+  part = parts.get(first) else return ""
+  later = text_of_parts(owners, parts, instrument, first + 1)
+  if instrument is some(wanted) and wanted != owner { return later }
+  "PART " + owner + "\n" + notation.text_of_part(part.value) + later
 }
 
 // The part and its cues come from one look at the catalog, so they're of the same revision.
@@ -254,7 +256,6 @@ fn download_with_cues(edit connection: Connection, name: Str, instrument: Str, s
   player = movement.score.player(instrument) else fail Refusal.no_instrument
   other = movement.score.player(source) else fail Refusal.no_instrument
 
-  _kept = room.keep_for_download(movement)
   send_cued_part(edit connection, movement.score.value, finished, player, other)
 }
 
@@ -267,21 +268,37 @@ fn send_cued_part(
 ) {
   require parts.size == score.instruments.size, player < parts.size, other < parts.size
 
-  claim if succeeds { Connection.send.calls.size == 3 }
-  claim before Connection.send(_, sent) {
-    match Connection.send.calls.size {
-      0 => sent == "OK\nPART " + score.instruments[player] + "\n"
-      1 => last cues.add_cues(parts[player].value, score, player, other) returned cued
-        and sent == notation.text_of_cued_part(cued, score.instruments[other])
-      else => sent == "END\n"
-    }
+  claim before send_lines(_, owner, lines, source) {
+    last cues.add_cues(parts[player].value, score, player, other) returned cued
+      and lines == cued
+      and owner == score.instruments[player]
+      and source == score.instruments[other]
   }
 
+  claim if succeeds { send_lines.calls.size == 1 }
+  claim never uses Connection.send except [send_lines]
+
   lines = cues.add_cues(parts[player].value, score, player, other)
-  text = notation.write_cued_part(lines, score.instruments[other])
-  connection.send("OK\nPART {score.instruments[player]}\n")
-  connection.send(text)
-  connection.send("END\n")
+  send_lines(edit connection, score.instruments[player], lines, score.instruments[other])
+}
+
+fn send_lines(edit connection: Connection, owner: Word, lines: [Line], source: Word) {
+  spec whole = "OK\nPART " + owner + "\n" + notation.text_of_cued_part(lines, source) + "END\n"
+  claim before Reply.add(reply, _, text) { whole.starts_with(reply.text() + text) }
+  claim before Reply.end(reply, _) { reply.text() == whole }
+  claim if succeeds { Reply.end.calls.size == 1 }
+  claim never uses Connection.send except [Reply.add, Reply.end]
+
+  var reply = Reply.new()
+  reply.add(edit connection, "OK\nPART {owner}\n")
+  for at, line in lines {
+    invariant reply.text() + notation.text_of_cued_part(lines[at..], source) + "END\n" == whole
+
+    reply.add(edit connection, "{notation.write_line(line, source)}\n")
+  }
+
+  reply.add(edit connection, "END\n")
+  reply.end(edit connection)
 }
 
 fn find(name: Str) -> Loan {

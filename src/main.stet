@@ -62,8 +62,7 @@ fn serve(options: ServeOptions) {
   with catalog.Engine = state_machine.new(),
       dispatch.Dispatch = dispatch.new(),
       librarian.Loading = semaphore.Semaphore.new(1),
-      loans.Loans = loans.Ledger {},
-      room.Downloads = room.DownloadNeeds {} {
+      loans.Loans = loans.Ledger {} {
     catalog.run(options.data.path(), () => listen(options.listen, tokens))
   }
 }

@@ -163,19 +163,14 @@ fn set_sign(edit sign: Word?, value: Str) {
 
 // ## Writing
 
-pub fn write_bars(bars: [Bar]) -> Text {
-  var text = ""
-  for bar in bars {
-    var words = sign_words(bar.signs)
-    for notes in bar.notes {
-      words.push("|")
-      if notes != "" { words.push(notes) }
-    }
-
-    text.add("{words.join(" ")}\n")
+pub fn write_bar(bar: Bar) -> Text {
+  var words = sign_words(bar.signs)
+  for notes in bar.notes {
+    words.push("|")
+    if notes != "" { words.push(notes) }
   }
 
-  text
+  words.join(" ")
 }
 
 pub fn write_part(part: [Entry]) -> Text {
@@ -195,13 +190,7 @@ pub fn write_entry(entry: Entry) -> Text {
 }
 
 // `other` is the instrument that the cues are taken from.
-pub fn write_cued_part(lines: [Line], other: Word) -> Text {
-  claim result == text_of_cued_part(lines, other)
-
-  lines.map(line => "{write_line(line, other)}\n").join("")
-}
-
-fn write_line(line: Line, other: Word) -> Text {
+pub fn write_line(line: Line, other: Word) -> Text {
   claim result == text_of_line(line, other)
 
   match line.music {

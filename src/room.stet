@@ -21,30 +21,10 @@ const memory_per_listed_part = 16
 
 // For a request that works a line at a time, and for the program itself, which counts toward the
 // limit on a small server.
-const working_room = 2 << 20
+const working_room = 2_560 << 10
 
 // `text_size` counts the notes and signs in all the parts together.
 data Extent { players: Int, bars: Int, text_size: Int }
-
-// The room that each DOWNLOAD under way needs, which it keeps if its score leaves the catalog.
-pub shared port Downloads = DownloadNeeds { add, remove, largest }
-pub data DownloadNeeds { sizes: List<Int> = [] }
-
-pub fn DownloadNeeds.add(edit self, size: Int) { @sizes.push(size) }
-
-pub fn DownloadNeeds.remove(edit self, size: Int) {
-  if @sizes.find(size) is some(at) { @sizes.swap_remove(at) }
-}
-
-pub fn DownloadNeeds.largest(self) -> Int { @sizes.max() else 0 }
-
-pub unique type Kept { size: Int } cleanup Downloads.remove(size)
-
-pub fn keep_for_download(movement: Movement) -> Kept {
-  size = extent_of(movement).for_a_request()
-  Downloads.add(size)
-  Kept { size }
-}
 
 // `name`, `instruments` and `lines` are a LOAD's or a REVISE's, and haven't been checked yet. A
 // score that's being replaced needs no more room, but what it has isn't counted as free.
@@ -59,7 +39,7 @@ pub fn has_room(loaded: [Movement], name: Str, instruments: [Text], lines: [List
   }
 
   var owed = added.for_score(score_size) + added.for_parts() + added.for_listing()
-  var largest_request = max(added.for_a_request(), Downloads.largest())
+  var largest_request = added.for_a_request()
   for movement in loaded {
     extent = extent_of(movement)
     if movement.name == name {
@@ -70,13 +50,16 @@ pub fn has_room(loaded: [Movement], name: Str, instruments: [Text], lines: [List
     }
   }
 
-  config.has_memory_for_growth(owed + max(largest_request, working_room))
+  config.has_memory_for_growth(owed + with_working_room(largest_request))
 }
 
 // Whether a block that's arriving may keep its lines. Of any score, it asks less than `has_room`.
 pub fn has_room_to_read(lines: Size, size: Size) -> Bool {
   config.has_memory_for_growth(2 * size + lines * memory_per_line + working_room)
 }
+
+// Half of a request's room is only a margin, so on a large server that does for both.
+fn with_working_room(request: Int) -> Int { max(request, request / 2 + working_room) }
 
 fn extent_of(movement: Movement) -> Extent {
   Extent {
@@ -103,10 +86,11 @@ fn Extent.for_errata(self, replaced: Extent) -> Int {
 // A STATUS or a LOAD has a copy of every movement, apart from its bars and entries.
 fn Extent.for_listing(self) -> Int { memory_per_listing + @players * memory_per_listed_part }
 
-// An ACK logs all the parts at once. Any other request holds one block, up to three times over.
+// An ACK logs all the parts at once. A LOAD or a PART holds one block twice over, which the
+// allocator rounds up, and a snapshot may have borrowed a little of that room.
 fn Extent.for_a_request(self) -> Int {
   logged = @text_size + @players * @bars * logged_per_entry
-  max(logged, 3 * min(@text_size, wire.score_limits.block))
+  max(logged, 11 * min(@text_size, wire.score_limits.block) / 4)
 }
 
 // The allocator may give a text a quarter more than it needs.

@@ -44,3 +44,42 @@ pub fn read_block(edit connection: Connection, limits: Limits, receive: fn(take 
     receive(line)
   }
 }
+
+const piece_size = 32 << 10
+
+// A reply that's sent a piece at a time as it's written, so it needs little memory at any size.
+// Room can't be kept for a whole one, since a snapshot borrows what's spare.
+pub type Reply { pending: Text = "", sent: ProofOnly<List<u8>> = proof_only([]) }
+
+pub fn Reply.new() -> Reply {
+  claim result.text() == ""
+
+  Reply {}
+}
+
+// All that has been added to it.
+pub spec fn Reply.text(self) -> [u8] { @sent + @pending }
+
+pub fn Reply.add(edit self, edit connection: Connection, text: Str) {
+  claim if succeeds { @text() == (old self).text() + text }
+
+  @pending.add(text)
+  if @pending.size >= piece_size { @send_pending(edit connection) }
+}
+
+pub fn Reply.end(take self, edit connection: Connection) {
+  claim if succeeds { Reply.send_pending returned _ }
+
+  @send_pending(edit connection)
+}
+
+fn Reply.send_pending(edit self, edit connection: Connection) {
+  claim before Connection.send(_, piece) { piece == old @pending }
+  claim if succeeds {
+    Connection.send.calls.size == 1 and @sent == (old self).text() and @pending == ""
+  }
+
+  connection.send(@pending)
+  @sent = proof_only(@sent + @pending)
+  @pending.clear()
+}

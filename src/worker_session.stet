@@ -7,6 +7,7 @@ import ./movement { Part }
 import ./notation
 import ./parts { is_part }
 import ./refusal { Refusal }
+import ./wire { Reply }
 
 // The parts stay here until the worker acknowledges, so one who leaves has saved none of them.
 data Job { assignment: Assignment, parts: Map<Text, Part> = Map() }
@@ -55,8 +56,12 @@ fn Session.take_movement(edit self, edit connection: Connection) {
 
   assignment = dispatch.wait_for_movement(edit connection, @worker)
   score = assignment.score()
-  connection.send("OK {assignment.hold.lease.edition.name} {score.instruments.join(" ")}\n")
-  connection.send("{notation.write_bars(score.bars)}END\n")
+  var reply = Reply.new()
+  name = assignment.hold.lease.edition.name
+  reply.add(edit connection, "OK {name} {score.instruments.join(" ")}\n")
+  for bar in score.bars { reply.add(edit connection, "{notation.write_bar(bar)}\n") }
+  reply.add(edit connection, "END\n")
+  reply.end(edit connection)
   @job = Job { assignment }
 }
 

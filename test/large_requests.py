@@ -3,8 +3,12 @@
 import shutil
 
 from harness import (
-    FILLER, LIBRARIAN_TOKEN, MAX_LINE, WORKER_TOKEN, Client, SmallServer, instruments, plain,
+    FILLER, LIBRARIAN_TOKEN, MAX_LINE, PROGRAM, Client, SmallServer, instruments, plain,
 )
+
+# Without --thorough, `stet test` makes a development build, in which a score takes a quarter more.
+with open(PROGRAM, "rb") as program:
+    IS_DEVELOPMENT_BUILD = b"so this development build" in program.read()
 
 
 def send_score(request, bars, librarian=None):
@@ -29,8 +33,10 @@ def check_refusals(bar_count):
 
 def check_a_large_block(memory, bar_count, least_taken=1):
     server = SmallServer(memory, memory)
-    server.fill_with_finished(FILLER)
-    assert len(server.movements) >= least_taken
+    while len(server.movements) < least_taken:
+        assert server.offer_for(10, FILLER), f"it took only {len(server.movements)}"
+        server.fill_with_finished(FILLER)
+
     check_refusals(bar_count)
     server.stop()
     shutil.rmtree(server.folder)
@@ -86,7 +92,7 @@ def check_lines_of_many_pieces():
     server.stop()
 
 
-check_a_large_block("256M", 5_000, least_taken=320)
+check_a_large_block("256M", 5_000, least_taken=250 if IS_DEVELOPMENT_BUILD else 320)
 check_a_large_block("120M", 2_500)
 check_a_large_block("40M", 1_250)
 check_a_block_as_large_as_the_server()
