@@ -8,6 +8,7 @@ import resource
 import signal
 import socket
 import subprocess
+import tempfile
 import time
 
 PROGRAM, PORT = os.environ["PROGRAM"], int(os.environ["PORT"])
@@ -26,15 +27,19 @@ def end_processes():
         process.wait()
 
 
-def launch(arguments, **variables):
+def launch(arguments, stderr=None, **variables):
     environment = {**os.environ, **variables}
-    processes.append(subprocess.Popen([PROGRAM, *arguments], env=environment, stdout=subprocess.PIPE))
+    processes.append(subprocess.Popen([PROGRAM, *arguments], env=environment, stdout=subprocess.PIPE, stderr=stderr))
     return processes[-1]
 
 
-def start_server(folder="data", **variables):
+def launch_server(folder, **options):
     tokens = f"librarian:{LIBRARIAN_TOKEN},ann:{WORKER_TOKEN}"
-    server = launch(["serve", "--listen", ADDRESS, "--data", folder], TOKENS=tokens, **variables)
+    return launch(["serve", "--listen", ADDRESS, "--data", folder], TOKENS=tokens, **options)
+
+
+def start_server(folder="data", **variables):
+    server = launch_server(folder, **variables)
     assert server.stdout.readline().startswith(b"listening"), "the server didn't start"
     return server
 
@@ -201,7 +206,23 @@ class SmallServer:
         self.start()
 
     def start(self):
-        self.process = start_server(self.folder, STET_MEMORY=self.memory)
+        self.sign_in(start_server(self.folder, STET_MEMORY=self.memory))
+
+    def try_to_start(self, memory):
+        """Returns whether it starts with that limit. If it doesn't, it has to say why."""
+        with tempfile.TemporaryFile() as log:
+            process = launch_server(self.folder, stderr=log, STET_MEMORY=memory)
+            if process.stdout.readline().startswith(b"listening"):
+                self.sign_in(process)
+                return True
+
+            assert process.wait(60) == 1
+            log.seek(0)
+            assert b"STET_MEMORY" in log.readlines()[-1]
+            return False
+
+    def sign_in(self, process):
+        self.process = process
         self.librarian = Client(LIBRARIAN_TOKEN)
         self.hung = {}  # each movement that a hung worker holds, and that worker
         self.requeued = []  # hung workers who are still connected

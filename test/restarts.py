@@ -2,7 +2,7 @@
 """A server that says it's listening can be used from that moment."""
 import shutil
 
-from harness import SmallServer, expected_download, plain, start_worker
+from harness import FILLER, SmallServer, expected_download, plain, start_worker
 
 
 def check_a_download_straight_after_a_crash(memory, bar_count):
@@ -22,6 +22,24 @@ def check_a_download_straight_after_a_crash(memory, bar_count):
         shutil.rmtree(server.folder)
 
 
+def check_a_lower_limit():
+    server = SmallServer("lowered", "256M")
+    server.fill_with_finished(FILLER)
+    server.stop()
+    assert not server.try_to_start("100M")
+    for memory, is_clean in [("150M", True), ("180M", False), ("200M", True), ("220M", False)]:
+        if server.try_to_start(memory):
+            assert server.librarian.ask_for_block("STATUS") == [f"{name} done" for name in server.movements]
+            server.remove_fillers(1)
+            server.stop(is_clean)
+
+    for is_clean in [False, True]:
+        server.start()
+        server.check_everything_can_be_had()
+        server.stop(is_clean)
+
+
+check_a_lower_limit()
 check_a_download_straight_after_a_crash("128M", 256)
 check_a_download_straight_after_a_crash("64M", 128)
 check_a_download_straight_after_a_crash("32M", 64)
