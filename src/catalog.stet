@@ -3,6 +3,7 @@
 import bytes { Bytes }
 import error
 import serving
+import tasks
 import server/state_machine
 import ./loans { Loan, Loans }
 import ./movement { Contents, Edition, Movement, Part, Piece, Standing, are_parts_of }
@@ -148,7 +149,7 @@ pub data Saved { revision: Int? = none }
 pub shared port Engine = state_machine.Machine<Catalog, Command, Query, Saved, Refusal, Found>
 
 // Opens the catalog in `folder`, and keeps it open while `serve` runs.
-pub fn run(folder: Path, serve: concurrent fn()) {
+pub fn run(folder: Path, serve: concurrent fn() fails error.Error) {
   state_machine.run(
     Engine,
     folder,
@@ -204,6 +205,12 @@ pub fn find(name: Word) -> Loan? { loans.lend(try select(:named(name)).first()) 
 fn select(query: Query) -> List<Movement> {
   :movements(found) = state_machine.look_up(Engine, query) else panic("it asked for movements")
   found
+}
+
+// Waits until the engine has given back the memory that it took to start.
+pub fn settle() {
+  _ = state_machine.snapshot_now(Engine)
+  _ = tasks.sleep(50ms)  // The runtime samples memory every 10 ms.
 }
 
 // Returns none if the catalog is still at that version.

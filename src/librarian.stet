@@ -92,7 +92,12 @@ fn confirm_change(edit connection: Connection, reply: Str) {
 fn send_status(edit connection: Connection) { connection.send(status_reply()) }
 
 // The movements are dropped when this returns, and so aren't kept while the reply is sent.
-fn status_reply() -> Text { "OK\n{catalog.all().map(status_line).join("")}END\n" }
+fn status_reply() -> Text {
+  var reply = "OK\n"
+  for movement in catalog.all() { reply.add(status_line(movement)) }
+  reply.add("END\n")
+  reply
+}
 
 fn status_line(movement: Movement) -> Text {
   revision = if movement.revision() == 1 { "" } else { " rev={movement.revision()}" }

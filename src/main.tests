@@ -187,6 +187,14 @@ test "a bad movement is refused whole, and the connection carries on" {
   })
 }
 
+test "a movement with thousands of instruments is refused as one with 129 is" {
+  with_server(() => {
+    names = List.filled_by(each(129, 3_000), i => "{i}").join(" ")
+    expect ask("LOAD adagio {names}\n| c1\nEND")
+      == "ERR syntax a movement has 1 to 128 instruments\n"
+  })
+}
+
 test "names are compared exactly, and one that isn't UTF-8 is refused" {
   with_server(() => {
     for name in ["adagio", "Adagio", "Fl\u{f6}te", "Fl\u{fffd}te"] { expect load(name) == "OK\n" }

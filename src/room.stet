@@ -1,7 +1,10 @@
-// Whether there's room in memory for another score. One that took the room that an earlier one
-// needs would leave that unfinished, or out of reach, until something was removed.
+// Whether there's room in memory for another score, or to serve those that were saved. One that
+// took the room that an earlier one needs would leave that unfinished, or out of reach, until
+// something was removed.
 //
 // These are estimates that err on the high side, and test/drawn_memory.py tries them.
+import runtime
+import serving
 import server/config
 import ./movement { Movement }
 import ./notation
@@ -16,12 +19,19 @@ const memory_per_entry = 240
 const logged_per_entry = 32
 const memory_per_erratum = 256
 const memory_per_span = 40
-const memory_per_listing = 512
+const memory_per_listing = 352
 const memory_per_listed_part = 16
+
+// The catalog's table may double with the next movement, or when it's loaded after a restart.
+const memory_per_spare_slot = 160
 
 // For a request that works a line at a time, and for the program itself, which counts toward the
 // limit on a small server.
 const working_room = 2_560 << 10
+
+// The request's share of that, and what the program adds as it begins to serve.
+const line_room = 640 << 10
+const listening_room = 1 << 20
 
 // `text_size` counts the notes and signs in all the parts together.
 data Extent { players: Int, bars: Int, text_size: Int }
@@ -39,6 +49,7 @@ pub fn has_room(loaded: [Movement], name: Str, instruments: [Text], lines: [List
   }
 
   var owed = added.for_score(score_size) + added.for_parts() + added.for_listing()
+  owed += (loaded.size + 1) * memory_per_spare_slot
   var largest_request = added.for_a_request()
   for movement in loaded {
     extent = extent_of(movement)
@@ -56,6 +67,29 @@ pub fn has_room(loaded: [Movement], name: Str, instruments: [Text], lines: [List
 // Whether a block that's arriving may keep its lines. Of any score, it asks less than `has_room`.
 pub fn has_room_to_read(lines: Size, size: Size) -> Bool {
   config.has_memory_for_growth(2 * size + lines * memory_per_line + working_room)
+}
+
+// Whether a server that has loaded these could answer any lone request, even once workers have sent
+// the parts of all that's unfinished. It asks less than `has_room` did of the same movements.
+pub fn can_serve(loaded: [Movement]) -> Bool {
+  limit = runtime.read(:memory_limit) else return true
+  in_use = listening_room + (runtime.read(:memory) else return true)
+
+  var owed = 0, largest_request = 0
+  for movement in loaded {
+    extent = extent_of(movement)
+    owed += extent.for_listing()
+    if not movement.is_done() {
+      owed += extent.for_parts()
+      largest_request = max(largest_request, extent.for_a_request())
+    }
+  }
+
+  // The first test passes whatever an earlier build accepted, which kept no working room.
+  needed = owed + largest_request
+  config.has_memory_for_growth(needed)
+    or (needed + line_room <= serving.may_hold(in_use, limit)
+      and in_use + needed + line_room <= serving.Split.shut.of(limit))
 }
 
 // Half of a request's room is only a margin, so on a large server that does for both.

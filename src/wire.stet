@@ -16,6 +16,10 @@ pub const derived_limits = Limits { line: 2 * score_limits.line, block: 2 * scor
 // A line that's kept takes memory, even if it's empty.
 const max_block_lines = 100_000
 
+// A request with this many words is refused, whatever follows them. So those aren't kept, as they'd
+// take many times the line's size.
+const max_words = 256
+
 // Ends the connection if the peer's machine stops answering for this long.
 const max_silence = 3m
 
@@ -29,7 +33,13 @@ pub fn limit_silence(socket: net.Conn) {
 // Bytes that aren't UTF-8 become characters that no name may have. U+FFFD wouldn't do, since two
 // different names would then be read as one.
 pub fn read_words(edit connection: Connection, max_size: Size) -> List<Text> {
-  system.decode_file_name(connection.read_line(max_size)).words().map(word => copy word)
+  var words = List<Text>()
+  for word in system.decode_file_name(connection.read_line(max_size)).words() {
+    if words.size == max_words { break }
+    words.push(word)
+  }
+
+  words
 }
 
 // Passes each line to `receive` as it arrives.

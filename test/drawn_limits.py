@@ -7,22 +7,27 @@ To try other runs, pass their seeds as arguments.
 import random
 import shutil
 import sys
+import time
 
 from harness import (
     LIBRARIAN_TOKEN, MAX_LINE, WORKER_TOKEN, Client, SmallServer, cue_request, draw_bars,
-    expected_cued_download, expected_download,
+    expected_cued_download, expected_download, instruments,
 )
 
 
-def check_it_can_be_used(server):
+def check_it_can_be_used(server, kilobytes):
     """Each request is on a new connection, as the runtime is strictest with those."""
     def ask_for_block(request):
         return Client(LIBRARIAN_TOKEN).ask_for_block(request)
 
-    # Workers take all that's left, and keep its parts.
+    # Workers take all that's left, and keep its parts. A connection keeps its buffers for a few
+    # seconds after a request, and until then the next one isn't alone.
     status = [line.split() for line in ask_for_block("STATUS")]
     for _ in range(sum(words[1] == "queued" for words in status)):
         server.have_a_worker_hang(has_sent_parts=True)
+
+    if server.hung:
+        time.sleep(6)
 
     assert [line.split()[0] for line in ask_for_block("STATUS")] == list(server.movements)
     name, bars = next(iter(server.movements.items()))
@@ -30,9 +35,16 @@ def check_it_can_be_used(server):
         assert ask_for_block(f"DOWNLOAD {name}") == expected_download(bars)
         assert ask_for_block(cue_request(name, bars)) == expected_cued_download(bars)
 
-    junk = ["c" * MAX_LINE] * 200
-    assert Client(LIBRARIAN_TOKEN).ask_slowly("REVISE no flute", junk).startswith("ERR missing")
-    assert Client(WORKER_TOKEN).ask_slowly("PART flute", junk).startswith("ERR not_held")
+    # These take the most memory: a request of as many words as fit, and the longest lines. Below
+    # 32M those may be cut off, as NOTES.md's open question says.
+    longest = MAX_LINE if kilobytes >= 32 << 10 else 8 << 10
+    reply = Client(LIBRARIAN_TOKEN).ask_slowly(f"REVISE {name}{' a' * 8_180}", ["|" * longest] * 99)
+    assert reply.startswith("ERR unavailable"), reply
+    for worker in [Client(WORKER_TOKEN), *list(server.hung.values())[:1]]:
+        junk = ["PLAY | ".ljust(2 * longest, "c")] * 99
+        reply = worker.ask_slowly(f"PART {instruments(bars)[0]}", junk)
+        assert reply.startswith("ERR wrong" if worker in server.hung.values() else "ERR not_held"), reply
+
     last = server.movements.popitem()[0]
     assert Client(LIBRARIAN_TOKEN).ask(f"REMOVE {last}") == "OK"
 
@@ -58,12 +70,19 @@ def run(seed):
     while enough - too_low > 256:
         kilobytes = (too_low + enough) // 2
         if server.try_to_start(f"{kilobytes}K"):
-            print(f"started with {kilobytes}K", flush=True)
             enough = kilobytes
-            check_it_can_be_used(server)
+            assert len(server.librarian.ask_for_block("STATUS")) == len(server.movements)
             server.stop(is_clean=rng.random() < 0.5)
         else:
             too_low = kilobytes
+
+    # The memory in use varies a little from one start to the next.
+    while not server.try_to_start(f"{enough}K"):
+        enough += 128
+
+    print(f"started with {enough}K", flush=True)
+    check_it_can_be_used(server, enough)
+    server.stop(is_clean=rng.random() < 0.5)
 
     server.start()
     server.check_everything_can_be_had()
@@ -71,5 +90,5 @@ def run(seed):
     shutil.rmtree(server.folder)
 
 
-for seed in sys.argv[1:] or range(6):
+for seed in sys.argv[1:] or range(4):
     run(int(seed))

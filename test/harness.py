@@ -218,7 +218,7 @@ class SmallServer:
 
             assert process.wait(60) == 1
             log.seek(0)
-            assert b"STET_MEMORY" in log.readlines()[-1]
+            assert b"so raise STET_MEMORY" in log.read()
             return False
 
     def sign_in(self, process):

@@ -8,6 +8,7 @@ def count_what_fits(server, bars):
         server.fill(bars)
         server.finish()
 
+    server.restart()  # It has to start again, even if the last movement doubled its table.
     names = list(server.movements)
     for name in names:
         server.remove(name)
