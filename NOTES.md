@@ -1,7 +1,7 @@
 # Notes
 
 ## Open questions
-- **How does a cue show a rehearsal mark, key or meter that starts in its bar?** The ticket's line, `CUE other | notes`, has no place for one, but rule 2 says that every sign is in its bar. So the signs go before the `|`, as they do in PLAY: `CUE flute mark=B | f29`. The alternative is to leave such a bar as a rest, which would cost the player that cue.
+- **Should a very small server start on data that leaves it no working room?** Earlier builds kept none, so below about 32M their data can leave too little for a line of tens of KB. It must start with the limit that accepted its data, and it must answer any lone request, and there it can't do both. It starts, so that an upgrade never keeps it down, and such a line may be cut off until something is removed. It can't tell that from a limit that was lowered just as far. A server that this build filled has the room.
 
 ## Rules that must always hold
 1. No multirest runs through a rehearsal mark, a key change or a meter change.
@@ -17,6 +17,9 @@
 11. A cue shows exactly the notes that the named instrument has in that bar, in the same revision as the rest of the part.
 12. Asking for cues changes nothing that's stored, and a DOWNLOAD that doesn't ask has none.
 13. Once a full disk has room again, the librarian can list, requeue and remove, and every accepted movement can be finished and downloaded.
+14. However full its memory is, a server that's listening answers a request that comes alone and is within the limits.
+15. A changed score is never taken for a repeat.
+16. A server always starts with the limit under which it accepted its data.
 
 ## Other rules
 - A multirest may begin at a marked bar. A key or meter that's restated starts a new run, since the player must see it.
@@ -25,15 +28,18 @@
 - A DOWNLOAD of an unfinished movement gets `not_done`, even if its instrument, or the one that it takes cues from, isn't in the movement.
 - Notes are copied without being interpreted or transposed, and without the spaces around them. So a bar of written-out rests isn't empty.
 - Names are compared exactly, including their case, and one that isn't UTF-8 is refused. Tabs and other control characters aren't allowed in names, signs or notes.
-- A LOAD is refused if the movement, its parts and the parts of every unfinished movement wouldn't all fit in memory, with room left to finish or download the largest. That's an estimate which errs on the high side, so a LOAD may be accepted once others are done. A REVISE is judged in the same way, with its errata, and without the room that was kept for the score that it replaces. LOADs and REVISEs that arrive together take turns.
+- A LOAD is refused if the movement, its parts and the parts of every unfinished movement wouldn't all fit in memory, with room left to finish the largest, and at least 2.5 MiB to work in. That's an estimate which errs on the high side, so a LOAD may be accepted once others are done. A REVISE is judged in the same way, with its errata, and without the room that was kept for the score that it replaces. LOADs and REVISEs that arrive together take turns.
+- A LOAD or REVISE whose room runs out while it's arriving gets `unavailable`, even if there's room again by its end. So does a repeat, if its movement is revised to that score or loaded again only after that point.
 - A REVISE needs room beside the old score. So a server that's too full for a LOAD may refuse a correction of the same size, until something is removed.
 - "However full the server is" means its memory. On a disk with no room at all, a REMOVE gets `unavailable`.
 - A LOAD whose name is taken gets `exists`, however full the server is. Its bars are checked only if there's room for it.
 - A REVISE of an unknown movement gets `missing`, and one that changes nothing gets its present number, however full the server is. Any other has its bars checked only if there's room for it.
 - A REVISE that changes nothing leaves a worker its movement. One that goes back to an earlier score is a new revision.
-- Errata are kept until their movement is removed. A replaced or removed score gives its memory back once no DOWNLOAD or TAKE is still sending it.
+- Errata are kept until their movement is removed. A replaced or removed score gives its memory back once no request is still using it.
 - When an ACK meets a REVISE or REMOVE, whichever is saved first takes effect first. Neither of those gets `saving`.
-- That room is for one large request at a time. If several come at once to a full server, some may be cut off, and can be sent again.
+- The room that's kept is for one large request at a time. If several come at once to a full server, some may be cut off, and can be sent again. None is kept for connections, which take about 10 KB each, and up to 500 KB for a few seconds after a large request.
+- To start, a server needs room for the parts of its unfinished movements too. If it's started with a lower limit and is over 78% full, an ACK gets `unavailable` until something is removed.
+- After a full disk, changes get `unavailable` for about ten times as long as the server takes to start. That's about 5 seconds for a full 256M one.
 - A blank line, or a command with too few or too many words, counts as `unknown`.
 - Movements go out in the order that they were loaded, and one that's given back, requeued or revised keeps its place.
 - A connection holds one movement at a time, for as long as it likes. Several connections may share a token.
