@@ -206,7 +206,7 @@ fn send_parts(edit connection: Connection, owners: [Word], parts: [Part], instru
   spec whole = "OK\n" + text_of_parts(owners, parts, instrument, 0) + "END\n"
   claim before Reply.add(reply, _, text) { whole.starts_with(reply.text() + text) }
   claim before Reply.end(reply, _) { reply.text() == whole }
-  claim if succeeds { Reply.end.calls.size == 1 }
+  claim if succeeds { Reply.end.calls.size == 1 and Reply.end returned _ }
   claim never uses Connection.send except [Reply.add, Reply.end]
 
   var reply = Reply.new()
@@ -280,7 +280,7 @@ fn send_cued_part(
       and source == score.instruments[other]
   }
 
-  claim if succeeds { send_lines.calls.size == 1 }
+  claim if succeeds { send_lines.calls.size == 1 and send_lines returned _ }
   claim never uses Connection.send except [send_lines]
 
   lines = cues.add_cues(parts[player].value, score, player, other)
@@ -291,7 +291,7 @@ fn send_lines(edit connection: Connection, owner: Word, lines: [Line], source: W
   spec whole = "OK\nPART " + owner + "\n" + notation.text_of_cued_part(lines, source) + "END\n"
   claim before Reply.add(reply, _, text) { whole.starts_with(reply.text() + text) }
   claim before Reply.end(reply, _) { reply.text() == whole }
-  claim if succeeds { Reply.end.calls.size == 1 }
+  claim if succeeds { Reply.end.calls.size == 1 and Reply.end returned _ }
   claim never uses Connection.send except [Reply.add, Reply.end]
 
   var reply = Reply.new()

@@ -72,13 +72,17 @@ pub spec fn Reply.text(self) -> [u8] { @sent + @pending }
 
 pub fn Reply.add(edit self, edit connection: Connection, text: Str) {
   claim if succeeds { @text() == (old self).text() + text }
+  claim before Reply.send_pending(reply, _) { reply.text() == (old self).text() + text }
+  claim never uses Connection.send except [Reply.send_pending]
 
   @pending.add(text)
   if @pending.size >= piece_size { @send_pending(edit connection) }
 }
 
 pub fn Reply.end(take self, edit connection: Connection) {
+  claim before Reply.send_pending(reply, _) { reply.text() == (old self).text() }
   claim if succeeds { Reply.send_pending returned _ }
+  claim never uses Connection.send except [Reply.send_pending]
 
   @send_pending(edit connection)
 }
