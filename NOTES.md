@@ -1,8 +1,5 @@
 # Notes
 
-## Open questions
-- **Should a very small server start on data that leaves it no working room?** Earlier builds kept none, so below about 32M their data can leave too little for a line of tens of KB. It must start with the limit that accepted its data, and it must answer any lone request, and there it can't do both. It starts, so that an upgrade never keeps it down, and such a line may be cut off until something is removed. It can't tell that from a limit that was lowered just as far. A server that this build filled has the room.
-
 ## Rules that must always hold
 1. No multirest runs through a rehearsal mark, a key change or a meter change.
 2. Every part has exactly as many bars as its movement, and every note and sign is in the bar where the score has it. That includes a part with cues.
@@ -17,7 +14,7 @@
 11. A cue shows exactly the notes that the named instrument has in that bar, in the same revision as the rest of the part.
 12. Asking for cues changes nothing that's stored, and a DOWNLOAD that doesn't ask has none.
 13. Once a full disk has room again, the librarian can list, requeue and remove, and every accepted movement can be finished and downloaded.
-14. However full its memory is, a server that's listening answers a request that comes alone and is within the limits.
+14. However full its memory is, a server that's listening answers a request that comes alone and is within README.md's limits, one of which is on servers below about 32M.
 15. A changed score is never taken for a repeat.
 16. A server always starts with the limit under which it accepted its data.
 
@@ -39,7 +36,6 @@
 - When an ACK meets a REVISE or REMOVE, whichever is saved first takes effect first. Neither of those gets `saving`.
 - The room that's kept is for one large request at a time. If several come at once to a full server, some may be cut off, and can be sent again. None is kept for connections, which take about 10 KB each, and up to 500 KB for a few seconds after a large request.
 - To start, a server needs room for the parts of its unfinished movements too. If it's started with a lower limit and is over 78% full, an ACK gets `unavailable` until something is removed.
-- After a full disk, changes get `unavailable` for about ten times as long as the server takes to start. That's about 5 seconds for a full 256M one.
 - A blank line, or a command with too few or too many words, counts as `unknown`.
 - Movements go out in the order that they were loaded, and one that's given back, requeued or revised keeps its place.
 - A connection holds one movement at a time, for as long as it likes. Several connections may share a token.

@@ -65,7 +65,8 @@ Lines are UTF-8, and end with LF or CR LF. A *block* is any number of lines and 
 - **Limits.** A movement has up to 5,000 bars, 128 instruments, 64 KiB in a bar and 16 MiB in all. A name or a sign's value is one word of up to 64 bytes. The server keeps everything in memory, and the largest movements take 100 to 250 MB each. It keeps room to work in too, so it accepts one of those only with 400 to 800 MB in all. To set its limit, use a setting such as `STET_MEMORY=2G`.
 - **When memory is nearly full,** a request that comes alone is still answered. A score that there's no room for gets `unavailable`, but a LOAD that's sent again still gets `exists`, and such a REVISE its present number. Several large requests at once may be cut off.
 - **With too little memory for its data,** the server doesn't say that it's listening. It exits with 1 and a message that names STET_MEMORY, and loses nothing. One that does start lets the librarian sign in, list and remove. A server always starts with the limit under which it accepted its data.
-- **When the disk is full,** a change gets `unavailable`. A few seconds after it has room again, changes work. No worker has to disconnect, and a DOWNLOAD under way finishes.
+- **Below about 32M,** a server starts even on data that leaves it no working room, and may then cut off a long line until something is removed.
+- **When the disk is full,** a change gets `unavailable`. After it has room again, changes are refused for about ten times as long as the server takes to start. That's about 5 seconds for a full 256M server, and a large catalog may take more than 10: with eight of the largest movements at 2G, it took 16. No worker has to disconnect, and a DOWNLOAD under way finishes.
 
 Any other reply is `ERR word explanation`. The request then changed nothing, unless the word is `unsure`.
 

@@ -36,7 +36,7 @@ def check_it_can_be_used(server, kilobytes):
         assert ask_for_block(cue_request(name, bars)) == expected_cued_download(bars)
 
     # These take the most memory: a request of as many words as fit, and the longest lines. Below
-    # 32M those may be cut off, as NOTES.md's open question says.
+    # 32M those may be cut off, as README.md's limits say.
     longest = MAX_LINE if kilobytes >= 32 << 10 else 8 << 10
     reply = Client(LIBRARIAN_TOKEN).ask_slowly(f"REVISE {name}{' a' * 8_180}", ["|" * longest] * 99)
     assert reply.startswith("ERR unavailable"), reply
