@@ -187,6 +187,26 @@ test "a bad movement is refused whole, and the connection carries on" {
   })
 }
 
+test "no line of a refused block is taken for a command" {
+  with_server(() => {
+    expect load("adagio") == "OK\n"
+    sign_in_librarian("desk")
+    bad_name = "ERR syntax a name is 1 to 64 printable bytes, with no |\n"
+    for (heading, reply) in [
+      ("LOAD a|b oboe", bad_name),
+      ("REVISE a|b oboe", bad_name),
+      ("LOAD adagio oboe", "ERR exists a movement already has that name\n"),
+    ] {
+      expect send("desk", "{heading}\nREMOVE adagio\nEND\n") == reply
+    }
+
+    expect send("desk", "STATUS\n") == "OK\nadagio queued\nEND\n"
+    last_reply = write_bytes("desk", "\n", 1s)
+    expect last_reply.bytes() == "ERR unknown that isn't one of your commands\n"
+    expect last_reply.is_closed()
+  })
+}
+
 test "a movement with thousands of instruments is refused as one with 129 is" {
   with_server(() => {
     names = List.filled_by(each(129, 3_000), i => "{i}").join(" ")
@@ -224,6 +244,41 @@ test "a line that isn't a command, or is too long, closes the connection" {
     expect ask("HELLO\nSTATUS") == "ERR unknown that isn't one of your commands\n"
     expect ask("LOAD adagio flute\n|{"c".repeat(64 << 10)}\nEND\nSTATUS")
       == "ERR too_long that line or block is too large\n"
+  })
+}
+
+test "a request's line may have 16,384 bytes, and no more" {
+  with_server(() => {
+    sign_in_librarian("desk")
+    expect send("desk", "{"STATUS".pad_end(16_384)}\n") == "OK\nEND\n"
+    reply = write_bytes("desk", "{"STATUS".pad_end(16_385)}\n", 1s)
+    expect reply.bytes() == "ERR too_long that line or block is too large\n" and reply.is_closed()
+  })
+}
+
+test "too many bars are a mistake of syntax, until the block has over 100,000 lines" {
+  with_server(() => {
+    sign_in_librarian("desk")
+    for count in [5_001, 100_000] {
+      expect send("desk", "LOAD m oboe\n{"|\n".repeat(count)}END\n")
+        == "ERR syntax a movement has 1 to 5000 bars\n"
+    }
+
+    expect send("desk", "STATUS\n") == "OK\nEND\n"
+    reply = write_bytes("desk", "LOAD m oboe\n{"|\n".repeat(100_001)}END\n", 1s)
+    expect reply.bytes() == "ERR too_long that line or block is too large\n" and reply.is_closed()
+  })
+}
+
+test "lines may end with CR LF, and no CR is kept or sent back" {
+  with_worker_token_of("ed", () => {
+    _ = start_server()
+    requests = "AUTH {token_of("librarian")}\nLOAD adagio flute horn\n{readme_bars}END\n"
+    expect send("desk", requests.replace("\n", "\r\n")) == "OK librarian\nOK\n"
+    expect send("desk", "REVISE adagio flute horn\n{readme_bars}END\n") == "OK 1\n"
+
+    finish("adagio")
+    expect send("desk", "DOWNLOAD adagio horn\r\n") == "OK\n{horn_part}"
   })
 }
 
@@ -429,6 +484,20 @@ test "a wrong part is refused, and a movement isn't done without it" {
   })
 }
 
+test "a malformed line outranks a wrong one, and a part is kept once, in the server's spelling" {
+  with_server(() => {
+    expect load("adagio") == "OK\n"
+    expect join("ann") == handout("adagio")
+    expect send("ann", "PART horn\nREST 4 key=C meter=4/4\nREST 2 mark=A\nPLAY g1\nEND\n")
+      == "ERR syntax line 3: expected PLAY signs | notes, or REST count signs\n"
+
+    respelled = "PART horn\nREST 03 meter=4/4 key=C\nREST 2 mark=A\nPLAY |g1\nEND\n"
+    for _ in 0..2 { expect send("ann", respelled) == "OK\n" }
+    expect send("ann", "{flute_part}ACK\n") == "OK\nOK\n"
+    expect ask("DOWNLOAD adagio horn") == "OK\n{horn_part}"
+  })
+}
+
 test "a refused request leaves the parts that were already accepted" {
   with_server(() => {
     have_ann_send_parts()
@@ -540,6 +609,16 @@ test "a requeued movement goes to the next worker, and its old one can't touch i
     close("ann")
     expect receive("cy") == ""
     expect status() == ["adagio held bo"]
+  })
+}
+
+test "a worker who's requeued partway through a part is told so, whatever else is wrong with it" {
+  with_server(() => {
+    have_ann_send_parts()
+    part = each("horn\nREST 3 key=C meter=4/4\nREST 2 mark=A\nPLAY | g1", "horn\n?", "tuba\nREST 6")
+    expect send("ann", "PART {part}\n") == ""
+    expect ask("REQUEUE adagio") == "OK\n"
+    expect send("ann", "END\n") == requeued
   })
 }
 
@@ -1300,6 +1379,18 @@ test "a request for cues that crosses a revision gets the old part with the old 
     expect to_reviser == "OK 2\n"
     expect to_reader == horn_cued_by_flute or to_reader == not_done
     expect send("other desk", "DOWNLOAD largo horn CUE flute\n") == not_done
+  })
+}
+
+test "END and CUE may be names and notes" {
+  with_worker_token_of("ed", () => {
+    _ = start_server()
+    expect ask("LOAD END END CUE\n{"| END |\n".repeat(8)}| END | CUE\nEND") == "OK\n"
+    finish("END")
+    expect status() == ["END done"]
+    expect ask("DOWNLOAD END CUE") == "OK\nPART CUE\nREST 8\nPLAY | CUE\nEND\n"
+    expect ask("DOWNLOAD END CUE CUE END")
+      == "OK\nPART CUE\nREST 6\nCUE END | END\nCUE END | END\nPLAY | CUE\nEND\n"
   })
 }
 

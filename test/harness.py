@@ -13,7 +13,7 @@ import time
 
 PROGRAM, PORT = os.environ["PROGRAM"], int(os.environ["PORT"])
 ADDRESS = f"127.0.0.1:{PORT}"
-LIBRARIAN_TOKEN, WORKER_TOKEN = os.urandom(16).hex(), os.urandom(16).hex()
+LIBRARIAN_TOKEN, WORKER_TOKEN, BO_TOKEN = (os.urandom(16).hex() for _ in range(3))
 MAX_BARS, MAX_INSTRUMENTS, MAX_LINE, MAX_BLOCK = 5_000, 128, 64 << 10, 16 << 20
 
 processes = []
@@ -34,7 +34,7 @@ def launch(arguments, stderr=None, **variables):
 
 
 def launch_server(folder, **options):
-    tokens = f"librarian:{LIBRARIAN_TOKEN},ann:{WORKER_TOKEN}"
+    tokens = f"librarian:{LIBRARIAN_TOKEN},ann:{WORKER_TOKEN},bo:{BO_TOKEN}"
     return launch(["serve", "--listen", ADDRESS, "--data", folder], TOKENS=tokens, **options)
 
 
