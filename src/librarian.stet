@@ -1,19 +1,20 @@
-// The librarian's commands.
+// The librarian's commands: what each does, and when it's refused. replies.stet writes the replies
+// that have a block.
 import error
 import semaphore
 import tasks
 import server/listener { Connection, EndReason }
 import ./catalog
-import ./cues { Line }
+import ./cues
 import ./dispatch { Dispatch }
 import ./incoming { ScoreBlock }
 import ./loans { Loan }
-import ./movement { Errata, Movement, Part }
+import ./movement { Movement, Part }
 import ./notation
 import ./refusal { Refusal }
+import ./replies
 import ./room
-import ./score { Score, Word }
-import ./wire { Reply }
+import ./score { Word }
 
 // LOADs and REVISEs take turns, so that each one's check for room counts all those before it.
 pub shared port Loading = semaphore.Semaphore
@@ -23,7 +24,7 @@ pub fn respond(edit connection: Connection, request: [Text]) {
     ["LOAD", name, ..] => load(edit connection, name, request[2..])
     ["REVISE", name, ..] => revise(edit connection, name, request[2..])
     ["REMOVE", name] => remove(edit connection, name)
-    ["STATUS"] => send_status(edit connection)
+    ["STATUS"] => replies.send_status(edit connection)
     ["CHANGES", name] => send_changes(edit connection, name, "1")
     ["CHANGES", name, since] => send_changes(edit connection, name, since)
     ["REQUEUE", name] => requeue(edit connection, name)
@@ -89,29 +90,9 @@ fn confirm_change(edit connection: Connection, reply: Str) {
   connection.send(reply)
 }
 
-fn send_status(edit connection: Connection) { connection.send(status_reply()) }
-
-// The movements are dropped when this returns, and so aren't kept while the reply is sent.
-fn status_reply() -> Text {
-  var reply = "OK\n"
-  for movement in catalog.all() { reply.add(status_line(movement)) }
-  reply.add("END\n")
-  reply
-}
-
-fn status_line(movement: Movement) -> Text {
-  revision = if movement.revision() == 1 { "" } else { " rev={movement.revision()}" }
-  "{movement.name} {progress(movement)}{revision}\n"
-}
-
-fn progress(movement: Movement) -> Text {
-  if movement.is_done() { return "done" }
-  if Dispatch.holder(movement.edition()) is some(worker) { "held {worker}" } else { "queued" }
-}
-
 fn send_changes(edit connection: Connection, name: Str, since: Str) {
-  claim before send_errata(_, history, known) {
-    any find(asked) returned loan {
+  claim before replies.send(_, block) {
+    block is :errata(history, known) and any find(asked) returned loan {
       asked == name and history == loan.movement.history.value and since.parse_digits(10) == known
     }
   }
@@ -120,52 +101,7 @@ fn send_changes(edit connection: Connection, name: Str, since: Str) {
   movement = loan.movement
   known = since.parse_digits(10) else fail Refusal.no_revision
   if not 1 <= known <= movement.revision() { fail Refusal.no_revision }
-  send_errata(edit connection, movement.history.value, known)
-}
-
-// Sends those of each revision after `known`, a line at a time, as there may be any number.
-fn send_errata(edit connection: Connection, history: [Errata], known: Size) {
-  require 1 <= known <= history.size + 1
-
-  spec lines = errata_lines(history, known + 1)
-  claim if succeeds { Connection.send.calls.size == lines.size + 2 }
-  claim before Connection.send(_, text) {
-    sent = Connection.send.calls.size
-    if sent == 0 {
-      text == "OK\n"
-    } else if lines.get(sent - 1) is some(line) {
-      text == line
-    } else {
-      text == "END\n"
-    }
-  }
-
-  connection.send("OK\n")
-  for revision in known + 1..history.size + 2 {
-    invariant lines[Connection.send.calls.size - 1..] == errata_lines(history, revision)
-
-    for at, erratum in history[revision - 2].value {
-      // What's left to send is the rest of this revision's lines, and then the later revisions'.
-      invariant lines[Connection.send.calls.size - 1..]
-        == lines_of(history[revision - 2], revision)[at..] + errata_lines(history, revision + 1)
-
-      connection.send("{revision} {notation.write_erratum(erratum)}\n")
-    }
-  }
-
-  connection.send("END\n")
-}
-
-// The lines of CHANGES, from this revision on.
-spec fn errata_lines(history: [Errata], revision: Int) -> [[u8]] {
-  decreases history.size + 2 - revision
-
-  if not 2 <= revision <= history.size + 1 { return [] }
-  lines_of(history[revision - 2], revision) + errata_lines(history, revision + 1)
-}
-
-spec fn lines_of(errata: Errata, revision: Size) -> [[u8]] {
-  errata.value.map(erratum => decimal(revision) + " " + notation.text_of_erratum(erratum) + "\n")
+  replies.send(edit connection, :errata(movement.history.value, known))
 }
 
 fn requeue(edit connection: Connection, name: Str) {
@@ -181,8 +117,8 @@ fn requeue(edit connection: Connection, name: Str) {
 
 // Sends one instrument's part, or else all of them.
 fn download(edit connection: Connection, name: Str, instrument: Str?) {
-  claim before send_parts(_, owners, parts, wanted) {
-    any find(asked) returned loan {
+  claim before replies.send(_, block) {
+    block is :parts(owners, parts, wanted) and any find(asked) returned loan {
       asked == name
         and owners == loan.movement.score.instruments
         and loan.movement.parts == parts
@@ -192,118 +128,54 @@ fn download(edit connection: Connection, name: Str, instrument: Str?) {
 
   loan = find(name)
   movement = loan.movement
-  finished = movement.parts else fail Refusal.not_done
+  finished = finished_parts(movement)
   if instrument is some(wanted) and movement.score.player(wanted) is none {
     fail Refusal.no_instrument
   }
 
-  send_parts(edit connection, movement.score.instruments, finished, instrument)
-}
-
-fn send_parts(edit connection: Connection, owners: [Word], parts: [Part], instrument: Str?) {
-  require parts.size == owners.size
-
-  spec whole = "OK\n" + text_of_parts(owners, parts, instrument, 0) + "END\n"
-  claim before Reply.add(reply, _, text) { whole.starts_with(reply.text() + text) }
-  claim before Reply.end(reply, _) { reply.text() == whole }
-  claim if succeeds { Reply.end.calls.size == 1 and Reply.end returned _ }
-  claim never uses Connection.send except [Reply.add, Reply.end]
-
-  var reply = Reply.new()
-  reply.add(edit connection, "OK\n")
-  for player, owner in owners {
-    invariant reply.text() + text_of_parts(owners, parts, instrument, player) + "END\n" == whole
-
-    if instrument is some(wanted) and wanted != owner { continue }
-    reply.add(edit connection, "PART {owner}\n")
-    for at, entry in parts[player].value {
-      invariant reply.text()
-          + notation.text_of_part(parts[player].value[at..])
-          + text_of_parts(owners, parts, instrument, player + 1)
-          + "END\n"
-        == whole
-
-      reply.add(edit connection, "{notation.write_entry(entry)}\n")
-    }
-  }
-
-  reply.add(edit connection, "END\n")
-  reply.end(edit connection)
-}
-
-// Each part from `first` on that was asked for, once, in the score's order and under its
-// instrument.
-spec fn text_of_parts(owners: [Word], parts: [Part], instrument: Str?, first: Int) -> [u8] {
-  decreases owners.size - first
-
-  owner = owners.get(first) else return ""
-  part = parts.get(first) else return ""
-  later = text_of_parts(owners, parts, instrument, first + 1)
-  if instrument is some(wanted) and wanted != owner { return later }
-  "PART " + owner + "\n" + notation.text_of_part(part.value) + later
+  replies.send(edit connection, :parts(movement.score.instruments, finished, instrument))
 }
 
 // The part and its cues come from one look at the catalog, so they're of the same revision.
 fn download_with_cues(edit connection: Connection, name: Str, instrument: Str, source: Str) {
-  claim before send_cued_part(_, score, parts, player, other) {
-    any find(asked) returned loan {
-      asked == name
-        and score == loan.movement.score.value
-        and loan.movement.parts == parts
-        and score.instruments.get(player) == instrument
-        and score.instruments.get(other) == source
-    }
+  claim before replies.send(_, block) {
+    block is :cued_part(owner, lines, heard)
+      and owner == instrument
+      and heard == source
+      and any find(asked) returned loan {
+        score = loan.movement.score.value
+        asked == name
+          and loan.movement.parts is some(parts)
+          and score.player(instrument) is some(player)
+          and score.player(source) is some(other)
+          and last cues.add_cues(parts[player].value, score, player, other) returned cued
+          and lines == cued
+      }
   }
+
+  claim if succeeds { replies.send.calls.size == 1 and replies.send returned _ }
+  claim never uses Connection.send except [replies.send]
 
   loan = find(name)
   movement = loan.movement
-  finished = movement.parts else fail Refusal.not_done
+  finished = finished_parts(movement)
   player = movement.score.player(instrument) else fail Refusal.no_instrument
   other = movement.score.player(source) else fail Refusal.no_instrument
 
-  send_cued_part(edit connection, movement.score.value, finished, player, other)
+  lines = cues.add_cues(finished[player].value, movement.score.value, player, other)
+  replies.send(
+    edit connection,
+    :cued_part(movement.score.instruments[player], lines, movement.score.instruments[other]),
+  )
 }
 
-fn send_cued_part(
-  edit connection: Connection,
-  score: Score,
-  parts: [Part],
-  player: Size,
-  other: Size,
-) {
-  require parts.size == score.instruments.size, player < parts.size, other < parts.size
-
-  claim before send_lines(_, owner, lines, source) {
-    last cues.add_cues(parts[player].value, score, player, other) returned cued
-      and lines == cued
-      and owner == score.instruments[player]
-      and source == score.instruments[other]
+fn finished_parts(movement: Movement) -> [Part] {
+  finished = movement.parts else fail Refusal.not_done
+  if finished.size != movement.score.instruments.size {
+    panic("a movement that's done has one part for each instrument")
   }
 
-  claim if succeeds { send_lines.calls.size == 1 and send_lines returned _ }
-  claim never uses Connection.send except [send_lines]
-
-  lines = cues.add_cues(parts[player].value, score, player, other)
-  send_lines(edit connection, score.instruments[player], lines, score.instruments[other])
-}
-
-fn send_lines(edit connection: Connection, owner: Word, lines: [Line], source: Word) {
-  spec whole = "OK\nPART " + owner + "\n" + notation.text_of_cued_part(lines, source) + "END\n"
-  claim before Reply.add(reply, _, text) { whole.starts_with(reply.text() + text) }
-  claim before Reply.end(reply, _) { reply.text() == whole }
-  claim if succeeds { Reply.end.calls.size == 1 and Reply.end returned _ }
-  claim never uses Connection.send except [Reply.add, Reply.end]
-
-  var reply = Reply.new()
-  reply.add(edit connection, "OK\nPART {owner}\n")
-  for at, line in lines {
-    invariant reply.text() + notation.text_of_cued_part(lines[at..], source) + "END\n" == whole
-
-    reply.add(edit connection, "{notation.write_line(line, source)}\n")
-  }
-
-  reply.add(edit connection, "END\n")
-  reply.end(edit connection)
+  finished
 }
 
 fn find(name: Str) -> Loan {

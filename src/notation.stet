@@ -14,6 +14,7 @@
 import unicode
 import ./cues { Line }
 import ./errata { Erratum, Span }
+import ./movement { Errata, Part }
 import ./parts { Entry, RestLength }
 import ./refusal { Refusal }
 import ./score { Bar, Score, Signs, Word, max_word_size }
@@ -258,6 +259,18 @@ spec fn has_no_line_break(bar: Bar) -> Bool {
 
 // ## What a player reads
 
+// Each part from `first` on that was asked for, once, in the score's order and under its
+// instrument.
+pub spec fn text_of_parts(owners: [Word], parts: [Part], instrument: Str?, first: Int) -> [u8] {
+  decreases owners.size - first
+
+  owner = owners.get(first) else return ""
+  part = parts.get(first) else return ""
+  later = text_of_parts(owners, parts, instrument, first + 1)
+  if instrument is some(wanted) and wanted != owner { return later }
+  "PART " + owner + "\n" + text_of_part(part.value) + later
+}
+
 pub spec fn text_of_part(part: [Entry]) -> [u8] { part.flat_map(entry => line_of(entry) + "\n") }
 
 spec fn line_of(entry: Entry) -> [u8] {
@@ -297,7 +310,19 @@ spec fn labeled(label: [u8], sign: Word?) -> [[u8]] {
   if sign is some(value) { [label + value] } else { [] }
 }
 
-pub spec fn text_of_erratum(erratum: Erratum) -> [u8] {
+// The lines of CHANGES, from this revision on.
+pub spec fn text_of_history(history: [Errata], revision: Int) -> [u8] {
+  decreases history.size + 2 - revision
+
+  if not 2 <= revision <= history.size + 1 { return "" }
+  text_of_errata(history[revision - 2].value, revision) + text_of_history(history, revision + 1)
+}
+
+pub spec fn text_of_errata(errata: [Erratum], revision: Size) -> [u8] {
+  errata.flat_map(erratum => decimal(revision) + " " + text_of_erratum(erratum) + "\n")
+}
+
+spec fn text_of_erratum(erratum: Erratum) -> [u8] {
   erratum.instrument + match erratum.change {
     :added => " added"
     :removed => " removed"
