@@ -38,14 +38,12 @@ pub fn respond(edit connection: Connection, request: [Text]) {
 
 fn load(edit connection: Connection, name: Str, instruments: [Text]) {
   block = incoming.read_score(edit connection, revised: none)
-  semaphore.with_permit(Loading, () => {
+  in_turn(() => {
     // A LOAD that's sent again has to learn that it was saved, however full the server is.
     if Word.of(name) is some(title) and catalog.find(title) is not none { fail Refusal.exists }
     lines = lines_if_room(name, instruments, block)
     catalog.load(notation.parse_word(name), notation.parse_score(instruments, lines))
-  }) catch tasks.CancelReason(_) {
-    fail EndReason.draining
-  }
+  })
 
   connection.send("OK\n")
 }
@@ -53,7 +51,7 @@ fn load(edit connection: Connection, name: Str, instruments: [Text]) {
 fn revise(edit connection: Connection, name: Str, instruments: [Text]) {
   block = incoming.read_score(edit connection, revised: Word.of(name))
   title = notation.parse_word(name)
-  revision = semaphore.with_permit(Loading, () => {
+  revision = in_turn(() => {
     loan = find(title)
     present = loan.movement
 
@@ -61,11 +59,14 @@ fn revise(edit connection: Connection, name: Str, instruments: [Text]) {
     if block.repeats(instruments, present.score.value) { return present.revision() }
     lines = lines_if_room(title, instruments, block)
     catalog.revise(title, notation.parse_score(instruments, lines))
-  }) catch tasks.CancelReason(_) {
-    fail EndReason.draining
-  }
+  })
 
   confirm_change(edit connection, "OK {revision}\n")
+}
+
+// Runs `work` once the LOADs and REVISEs ahead of it are done. A shutdown ends the wait.
+fn in_turn<R>(work: fn() -> R fails Refusal | error.Error) -> R {
+  semaphore.with_permit(Loading, work) catch tasks.CancelReason(_) { fail EndReason.draining }
 }
 
 fn lines_if_room(name: Str, instruments: [Text], block: ScoreBlock) -> [List<u8>] {
