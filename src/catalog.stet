@@ -2,12 +2,11 @@
 // server/state_machine runs the commands one at a time, and answers once they're on disk.
 import bytes { Bytes }
 import error
-import serving
-import tasks
 import server/state_machine
 import ./loans { Loan, Loans }
 import ./movement { Contents, Edition, Movement, Part, Piece, Standing, are_parts_of }
 import ./refusal { Refusal }
+import ./room
 import ./score { Score, Word }
 
 // The movements are in the order that they were loaded. `version` rises whenever the scores change,
@@ -183,8 +182,7 @@ pub fn finish(edition: Edition, take parts: List<Part>) {
     command is :finish(name, _, some(serial)) and name == edition.name and serial == edition.serial
   }
 
-  // Room was kept for these parts, so they may go past the 70% of memory where scores are refused.
-  if serving.lasts_past(78, 0) { fail error.new(507, "there's no memory for the parts") }
+  room.check_room_for_parts()
   _ = state_machine.execute(Engine, :finish(edition.name, parts, edition.serial))
 }
 
@@ -207,11 +205,8 @@ fn select(query: Query) -> List<Movement> {
   found
 }
 
-// Waits until the engine has given back the memory that it took to start.
-pub fn settle() {
-  _ = state_machine.snapshot_now(Engine)
-  _ = tasks.sleep(50ms)  // The runtime samples memory every 10 ms.
-}
+// Takes a snapshot, and returns once the engine has no more use for the memory that one borrows.
+pub fn finish_snapshot() { _ = state_machine.snapshot_now(Engine) }
 
 // Returns none if the catalog is still at that version.
 pub fn outline_unless(version: Size?) -> Outline? {

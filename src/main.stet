@@ -64,23 +64,11 @@ fn serve(options: ServeOptions) {
       librarian.Loading = semaphore.Semaphore.new(1),
       loans.Loans = loans.Ledger {} {
     catalog.run(options.data.path(), () => {
-      check_memory()
+      room.check_room_to_start()
       listen(options.listen, tokens)
     })
   }
 }
-
-fn check_memory() {
-  if can_serve() { return }
-
-  // A start after a crash takes a snapshot, which borrows memory until it's done.
-  catalog.settle()
-  if not can_serve() {
-    fail config.exit_error(1, "there's too little memory for the data, so raise STET_MEMORY")
-  }
-}
-
-fn can_serve() -> Bool { room.can_serve(catalog.all()) }
 
 fn listen(address: net.Address, tokens: config.Tokens) {
   has_listened = listener.serve(

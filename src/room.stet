@@ -1,11 +1,19 @@
-// Whether there's room in memory for another score, or to serve those that were saved. One that
-// took the room that an earlier one needs would leave that unfinished, or out of reach, until
-// something was removed.
+// The rules on memory. A score that took the room that an earlier one needs would leave that
+// unfinished, or out of reach, until something was removed. So room is checked at four points:
 //
-// These are estimates that err on the high side, and test/drawn_memory.py tries them.
+// - while a score arrives, to keep its lines
+// - before a score is saved, for it and for all that's owed to the other movements
+// - before parts are saved
+// - before the server listens, for the movements that it has loaded
+//
+// The first two stop at 70% of the memory limit, as `config.has_memory_for_growth` does. The sizes
+// are estimates that err on the high side, and test/drawn_memory.py tries them.
+import error
 import runtime
 import serving
+import tasks
 import server/config
+import ./catalog
 import ./movement { Movement }
 import ./notation
 import ./score { max_word_size }
@@ -33,8 +41,22 @@ const working_room = 2_560 << 10
 const line_room = 640 << 10
 const listening_room = 1 << 20
 
-// `text_size` counts the notes and signs in all the parts together.
-data Extent { players: Int, bars: Int, text_size: Int }
+// A block is held twice over, as lines and as a score. The allocator may add a quarter to each, and
+// a snapshot may have borrowed a quarter of the block's size.
+const block_room_percent = 275
+
+// Room was kept for a movement's parts, so they may go past the 70% where scores are refused.
+const parts_limit_percent = 78
+
+// The runtime samples memory every 10 ms, so by this time its count is up to date.
+const sampling_delay = 50ms
+
+// ## Accepting a score
+
+// Whether a block that's arriving may keep its lines. Of any score, it asks less than `has_room`.
+pub fn has_room_to_read(lines: Size, size: Size) -> Bool {
+  config.has_memory_for_growth(2 * size + lines * memory_per_line + working_room)
+}
 
 // `name`, `instruments` and `lines` are a LOAD's or a REVISE's, and haven't been checked yet. A
 // score that's being replaced needs no more room, but what it has isn't counted as free.
@@ -48,52 +70,96 @@ pub fn has_room(loaded: [Movement], name: Str, instruments: [Text], lines: [List
     text_size: score_size + players * signs_size,
   }
 
-  var owed = added.for_score(score_size) + added.for_parts() + added.for_listing()
-  owed += (loaded.size + 1) * memory_per_spare_slot
-  var largest_request = added.for_a_request()
+  var for_added = added.for_score(score_size) + added.for_parts() + added.for_listing()
+  var owed = Owed {}
   for movement in loaded {
-    extent = extent_of(movement)
     if movement.name == name {
-      owed += added.for_errata(extent)
+      for_added += added.for_errata(extent_of(movement))
     } else {
-      owed += extent.for_listing() + if movement.is_done() { 0 } else { extent.for_parts() }
-      largest_request = max(largest_request, extent.for_a_request())
+      owed.add(movement)
     }
   }
 
-  config.has_memory_for_growth(owed + with_working_room(largest_request))
-}
-
-// Whether a block that's arriving may keep its lines. Of any score, it asks less than `has_room`.
-pub fn has_room_to_read(lines: Size, size: Size) -> Bool {
-  config.has_memory_for_growth(2 * size + lines * memory_per_line + working_room)
-}
-
-// Whether a server that has loaded these could answer any lone request, even once workers have sent
-// the parts of all that's unfinished. It asks less than `has_room` did of the same movements.
-pub fn can_serve(loaded: [Movement]) -> Bool {
-  limit = runtime.read(:memory_limit) else return true
-  in_use = listening_room + (runtime.read(:memory) else return true)
-
-  var owed = 0, largest_request = 0
-  for movement in loaded {
-    extent = extent_of(movement)
-    owed += extent.for_listing()
-    if not movement.is_done() {
-      owed += extent.for_parts()
-      largest_request = max(largest_request, extent.for_a_request())
-    }
-  }
-
-  // The first test passes whatever an earlier build accepted, which kept no working room.
-  needed = owed + largest_request
-  config.has_memory_for_growth(needed)
-    or (needed + line_room <= serving.may_hold(in_use, limit)
-      and in_use + needed + line_room <= serving.Split.shut.of(limit))
+  for_spare_slots = (loaded.size + 1) * memory_per_spare_slot
+  largest_request = max(owed.largest_request, added.for_a_request())
+  config.has_memory_for_growth(
+    for_added + owed.lasting + for_spare_slots + with_working_room(largest_request)
+  )
 }
 
 // Half of a request's room is only a margin, so on a large server that does for both.
 fn with_working_room(request: Int) -> Int { max(request, request / 2 + working_room) }
+
+// ## Saving parts
+
+pub fn check_room_for_parts() {
+  if serving.lasts_past(parts_limit_percent, 0) {
+    fail error.new(507, "there's no memory for the parts")
+  }
+}
+
+// ## Starting
+
+pub fn check_room_to_start() {
+  if can_serve_catalog() { return }
+
+  // A start after a crash takes a snapshot, which borrows memory until it's done.
+  catalog.finish_snapshot()
+  _ = tasks.sleep(sampling_delay)
+  if not can_serve_catalog() {
+    fail config.exit_error(1, "there's too little memory for the data, so raise STET_MEMORY")
+  }
+}
+
+// Whether the server could answer any lone request, even once workers have sent the parts of all
+// that's unfinished. It asks less than `has_room` did of the same movements.
+fn can_serve_catalog() -> Bool {
+  loaded = catalog.all()
+  var owed = Owed {}
+  for movement in loaded { owed.add(movement) }
+
+  // A movement that's done has no ACK to come, and a REVISE of it can be answered without its
+  // lines.
+  needed = owed.lasting + owed.largest_unfinished_request
+  could_have_been_accepted(needed) or leaves_room_to_work(needed)
+}
+
+// This passes whatever any build accepted under the same limit. Early ones kept no working room, so
+// it asks for none.
+fn could_have_been_accepted(needed: Int) -> Bool { config.has_memory_for_growth(needed) }
+
+// This passes data that's past the 70%, as under a lowered limit, if the runtime would still let
+// one request have what it needs, and let the state that connections share grow.
+fn leaves_room_to_work(needed: Int) -> Bool {
+  limit = runtime.read(:memory_limit) else return true
+  in_use = listening_room + (runtime.read(:memory) else return true)
+  needed + line_room <= serving.may_hold(in_use, limit)
+    and in_use + needed + line_room <= serving.Split.shut.of(limit)
+}
+
+// ## Estimates
+
+// What saved movements may still need, beyond the memory that they have. Requests are counted one
+// at a time, so only the largest matters.
+data Owed {
+  lasting: Int = 0,  // to list them all, and for the parts of those that are unfinished
+  largest_request: Int = 0,
+  largest_unfinished_request: Int = 0,
+}
+
+fn Owed.add(edit self, movement: Movement) {
+  extent = extent_of(movement)
+  request = extent.for_a_request()
+  @lasting += extent.for_listing()
+  @largest_request = max(@largest_request, request)
+  if not movement.is_done() {
+    @lasting += extent.for_parts()
+    @largest_unfinished_request = max(@largest_unfinished_request, request)
+  }
+}
+
+// `text_size` counts the notes and signs in all the parts together.
+data Extent { players: Int, bars: Int, text_size: Int }
 
 fn extent_of(movement: Movement) -> Extent {
   Extent {
@@ -120,11 +186,11 @@ fn Extent.for_errata(self, replaced: Extent) -> Int {
 // A STATUS or a LOAD has a copy of every movement, apart from its bars and entries.
 fn Extent.for_listing(self) -> Int { memory_per_listing + @players * memory_per_listed_part }
 
-// An ACK logs all the parts at once. A LOAD or a PART holds one block twice over, which the
-// allocator rounds up, and a snapshot may have borrowed a little of that room.
+// The larger of an ACK, which logs all the parts at once, and a LOAD or REVISE of the whole score.
+// A PART needs no more, since it's kept in the room for the parts.
 fn Extent.for_a_request(self) -> Int {
   logged = @text_size + @players * @bars * logged_per_entry
-  max(logged, 11 * min(@text_size, wire.score_limits.block) / 4)
+  max(logged, min(@text_size, wire.score_limits.block) * block_room_percent / 100)
 }
 
 // The allocator may give a text a quarter more than it needs.
