@@ -3,20 +3,15 @@
 import bytes { Bytes }
 import error
 import server/state_machine
-import ./loans { Loan, Loans }
+import ./loans { Lent, Loan, Loans }
 import ./movement { Contents, Edition, Movement, Part, Piece, Standing, are_parts_of }
 import ./refusal { Refusal }
 import ./room
 import ./score { Score, Word }
 
 // The movements are in the order that they were loaded. `version` rises whenever the scores change,
-// and is the serial number of the score that came in then. `lent` is what connections had when the
-// catalog was loaded, which it shares with them.
-pub type Catalog {
-  movements: Map<Word, Movement> = Map(),
-  version: Size = 0,
-  lent: Map<Word, Movement> = Map(),
-}
+// and is the serial number of the score that came in then. loans.stet explains `lent`.
+pub type Catalog { movements: Map<Word, Movement> = Map(), version: Size = 0, lent: Lent = Lent {} }
   claim every name, movement in @movements { movement.name == name and movement.serial <= @version }
 
   // A serial number is never used again. While a movement keeps its number, it keeps its score and
@@ -58,7 +53,7 @@ pub Catalog is state_machine.InRows {
         if not @movements.is_empty() {
           edit previous = @movements.value_at(@movements.size - 1)
           previous.trim_last_list()  // This copies a list that was shared.
-          if @lent.get(previous.name) is some(lent) { previous.share_with(lent) }
+          @lent.share_restored(edit previous)
         }
 
         @movements[name] = Movement.new(name, 0, Frozen.of(Score { instruments, bars: [] }))
@@ -70,7 +65,7 @@ pub Catalog is state_machine.InRows {
 
         edit movement = @movements.value_at(@movements.size - 1)
         movement.restore(piece)
-        if @lent.get(movement.name) is some(lent) { movement.share_with(lent) }
+        @lent.share_restored(edit movement)
       }
     }
   }
@@ -152,7 +147,7 @@ pub fn run(folder: Path, serve: concurrent fn() fails error.Error) {
   state_machine.run(
     Engine,
     folder,
-    () => Catalog { lent: Loans.by_name() },
+    () => Catalog { lent: Loans.lent() },
     state_machine.Config<Command> { may_grow: brings_a_score },
     execute: (catalog, command) => {
       saved = catalog.execute(command)
@@ -198,7 +193,8 @@ pub fn remove(name: Word) { _ = state_machine.execute(Engine, :remove(name)) }
 // before you wait for anything.
 pub fn all() -> List<Movement> { select(:all) }
 
-pub fn find(name: Word) -> Loan? { loans.lend(try select(:named(name)).first()) }
+// Returns none if there's no such movement, and fails if the catalog is failing.
+pub fn borrow(name: Word) -> Loan? { loans.lend(try select(:named(name)).first()) }
 
 fn select(query: Query) -> List<Movement> {
   :movements(found) = state_machine.look_up(Engine, query) else panic("it asked for movements")
@@ -303,12 +299,7 @@ fn Catalog.execute(edit self, command: Command) -> Saved {
 fn Catalog.share_if_lent(edit self, name: Word) {
   claim @movements == old @movements and @version == old @version
 
-  lent = @lent.get(name) else return
-  if edit @movements.get(name) is some(movement) and movement.serial == lent.serial {
-    movement.share_with(lent)
-  } else if lent.serial <= @version {
-    @lent.swap_remove(name)  // That score has come and gone.
-  }
+  @lent.share_replayed(name, edit @movements, @version)
 }
 
 fn Catalog.look_up(self, query: Query) -> Found {

@@ -43,7 +43,7 @@ fn parts_of(score: Score, flaw: Flaw?) -> List<Part> {
   sent.map(part => Frozen.of(part))
 }
 
-fn through_snapshot(catalog: Catalog, lent: Map<Word, Movement> = Map()) -> Catalog {
+fn through_snapshot(catalog: Catalog, lent: Lent = Lent {}) -> Catalog {
   var saved = List<List<u8>>(), restored = Catalog { lent }
   catalog.each_row(row => saved.push(bytes.encode(row)))
   for row in saved {
@@ -160,7 +160,7 @@ test "whatever connections have, a catalog is loaded again as it was" (
 ) {
   var catalog = Catalog {}, model = List<Listing>()
   for step in before_loans { take_step(edit catalog, edit model, step) }
-  lent = catalog.movements
+  lent = Lent { by_name: catalog.movements }
   for step in after_loans { take_step(edit catalog, edit model, step) }
 
   var restored = through_snapshot(catalog, lent)
@@ -168,7 +168,7 @@ test "whatever connections have, a catalog is loaded again as it was" (
   expect restored.listings() == model
 
   // It keeps no score that it has no use for.
-  expect restored.lent.all(
+  expect restored.lent.by_name.all(
     (name, movement) => catalog.movements.get(name)?.serial == movement.serial
   )
 }

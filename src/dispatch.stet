@@ -113,7 +113,7 @@ pub fn wait_for_movement(edit connection: Connection, worker: Str) -> Assignment
 
 fn take_turn(worker: Str) -> Turn? {
   hold = try Dispatch.grant(worker)
-  found = find_or_catch_up(hold.lease.edition) catch failure { return :failed(failure) }
+  found = borrow_or_catch_up(hold.lease.edition) catch failure { return :failed(failure) }
   loan = try take found
 
   // Its last worker may have left without learning that its parts were saved.
@@ -126,8 +126,8 @@ fn take_turn(worker: Str) -> Turn? {
 }
 
 // Returns none if the score has left the catalog since the queue was made.
-fn find_or_catch_up(edition: Edition) -> Loan? {
-  found = catalog.find(edition.name)
+fn borrow_or_catch_up(edition: Edition) -> Loan? {
+  found = catalog.borrow(edition.name)
   if found is some(loan) and loan.movement.edition() == edition { return found }
   catch_up()
   none
@@ -136,7 +136,7 @@ fn find_or_catch_up(edition: Edition) -> Loan? {
 // Brings the queue and the loans up to date with all that the catalog has saved.
 pub fn catch_up() {
   outline = catalog.outline_unless(Dispatch.version()) else return
-  Loans.follow(outline.version, outline.movements)
+  Loans.forget_departed(outline.version, outline.movements)
   Dispatch.follow(outline)
 }
 

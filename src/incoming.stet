@@ -41,16 +41,17 @@ pub fn read_score(edit connection: Connection, revised: Word?) -> ScoreBlock {
   wire.read_block(edit connection, wire.score_limits, line => {
     block.add(line)
     if block.bars is :kept(kept) and not room.has_room_to_read(kept.size, block.size) {
-      block.drop_lines(find(revised))
+      block.drop_lines(borrow_if_possible(revised))
     }
   })
 
   block
 }
 
-// If the catalog is failing, the request finds that out at the end of its block.
-fn find(name: Word?) -> Loan? {
-  catalog.find(try name) catch _ { none }
+// Nothing may be refused partway through a block. If the movement is missing or the catalog is
+// failing, the request finds that out at its end.
+fn borrow_if_possible(name: Word?) -> Loan? {
+  catalog.borrow(try name) catch _ { none }
 }
 
 fn ScoreBlock.add(edit self, take line: List<u8>) {

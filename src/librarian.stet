@@ -40,7 +40,7 @@ fn load(edit connection: Connection, name: Str, instruments: [Text]) {
   block = incoming.read_score(edit connection, revised: none)
   in_turn(() => {
     // A LOAD that's sent again has to learn that it was saved, however full the server is.
-    if Word.of(name) is some(title) and catalog.find(title) is not none { fail Refusal.exists }
+    if Word.of(name) is some(title) and catalog.borrow(title) is not none { fail Refusal.exists }
     lines = lines_if_room(name, instruments, block)
     catalog.load(notation.parse_word(name), notation.parse_score(instruments, lines))
   })
@@ -52,11 +52,10 @@ fn revise(edit connection: Connection, name: Str, instruments: [Text]) {
   block = incoming.read_score(edit connection, revised: Word.of(name))
   title = notation.parse_word(name)
   revision = in_turn(() => {
-    loan = find(title)
-    present = loan.movement
+    loan = borrow_or_refuse(title)
 
     // A REVISE that's sent again has to learn that it was saved, however full the server is.
-    if block.repeats(instruments, present.score.value) { return present.revision() }
+    if block.repeats(instruments, loan.movement.score.value) { return loan.movement.revision() }
     lines = lines_if_room(title, instruments, block)
     catalog.revise(title, notation.parse_score(instruments, lines))
   })
@@ -79,7 +78,7 @@ fn lines_if_room(name: Str, instruments: [Text], block: ScoreBlock) -> [List<u8>
 
 // This needs no room, so it doesn't wait for a turn.
 fn remove(edit connection: Connection, name: Str) {
-  catalog.remove(find(name).movement.name)
+  catalog.remove(borrow_or_refuse(name).movement.name)
   confirm_change(edit connection, "OK\n")
 }
 
@@ -93,23 +92,21 @@ fn confirm_change(edit connection: Connection, reply: Str) {
 
 fn send_changes(edit connection: Connection, name: Str, since: Str) {
   claim before replies.send(_, block) {
-    block is :errata(history, known) and any find(asked) returned loan {
+    block is :errata(history, known) and any borrow_or_refuse(asked) returned loan {
       asked == name and history == loan.movement.history.value and since.parse_digits(10) == known
     }
   }
 
-  loan = find(name)
-  movement = loan.movement
+  loan = borrow_or_refuse(name)
   known = since.parse_digits(10) else fail Refusal.no_revision
-  if not 1 <= known <= movement.revision() { fail Refusal.no_revision }
-  replies.send(edit connection, :errata(movement.history.value, known))
+  if not 1 <= known <= loan.movement.revision() { fail Refusal.no_revision }
+  replies.send(edit connection, :errata(loan.movement.history.value, known))
 }
 
 fn requeue(edit connection: Connection, name: Str) {
-  loan = find(name)
-  movement = loan.movement
-  if movement.is_done() { fail Refusal.done }
-  match Dispatch.revoke(movement.name) {
+  loan = borrow_or_refuse(name)
+  if loan.movement.is_done() { fail Refusal.done }
+  match Dispatch.revoke(loan.movement.name) {
     :revoked => connection.send("OK\n")
     :not_held => fail Refusal.no_holder
     :saving => fail Refusal.saving
@@ -119,7 +116,7 @@ fn requeue(edit connection: Connection, name: Str) {
 // Sends one instrument's part, or else all of them.
 fn download(edit connection: Connection, name: Str, instrument: Str?) {
   claim before replies.send(_, block) {
-    block is :parts(owners, parts, wanted) and any find(asked) returned loan {
+    block is :parts(owners, parts, wanted) and any borrow_or_refuse(asked) returned loan {
       asked == name
         and owners == loan.movement.score.instruments
         and loan.movement.parts == parts
@@ -127,14 +124,11 @@ fn download(edit connection: Connection, name: Str, instrument: Str?) {
     }
   }
 
-  loan = find(name)
-  movement = loan.movement
-  finished = finished_parts(movement)
-  if instrument is some(wanted) and movement.score.player(wanted) is none {
-    fail Refusal.no_instrument
-  }
-
-  replies.send(edit connection, :parts(movement.score.instruments, finished, instrument))
+  loan = borrow_or_refuse(name)
+  finished = finished_parts(loan.movement)
+  score = loan.movement.score.value
+  if instrument is some(wanted) and score.player(wanted) is none { fail Refusal.no_instrument }
+  replies.send(edit connection, :parts(score.instruments, finished, instrument))
 }
 
 // The part and its cues come from one look at the catalog, so they're of the same revision.
@@ -143,7 +137,7 @@ fn download_with_cues(edit connection: Connection, name: Str, instrument: Str, s
     block is :cued_part(owner, lines, heard)
       and owner == instrument
       and heard == source
-      and any find(asked) returned loan {
+      and any borrow_or_refuse(asked) returned loan {
         score = loan.movement.score.value
         asked == name
           and loan.movement.parts is some(parts)
@@ -157,16 +151,16 @@ fn download_with_cues(edit connection: Connection, name: Str, instrument: Str, s
   claim if succeeds { replies.send.calls.size == 1 and replies.send returned _ }
   claim never uses Connection.send except [replies.send]
 
-  loan = find(name)
-  movement = loan.movement
-  finished = finished_parts(movement)
-  player = movement.score.player(instrument) else fail Refusal.no_instrument
-  other = movement.score.player(source) else fail Refusal.no_instrument
+  loan = borrow_or_refuse(name)
+  finished = finished_parts(loan.movement)
+  score = loan.movement.score.value
+  player = score.player(instrument) else fail Refusal.no_instrument
+  other = score.player(source) else fail Refusal.no_instrument
 
-  lines = cues.add_cues(finished[player].value, movement.score.value, player, other)
+  lines = cues.add_cues(finished[player].value, score, player, other)
   replies.send(
     edit connection,
-    :cued_part(movement.score.instruments[player], lines, movement.score.instruments[other]),
+    :cued_part(score.instruments[player], lines, score.instruments[other]),
   )
 }
 
@@ -179,6 +173,7 @@ fn finished_parts(movement: Movement) -> [Part] {
   finished
 }
 
-fn find(name: Str) -> Loan {
-  catalog.find(notation.parse_word(name)) else fail Refusal.missing
+// A request for a movement that's missing is refused, and one to a catalog that's failing fails.
+fn borrow_or_refuse(name: Str) -> Loan {
+  catalog.borrow(notation.parse_word(name)) else fail Refusal.missing
 }

@@ -11,9 +11,9 @@ test "a movement is on loan until its last loan ends" {
   first = lend(edition_of("adagio", 1))
   second = lend(edition_of("adagio", 1))
   _ = take first
-  expect Loans.by_name().keys() == ["adagio"]
+  expect Loans.lent().by_name.keys() == ["adagio"]
   _ = take second
-  expect Loans.by_name().is_empty()
+  expect Loans.lent().by_name.is_empty()
 }
 
 test "the loan with the parts is the one to share, whichever came first" {
@@ -21,7 +21,7 @@ test "the loan with the parts is the one to share, whichever came first" {
   done.finish([Frozen.of(List<parts.Entry>())])
   movements: List<Movement> = [done, edition_of("adagio", 1)]
   _loans = (if each(true, false) { movements } else { movements.reversed() }).map(it => lend(it))
-  expect Loans.by_name()["adagio"] == done
+  expect Loans.lent().by_name["adagio"] == done
 }
 
 test "a score that has left the catalog is forgotten, but not one that's newer than the outline" {
@@ -30,6 +30,9 @@ test "a score that has left the catalog is forgotten, but not one that's newer t
     lend(edition_of("scherzo", 2)),
     lend(edition_of("finale", 4)),
   ]
-  Loans.follow(3, [edition_of("adagio", 3).standing(), edition_of("scherzo", 2).standing()])
-  expect Loans.by_name().keys() == ["scherzo", "finale"]
+  Loans.forget_departed(3, [
+    edition_of("adagio", 3).standing(),
+    edition_of("scherzo", 2).standing(),
+  ])
+  expect Loans.lent().by_name.keys() == ["scherzo", "finale"]
 }

@@ -78,14 +78,19 @@ pub fn Movement.finish(edit self, finished: [Part]) {
   @parts = copy finished
 }
 
-// Swaps what it has in common with `other` for that one's copy. It's called for each piece that's
-// restored, so it compares little but sizes until the score or a part is whole.
+// Swaps what it has in common with `other` for that one's copy (see loans.stet). It's called for
+// each piece that's restored, so it has to compare little but sizes until something is whole.
 pub fn Movement.share_with(edit self, other: Movement) {
   claim self == old self
 
+  // The score is whole before the first entry, so it isn't compared again for each of those.
+  // `is_done` would stop too soon: starting the first part trims the score, which copies it.
   has_entries = @parts?.first() is some(first) and not first.value.is_empty()
   if has_entries {
-    if @parts?.last() == other.parts?.last() and @parts == other.parts { @parts = other.parts }
+    // Comparing all the parts would go through the whole ones for each entry of the last. So that
+    // one is compared first, and its size settles it until it's whole too.
+    is_last_part_whole = @parts?.last() == other.parts?.last()
+    if is_last_part_whole and @parts == other.parts { @parts = other.parts }
   } else if @score == other.score {
     @score = other.score
     if @history == other.history { @history = other.history }
