@@ -119,7 +119,8 @@ pub fn ScoreBlock.repeats(self, instruments: [Text], score: Score) -> Bool {
 // ## Parts
 
 // A part as far as its first wrong entry, which shows its first mistake as the whole would. So it
-// takes little more than the room that was kept for the right one.
+// takes little more than the room that was kept for the right one. Whether it's right is left to
+// `movement.check_part`.
 pub type PartBlock {
   entries: List<Entry> = [],
   next_bar: Size? = 0,  // none after a wrong entry
@@ -136,9 +137,8 @@ pub fn read_part(edit connection: Connection, score: Score, player: Size) -> Par
 }
 
 // For a part that will be refused whatever it holds.
-pub fn skip_part(edit connection: Connection) -> PartBlock {
+pub fn skip_part(edit connection: Connection) {
   wire.read_block(edit connection, wire.derived_limits, _ => {})
-  PartBlock {}
 }
 
 fn PartBlock.add(edit self, line: [u8], score: Score, player: Size) {

@@ -2,7 +2,7 @@
 import server/listener { Connection }
 import ./catalog
 import ./dispatch { Assignment, Dispatch }
-import ./incoming { PartBlock }
+import ./incoming
 import ./movement { Part }
 import ./notation
 import ./parts { is_part }
@@ -79,24 +79,27 @@ fn Session.receive_part(edit self, edit connection: Connection, instrument: Str)
       }
   }
 
-  block = @read_part(edit connection, instrument)
-  edit job = @job else fail @why_no_job()
-  if not job.is_held() { fail Refusal.requeued }
+  // Nothing is refused until the block has ended, and the movement may be taken back meanwhile.
+  edit job = @job else {
+    incoming.skip_part(edit connection)
+    fail @why_no_job()
+  }
 
   score = job.assignment.score()
-  player = score.player(instrument) else fail Refusal.no_instrument
+  player = score.player(instrument) else {
+    incoming.skip_part(edit connection)
+    fail if job.is_held() { Refusal.no_instrument } else { Refusal.requeued }
+  }
+
+  block = incoming.read_part(edit connection, score, player)
+  if not job.is_held() { fail Refusal.requeued }
+
+  // This is the check that's proved, and it has to stay. The block compared its entries with the
+  // score only to know how many to keep, and it accepts a part that's wrong or too short.
   part = block.into_entries()
   movement.check_part(part, score, player)
   job.parts[instrument] = Frozen.of(part)
   connection.send("OK\n")
-}
-
-fn Session.read_part(self, edit connection: Connection, instrument: Str) -> PartBlock {
-  if @job is some(job) and job.assignment.score().player(instrument) is some(player) {
-    incoming.read_part(edit connection, job.assignment.score(), player)
-  } else {
-    incoming.skip_part(edit connection)
-  }
 }
 
 // If the parts can't be saved, the worker still holds the movement, and may acknowledge again.
