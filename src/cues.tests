@@ -1,10 +1,9 @@
-import ./notation
+import ./notation { duet }
 
 // The horn's part with cues from the flute. Each bar is written as `signs | flute | horn`.
 fn cued_horn(bars: Str) -> List<Text> {
-  duet = notation.parse_score(["flute", "horn"], bars.lines().map(line => copy line.bytes))
-  part = parts.extract(duet, 1)
-  add_cues(part, duet, 1, 0).map(line => notation.write_line(line, "flute"))
+  loaded = duet(bars)
+  add_cues(parts.extract(loaded, 1), loaded, 1, 0).map(line => notation.write_line(line, "flute"))
 }
 
 fn flute_alone(bars: Size) -> Text { "| f |\n".repeat(bars) }
@@ -65,7 +64,7 @@ fn plain_bars(passages: [Passage]) -> List<PlainBar> {
   bars
 }
 
-// From the ticket's words: it writes every bar out, puts in the cues, and then joins the rests.
+// From README.md's rule: it writes every bar out, puts in the cues, and then joins the rests.
 fn plain_cued_horn(bars: [PlainBar]) -> List<Text> {
   var written = bars.map(bar => if bar.horn == "" { "" } else { "PLAY{bar.signs} | {bar.horn}" })
   var empty_bars = 0

@@ -1,11 +1,8 @@
 import ./loans { Ledger, Loans }
 import ./movement { Movement }
+import ./notation { duet, lines_of }
 
 with Loans = Ledger {}
-
-fn lines_of(text: Str) -> List<List<u8>> { text.lines().map(line => copy line.bytes) }
-
-fn duet(text: Str) -> Score { notation.parse_score(["flute", "horn"], lines_of(text)) }
 
 test "a block repeats a score exactly when it parses as that, wherever its room ran out" {
   present = duet("key=C meter=4/4 | c2 d2 |\n| | e1")

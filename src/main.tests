@@ -8,18 +8,19 @@ import server/scenarios {
 
 with scenarios
 
+// This is README.md's adagio.
 const bars = """
-  key=C meter=4/4 | c1 |
-  | d1 |
+  key=C meter=4/4 | c2 d2 |
+  | e1 |
   | |
   mark=A | |
   | |
-  | e1 | g1
+  | f1 | g1
 
   """
 
 const flute_part =
-  "PART flute\nPLAY key=C meter=4/4 | c1\nPLAY | d1\nREST 1\nREST 2 mark=A\nPLAY | e1\nEND\n"
+  "PART flute\nPLAY key=C meter=4/4 | c2 d2\nPLAY | e1\nREST 1\nREST 2 mark=A\nPLAY | f1\nEND\n"
 
 const horn_part = "PART horn\nREST 3 key=C meter=4/4\nREST 2 mark=A\nPLAY | g1\nEND\n"
 
@@ -273,9 +274,9 @@ test "too many bars are a mistake of syntax, until the block has over 100,000 li
 test "lines may end with CR LF, and no CR is kept or sent back" {
   with_worker_token_of("ed", () => {
     _ = start_server()
-    requests = "AUTH {token_of("librarian")}\nLOAD adagio flute horn\n{readme_bars}END\n"
+    requests = "AUTH {token_of("librarian")}\nLOAD adagio flute horn\n{bars}END\n"
     expect send("desk", requests.replace("\n", "\r\n")) == "OK librarian\nOK\n"
-    expect send("desk", "REVISE adagio flute horn\n{readme_bars}END\n") == "OK 1\n"
+    expect send("desk", "REVISE adagio flute horn\n{bars}END\n") == "OK 1\n"
 
     finish("adagio")
     expect send("desk", "DOWNLOAD adagio horn\r\n") == "OK\n{horn_part}"
@@ -854,7 +855,7 @@ test "whatever fails, a confirmed removal is kept, and a removed movement reache
 // ## Revising
 
 // The horn has a note in bar 2, so the flute's part is as it was.
-const new_bars = bars.replace("| d1 |", "| d1 | c1")
+const new_bars = bars.replace("| e1 |", "| e1 | c1")
 
 const new_horn_part =
   horn_part.replace("REST 3 key=C meter=4/4", "REST 1 key=C meter=4/4\nPLAY | c1\nREST 1")
@@ -1095,9 +1096,6 @@ test "whatever fails, a confirmed revision is kept, and comes with its errata or
 // ## A season of corrections
 // Each of these carries on from the one before.
 
-const readme_bars = "key=C meter=4/4 | c2 d2 |\n| e1 |\n| |\nmark=A | |\n| |\n| f1 | g1\n"
-const corrected_bars = readme_bars.replace("| e1 |", "| e1 | c1")
-
 const trio_bars = """
   key=C meter=4/4 | | c2 d2 |
   | c1 | e1 |
@@ -1127,7 +1125,7 @@ fn finish(name: Str) {
 }
 
 fn correct_one_note() {
-  expect ask("REVISE adagio flute horn\n{corrected_bars}END") == "OK 2\n"
+  expect revise("adagio") == "OK 2\n"
   expect status() == ["adagio queued rev=2"]
   expect ask("DOWNLOAD adagio flute") == not_done
   expect ask_for_block("CHANGES adagio") == ["2 horn 2"]
@@ -1139,7 +1137,7 @@ fn correct_one_note() {
 
 fn send_the_correction_again() {
   finished = ask_for_block("DOWNLOAD adagio")
-  respelled = corrected_bars.replace("key=C meter=4/4 | c2 d2 |", "meter=4/4 key=C |  c2 d2  |")
+  respelled = new_bars.replace("key=C meter=4/4 | c2 d2 |", "meter=4/4 key=C |  c2 d2  |")
   expect ask("REVISE adagio flute horn\n{respelled}END") == "OK 2\n"
   expect status() == ["adagio done rev=2"]
   expect ask_for_block("DOWNLOAD adagio") == finished
@@ -1197,7 +1195,7 @@ fn be_refused() {
 test "a movement is corrected, rescored and reordered, and all of it outlasts a restart" {
   with_worker_token_of("ed", () => {
     var server = start_server()
-    expect ask("LOAD adagio flute horn\n{readme_bars}END") == "OK\n"
+    expect load("adagio") == "OK\n"
     finish("adagio")
     correct_one_note()
     send_the_correction_again()

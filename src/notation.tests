@@ -1,10 +1,11 @@
-fn lines_of(text: Str) -> List<List<u8>> { text.lines().map(line => copy line.bytes) }
+// Other modules' tests use these two as well.
+pub fn lines_of(text: Str) -> List<List<u8>> { text.lines().map(line => copy line.bytes) }
+
+pub fn duet(text: Str) -> Score { parse_score(["flute", "horn"], lines_of(text)) }
 
 fn parse_part(lines: [List<u8>]) -> List<Entry> { lines.map(line => parse_part_line(line, 1)) }
 
 fn write_bars(bars: [Bar]) -> Text { bars.map(write_bar).join("\n") }
-
-fn duet(text: Str) -> Score { parse_score(["flute", "horn"], lines_of(text)) }
 
 test "a bar has its signs, and then each instrument's notes" {
   expect duet("meter=3/4  mark=A key=E♭ | c4  d4 |\n|\u{a0}|g2.").bars == [
