@@ -2,8 +2,8 @@
 import runtime
 import tasks
 import server/scenarios {
-  becomes_true, checkpoint, close, count_writes_containing, listen_at, power_loss, run_command,
-  send_sigterm, set_disk_fault, start, start_command, wait, write_bytes,
+  becomes_true, checkpoint, close, count_writes_containing, kill, listen_at, power_loss,
+  run_command, send_sigterm, set_disk_fault, start, start_command, wait, write_bytes,
 }
 
 with scenarios
@@ -28,16 +28,24 @@ const all_parts = "OK\n{(flute_part + horn_part).replace("END\n", "")}END\n"
 
 const serve_command = "serve --listen 127.0.0.1:8090 --data data"
 
-fn with_server(scenario: fn()) {
-  arguments = serve_command.words().map(word => copy word)
-  scenarios.run(main, settings: arguments + [tokens_setting()], scenario)
+const work_command = "work --server 127.0.0.1:8090"
+
+// `tokens` says who has one, and `worker` whose the bundled worker is given. If the server isn't
+// started for the scene, `start([])` starts it.
+fn with_server(
+  is_started: Bool = true,
+  tokens: [Str] = token_owners,
+  worker: Str = "ed",
+  scene: fn(),
+) {
+  settings = serve_command.words().map(word => copy word) + [
+    "TOKENS={tokens.map(name => "{name}:{token_of(name)}").join(",")}",
+    "WORKER_TOKEN={token_of(worker)}",
+  ]
+  scenarios.run(main, autostart: is_started, settings: settings, scene)
 }
 
-fn tokens_setting() -> Text {
-  names = ["librarian", "ann", "bo", "cy", "di", "ed"]
-  "TOKENS={names.map(name => "{name}:{token_of(name)}").join(",")}"
-}
-
+const token_owners: [Str] = ["librarian", "ann", "bo", "cy", "di", "ed"]
 const token_ending = "0123456789abcdef"
 
 fn token_of(name: Str) -> Text { "{name}-{token_ending}" }
@@ -132,9 +140,9 @@ test "a stranger gets the same reply however close the guess, and whatever is lo
 }
 
 test "no token reaches a reply, the log or the disk" {
-  scenarios.run(main, autostart: false, settings: [tokens_setting()], () => {
+  with_server(is_started: false, () => {
     since = checkpoint()
-    start(serve_command.words().map(word => copy word))
+    start([])
     have_ann_send_parts()
     var replies: List<Text> = [
       send("stranger", "AUTH {token_of("stranger")}\n"),
@@ -163,7 +171,7 @@ test "no token reaches a reply, the log or the disk" {
 }
 
 test "the server won't start without a librarian's token" {
-  scenarios.run(main, autostart: false, settings: ["TOKENS=ann:{token_of("ann")}"], () => {
+  with_server(is_started: false, tokens: ["ann"], () => {
     outcome = run_command(serve_command)
     expect outcome.exit_code == 2 and outcome.stderr.contains("it needs a token named librarian")
     expect not outcome.stderr.contains(token_ending)
@@ -272,8 +280,7 @@ test "too many bars are a mistake of syntax, until the block has over 100,000 li
 }
 
 test "lines may end with CR LF, and no CR is kept or sent back" {
-  with_worker_token_of("ed", () => {
-    _ = start_server()
+  with_server(() => {
     requests = "AUTH {token_of("librarian")}\nLOAD adagio flute horn\n{bars}END\n"
     expect send("desk", requests.replace("\n", "\r\n")) == "OK librarian\nOK\n"
     expect send("desk", "REVISE adagio flute horn\n{bars}END\n") == "OK 1\n"
@@ -1193,8 +1200,7 @@ fn be_refused() {
 }
 
 test "a movement is corrected, rescored and reordered, and all of it outlasts a restart" {
-  with_worker_token_of("ed", () => {
-    var server = start_server()
+  with_server(() => {
     expect load("adagio") == "OK\n"
     finish("adagio")
     correct_one_note()
@@ -1206,9 +1212,8 @@ test "a movement is corrected, rescored and reordered, and all of it outlasts a 
 
     expect ask("REVISE adagio horn tuba\n{horn_first}END\nREMOVE finale") == "OK 5\nOK\n"
     for is_clean in [false, true] {
-      server.signal(if is_clean { :term } else { :kill })
-      wait(10s)
-      server = start_server()
+      if is_clean { send_sigterm() } else { kill() }
+      start([])
       expect status() == ["adagio queued rev=5", "rondo queued"]
       expect ask_for_block("CHANGES adagio") == adagio_errata
       expect join(if is_clean { "cy" } else { "di" }) == "OK adagio horn tuba\n{horn_first}END\n"
@@ -1289,17 +1294,16 @@ const horn_without_cues = """
 
   """
 
-fn with_finished_largo(scenario: fn(scenarios.HostProcess)) {
-  with_worker_token_of("ed", () => {
-    server = start_server()
+fn with_finished_largo(scene: fn()) {
+  with_server(() => {
     expect ask("LOAD {largo()}") == "OK\n"
     finish("largo")
-    scenario(server)
+    scene()
   })
 }
 
 test "a part is cued from the instrument that's named, and nothing is stored" {
-  with_finished_largo(_ => {
+  with_finished_largo(() => {
     writes = count_writes_containing("")
     expect ask("DOWNLOAD largo horn CUE flute") == horn_cued_by_flute
     expect ask("DOWNLOAD largo horn CUE oboe") == horn_cued_by_oboe
@@ -1312,7 +1316,7 @@ test "a part is cued from the instrument that's named, and nothing is stored" {
 }
 
 test "a part with no entrance, or nothing to hear before one, is sent plain" {
-  with_finished_largo(_ => {
+  with_finished_largo(() => {
     for (instrument, other) in [("flute", "oboe"), ("oboe", "horn")] {
       expect ask_for_block("DOWNLOAD largo {instrument} CUE {other}")
         == ask_for_block("DOWNLOAD largo {instrument}")
@@ -1321,7 +1325,7 @@ test "a part with no entrance, or nothing to hear before one, is sent plain" {
 }
 
 test "a request for cues is refused as any DOWNLOAD is, and the connection carries on" {
-  with_finished_largo(_ => {
+  with_finished_largo(() => {
     expect load("finale") == "OK\n"
     sign_in_librarian("desk")
     for (request, reply) in [
@@ -1345,7 +1349,7 @@ test "a request for cues in any other form isn't a command" {
 }
 
 test "cues follow a revision of the other instrument, and need neither a worker nor the disk" {
-  with_finished_largo(server => {
+  with_finished_largo(() => {
     expect ask("DOWNLOAD largo horn CUE flute") == horn_cued_by_flute
     expect ask("REVISE {largo().replace("f8", "g8")}") == "OK 2\n"
     expect ask_for_block("CHANGES largo") == ["2 flute 8"]
@@ -1355,16 +1359,16 @@ test "cues follow a revision of the other instrument, and need neither a worker 
     corrected = horn_cued_by_flute.replace("f8", "g8")
     expect ask("DOWNLOAD largo horn CUE flute") == corrected
 
-    server.signal(:kill)
+    kill()
     wait(10s)
-    _ = start_server()
+    start([])
     set_disk_fault(:full, optional: true)  // Nothing should run into it.
     expect ask("DOWNLOAD largo horn CUE flute") == corrected
   })
 }
 
 test "a request for cues that crosses a revision gets the old part with the old cues, or neither" {
-  with_finished_largo(_ => {
+  with_finished_largo(() => {
     for desk in ["desk", "other desk"] { sign_in_librarian(desk) }
     set_disk_fault(:slow(20ms), optional: true)
     (to_reviser, to_reader) = simulate(only: [], () => {
@@ -1381,8 +1385,7 @@ test "a request for cues that crosses a revision gets the old part with the old 
 }
 
 test "END and CUE may be names and notes" {
-  with_worker_token_of("ed", () => {
-    _ = start_server()
+  with_server(() => {
     expect ask("LOAD END END CUE\n{"| END |\n".repeat(8)}| END | CUE\nEND") == "OK\n"
     finish("END")
     expect status() == ["END done"]
@@ -1842,30 +1845,23 @@ test "the server agrees with a plain model" (actions: Actions) {
 
 // ## The bundled worker
 
-const work_command = "work --server 127.0.0.1:8090"
-
-// The scene starts the server and the worker itself, so that it can stop one without the other.
-fn with_worker_token_of(owner: Str, scenario: fn()) {
-  variables = [tokens_setting(), "WORKER_TOKEN={token_of(owner)}"]
-  scenarios.run(main, autostart: false, settings: variables, scenario)
-}
-
-fn start_server() -> scenarios.HostProcess {
+// `kill()` would end the worker too, so this starts the server as a process that can end alone.
+fn start_server_process() -> scenarios.HostProcess {
   server = start_command(serve_command)
   expect becomes_true(5s, () => server.stdout().contains("listening"))
   server
 }
 
 test "the worker extracts each movement, and comes back after the server restarts" {
-  with_worker_token_of("ann", () => {
-    server = start_server()
+  with_server(is_started: false, () => {
+    server = start_server_process()
     _ = start_command(work_command)
     expect load("adagio") == "OK\n"
     expect becomes_true(5s, () => status() == ["adagio done"])
 
     server.signal(:kill)
     wait(10s)
-    _ = start_server()
+    _ = start_server_process()
     expect load("finale") == "OK\n"
     expect becomes_true(5s, () => status() == ["adagio done", "finale done"])
     expect ask("DOWNLOAD finale") == all_parts
@@ -1873,7 +1869,7 @@ test "the worker extracts each movement, and comes back after the server restart
 }
 
 test "the worker tries again 2 seconds after a refusal, a bad score or a lost connection" {
-  with_worker_token_of("ann", () => {
+  with_server(is_started: false, worker: "ann", () => {
     listen_at("server", 9000)
     _ = start_command("work --server 127.0.0.1:9000")
     greeting = "AUTH {token_of("ann")}\n"
@@ -1891,8 +1887,7 @@ test "the worker tries again 2 seconds after a refusal, a bad score or a lost co
 }
 
 test "the worker gives up if its token isn't a worker's" {
-  with_worker_token_of(each("stranger", "librarian"), () => {
-    _ = start_server()
+  with_server(worker: each("stranger", "librarian"), () => {
     since = checkpoint()
     expect start_command(work_command).wait_for_exit(5s) == 2
     expect since.places_reached("WORKER_TOKEN") == [:log]
