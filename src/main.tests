@@ -8,31 +8,19 @@ import server/scenarios {
 
 with scenarios
 
-// This is README.md's adagio.
-const bars = """
-  key=C meter=4/4 | c2 d2 |
-  | e1 |
-  | |
-  mark=A | |
-  | |
-  | f1 | g1
+// ## Running a scene
 
-  """
+pub const serve_command = "serve --listen 127.0.0.1:8090 --data data"
+pub const work_command = "work --server 127.0.0.1:8090"
 
-const flute_part =
-  "PART flute\nPLAY key=C meter=4/4 | c2 d2\nPLAY | e1\nREST 1\nREST 2 mark=A\nPLAY | f1\nEND\n"
+const token_owners: [Str] = ["librarian", "ann", "bo", "cy", "di", "ed"]
+pub const token_ending = "0123456789abcdef"
 
-const horn_part = "PART horn\nREST 3 key=C meter=4/4\nREST 2 mark=A\nPLAY | g1\nEND\n"
-
-const all_parts = "OK\n{(flute_part + horn_part).replace("END\n", "")}END\n"
-
-const serve_command = "serve --listen 127.0.0.1:8090 --data data"
-
-const work_command = "work --server 127.0.0.1:8090"
+pub fn token_of(name: Str) -> Text { "{name}-{token_ending}" }
 
 // `tokens` says who has one, and `worker` whose the bundled worker is given. If the server isn't
 // started for the scene, `start([])` starts it.
-fn with_server(
+pub fn with_server(
   is_started: Bool = true,
   tokens: [Str] = token_owners,
   worker: Str = "ed",
@@ -45,57 +33,124 @@ fn with_server(
   scenarios.run(main, autostart: is_started, settings: settings, scene)
 }
 
-const token_owners: [Str] = ["librarian", "ann", "bo", "cy", "di", "ed"]
-const token_ending = "0123456789abcdef"
-
-fn token_of(name: Str) -> Text { "{name}-{token_ending}" }
+// ## Talking to the server
 
 // Sends text on the named connection, which stays open, and returns what arrives within a second.
-fn send(connection: Str, text: Str) -> Text {
+pub fn send(connection: Str, text: Str) -> Text {
   write_bytes(connection, text, 1s).bytes().utf8_lossy()
 }
 
+pub fn receive(connection: Str) -> Text { send(connection, "") }
+
+// Sends text, and doesn't wait for the reply.
+pub fn begin(connection: Str, text: Str) {
+  expect write_bytes(connection, text, 10ms).bytes().is_empty()
+}
+
+pub fn await_reply(connection: Str) -> Text {
+  write_bytes(connection, "", 30s).bytes().utf8_lossy()
+}
+
+// Opens a connection that's named after the worker.
+pub fn sign_in_worker(worker: Str) {
+  expect send(worker, "AUTH {token_of(worker)}\n") == "OK worker\n"
+}
+
+pub fn sign_in_librarian(connection: Str) {
+  expect send(connection, "AUTH {token_of("librarian")}\n") == "OK librarian\n"
+}
+
 // Sends one request as the librarian, on a new connection.
-fn ask(request: Str) -> Text {
+pub fn ask(request: Str) -> Text {
   reply = send("librarian", "AUTH {token_of("librarian")}\n{request}\n")
   close("librarian")
   reply.trim_prefix("OK librarian\n")
 }
 
-// Opens a connection that's named after the worker.
-fn sign_in_worker(worker: Str) {
-  expect send(worker, "AUTH {token_of(worker)}\n") == "OK worker\n"
-}
-
-fn sign_in_librarian(connection: Str) {
-  expect send(connection, "AUTH {token_of("librarian")}\n") == "OK librarian\n"
-}
-
-fn load(name: Str) -> Text { ask("LOAD {name} flute horn\n{bars}END") }
-
-fn status() -> List<Text> { ask_for_block("STATUS") }
-
-fn ask_for_block(request: Str) -> List<Text> {
+pub fn ask_for_block(request: Str) -> List<Text> {
   lines = ask(request).lines().map(line => copy line)
   expect lines.first() == "OK" and lines.last() == "END"
   copy lines[1..lines.size - 1]
 }
 
-fn receive(connection: Str) -> Text { send(connection, "") }
+pub fn status() -> List<Text> { ask_for_block("STATUS") }
 
 // Signs a worker in, and returns the reply to its TAKE, which is empty if it has to wait.
-fn join(worker: Str) -> Text {
+pub fn join(worker: Str) -> Text {
   sign_in_worker(worker)
   send(worker, "TAKE\n")
 }
 
-fn handout(movement: Str) -> Text { "OK {movement} flute horn\n{bars}END\n" }
+// Runs the bundled worker until the movement is done.
+pub fn finish(name: Str) {
+  process = start_command(work_command)
+  expect becomes_true(5s, () => status().any(line => line.starts_with("{name} done")))
+  process.signal(:kill)
+  wait(1s)
+}
+
+// ## Refusals
+
+pub const missing = "ERR missing there's no such movement\n"
+pub const not_done = "ERR not_done the movement's parts aren't finished\n"
+pub const requeued = "ERR requeued the librarian has taken your movement back\n"
+
+// ## The adagio
+
+// README.md's example has the same bars.
+pub const bars = """
+  key=C meter=4/4 | c2 d2 |
+  | e1 |
+  | |
+  mark=A | |
+  | |
+  | f1 | g1
+
+  """
+
+pub const flute_part =
+  "PART flute\nPLAY key=C meter=4/4 | c2 d2\nPLAY | e1\nREST 1\nREST 2 mark=A\nPLAY | f1\nEND\n"
+
+pub const horn_part = "PART horn\nREST 3 key=C meter=4/4\nREST 2 mark=A\nPLAY | g1\nEND\n"
+
+pub const all_parts = "OK\n{(flute_part + horn_part).replace("END\n", "")}END\n"
+
+pub fn load(name: Str) -> Text { ask("LOAD {name} flute horn\n{bars}END") }
+
+pub fn handout(movement: Str) -> Text { "OK {movement} flute horn\n{bars}END\n" }
 
 // Loads the adagio, and has ann take it and send its parts, but not acknowledge.
-fn have_ann_send_parts() {
+pub fn have_ann_send_parts() {
   expect load("adagio") == "OK\n"
   expect join("ann") == handout("adagio")
   expect send("ann", horn_part + flute_part) == "OK\nOK\n"
+}
+
+// ## The adagio, corrected
+
+// The horn has a note in bar 2, so the flute's part is as it was.
+pub const new_bars = bars.replace("| e1 |", "| e1 | c1")
+
+pub const new_horn_part =
+  horn_part.replace("REST 3 key=C meter=4/4", "REST 1 key=C meter=4/4\nPLAY | c1\nREST 1")
+
+pub const all_new_parts = "OK\n{(flute_part + new_horn_part).replace("END\n", "")}END\n"
+
+pub fn revision_of(name: Str) -> Text { "REVISE {name} flute horn\n{new_bars}END" }
+
+pub fn revise(name: Str) -> Text { ask(revision_of(name)) }
+
+pub fn new_handout(movement: Str) -> Text { "OK {movement} flute horn\n{new_bars}END\n" }
+
+// ## A long movement
+
+// This is far more than a connection buffers, so sending it waits for the worker to read.
+pub fn long_bars() -> Text { "| {"c".repeat(1_000)} |\n".repeat(300) }
+
+pub fn long_handout() -> Text { "OK long flute horn\n{long_bars()}END\n" }
+
+pub fn long_parts() -> Text {
+  "PART flute\n{"PLAY | {"c".repeat(1_000)}\n".repeat(300)}END\nPART horn\nREST 300\nEND\n"
 }
 
 // ## Signing in
@@ -604,8 +659,6 @@ test "finished parts can be downloaded together or singly, even after a restart"
 
 // ## Requeuing
 
-const requeued = "ERR requeued the librarian has taken your movement back\n"
-
 test "a requeued movement goes to the next worker, and its old one can't touch it" {
   with_server(() => {
     have_ann_send_parts()
@@ -683,13 +736,6 @@ test "only a held movement can be requeued" {
     expect status() == ["adagio done", "finale queued"]
   })
 }
-
-// Sends text, and doesn't wait for the reply.
-fn begin(connection: Str, text: Str) {
-  expect write_bytes(connection, text, 10ms).bytes().is_empty()
-}
-
-fn await_reply(connection: Str) -> Text { write_bytes(connection, "", 30s).bytes().utf8_lossy() }
 
 const saving = "ERR saving its worker has acknowledged, and the parts are being saved\n"
 
@@ -769,8 +815,6 @@ test "when an ACK and a REQUEUE cross, exactly one succeeds" {
 }
 
 // ## Removing
-
-const missing = "ERR missing there's no such movement\n"
 
 test "a movement is removed in any state, and its name then goes to the back of the queue" {
   with_server(() => {
@@ -860,22 +904,6 @@ test "whatever fails, a confirmed removal is kept, and a removed movement reache
 }
 
 // ## Revising
-
-// The horn has a note in bar 2, so the flute's part is as it was.
-const new_bars = bars.replace("| e1 |", "| e1 | c1")
-
-const new_horn_part =
-  horn_part.replace("REST 3 key=C meter=4/4", "REST 1 key=C meter=4/4\nPLAY | c1\nREST 1")
-
-const all_new_parts = "OK\n{(flute_part + new_horn_part).replace("END\n", "")}END\n"
-
-const not_done = "ERR not_done the movement's parts aren't finished\n"
-
-fn revision_of(name: Str) -> Text { "REVISE {name} flute horn\n{new_bars}END" }
-
-fn revise(name: Str) -> Text { ask(revision_of(name)) }
-
-fn new_handout(movement: Str) -> Text { "OK {movement} flute horn\n{new_bars}END\n" }
 
 test "a revised movement is queued again in its old place, whatever its state" {
   with_server(() => {
@@ -1101,7 +1129,6 @@ test "whatever fails, a confirmed revision is kept, and comes with its errata or
 }
 
 // ## A season of corrections
-// Each of these carries on from the one before.
 
 const trio_bars = """
   key=C meter=4/4 | | c2 d2 |
@@ -1122,14 +1149,6 @@ const adagio_errata: List<Text> = [
 ]
 
 const no_revision = "ERR missing the movement has no such revision\n"
-
-// Runs the bundled worker until the movement is done.
-fn finish(name: Str) {
-  process = start_command(work_command)
-  expect becomes_true(5s, () => status().any(line => line.starts_with("{name} done")))
-  process.signal(:kill)
-  wait(1s)
-}
 
 fn correct_one_note() {
   expect revise("adagio") == "OK 2\n"
@@ -1478,15 +1497,6 @@ test "a worker may be idle for days, before it takes a movement and between its 
 }
 
 // ## Clients that stop reading
-
-// This is far more than a connection buffers, so sending it waits for the worker to read.
-fn long_bars() -> Text { "| {"c".repeat(1_000)} |\n".repeat(300) }
-
-fn long_handout() -> Text { "OK long flute horn\n{long_bars()}END\n" }
-
-fn long_parts() -> Text {
-  "PART flute\n{"PLAY | {"c".repeat(1_000)}\n".repeat(300)}END\nPART horn\nREST 300\nEND\n"
-}
 
 // Leaves ann partway through a score that she isn't reading, with bo and then cy in line.
 fn have_ann_stop_reading() {
