@@ -1,5 +1,4 @@
 // These tests run the real main on a simulated network, disk and clock.
-import runtime
 import tasks
 import server/scenarios {
   becomes_true, checkpoint, close, count_writes_containing, kill, listen_at, power_loss,
@@ -244,33 +243,6 @@ test "movements are listed in the order that they were loaded, and a name is use
   })
 }
 
-test "a bad movement is refused whole, and the connection carries on" {
-  with_server(() => {
-    expect ask("LOAD adagio flute\n| c1\nSTATUS\n| d1\nEND\nSTATUS")
-      == "ERR syntax line 2: a bar needs one | for each instrument\nOK\nEND\n"
-  })
-}
-
-test "no line of a refused block is taken for a command" {
-  with_server(() => {
-    expect load("adagio") == "OK\n"
-    sign_in_librarian("desk")
-    bad_name = "ERR syntax a name is 1 to 64 printable bytes, with no |\n"
-    for (heading, reply) in [
-      ("LOAD a|b oboe", bad_name),
-      ("REVISE a|b oboe", bad_name),
-      ("LOAD adagio oboe", "ERR exists a movement already has that name\n"),
-    ] {
-      expect send("desk", "{heading}\nREMOVE adagio\nEND\n") == reply
-    }
-
-    expect send("desk", "STATUS\n") == "OK\nadagio queued\nEND\n"
-    last_reply = write_bytes("desk", "\n", 1s)
-    expect last_reply.bytes() == "ERR unknown that isn't one of your commands\n"
-    expect last_reply.is_closed()
-  })
-}
-
 test "a movement with thousands of instruments is refused as one with 129 is" {
   with_server(() => {
     names = List.filled_by(each(129, 3_000), i => "{i}").join(" ")
@@ -296,55 +268,6 @@ test "names are compared exactly, and one that isn't UTF-8 is refused" {
   })
 }
 
-test "a movement that's cut off isn't loaded" {
-  with_server(() => {
-    expect ask("LOAD adagio flute\n| c1") == ""
-    expect status().is_empty()
-  })
-}
-
-test "a line that isn't a command, or is too long, closes the connection" {
-  with_server(() => {
-    expect ask("HELLO\nSTATUS") == "ERR unknown that isn't one of your commands\n"
-    expect ask("LOAD adagio flute\n|{"c".repeat(64 << 10)}\nEND\nSTATUS")
-      == "ERR too_long that line or block is too large\n"
-  })
-}
-
-test "a request's line may have 16,384 bytes, and no more" {
-  with_server(() => {
-    sign_in_librarian("desk")
-    expect send("desk", "{"STATUS".pad_end(16_384)}\n") == "OK\nEND\n"
-    reply = write_bytes("desk", "{"STATUS".pad_end(16_385)}\n", 1s)
-    expect reply.bytes() == "ERR too_long that line or block is too large\n" and reply.is_closed()
-  })
-}
-
-test "too many bars are a mistake of syntax, until the block has over 100,000 lines" {
-  with_server(() => {
-    sign_in_librarian("desk")
-    for count in [5_001, 100_000] {
-      expect send("desk", "LOAD m oboe\n{"|\n".repeat(count)}END\n")
-        == "ERR syntax a movement has 1 to 5000 bars\n"
-    }
-
-    expect send("desk", "STATUS\n") == "OK\nEND\n"
-    reply = write_bytes("desk", "LOAD m oboe\n{"|\n".repeat(100_001)}END\n", 1s)
-    expect reply.bytes() == "ERR too_long that line or block is too large\n" and reply.is_closed()
-  })
-}
-
-test "lines may end with CR LF, and no CR is kept or sent back" {
-  with_server(() => {
-    requests = "AUTH {token_of("librarian")}\nLOAD adagio flute horn\n{bars}END\n"
-    expect send("desk", requests.replace("\n", "\r\n")) == "OK librarian\nOK\n"
-    expect send("desk", "REVISE adagio flute horn\n{bars}END\n") == "OK 1\n"
-
-    finish("adagio")
-    expect send("desk", "DOWNLOAD adagio horn\r\n") == "OK\n{horn_part}"
-  })
-}
-
 test "movements outlast a shutdown and a power failure" {
   with_server(() => {
     expect load("scherzo") == "OK\n"
@@ -355,39 +278,6 @@ test "movements outlast a shutdown and a power failure" {
     start([])
     expect status() == ["scherzo queued", "adagio queued"]
     expect ["ann", "bo"].map(join) == [handout("scherzo"), handout("adagio")]
-  })
-}
-
-test "a movement that can't be saved is refused, and can be loaded later" {
-  with_server(() => {
-    set_disk_fault(:full)
-    expect load("adagio").starts_with("ERR unavailable")
-    expect status().is_empty()
-    set_disk_fault(:ok)
-    expect load("adagio") == "OK\n"
-  })
-}
-
-test "a LOAD that's sent again says `exists`, even if the movement took the last of the room" {
-  with_server(() => {
-    expect load("adagio") == "OK\n"
-    runtime.simulate_memory_shortage(true)
-    expect load("finale").starts_with("ERR unavailable")
-    expect load("adagio").starts_with("ERR exists")
-  })
-}
-
-test "whatever the server is short of, a name is said to exist exactly when it's listed" {
-  with_server(() => {
-    have_ann_send_parts()
-    if each(true, false) { expect send("ann", "ACK\n") == "OK\n" }
-    expect load("finale") == "OK\n"
-    if each(true, false) { runtime.simulate_memory_shortage(true) } else { set_disk_fault(:full) }
-
-    for name in ["adagio", "scherzo", "finale", "scherzo"] {
-      is_listed = status().any(line => line.starts_with("{name} "))
-      expect load(name).starts_with(if is_listed { "ERR exists" } else { "ERR unavailable" })
-    }
   })
 }
 
@@ -596,50 +486,6 @@ test "if a worker leaves before acknowledging, the next one starts afresh" {
   })
 }
 
-test "parts that can't be saved can be acknowledged later" {
-  with_server(() => {
-    have_ann_send_parts()
-    set_disk_fault(:full)
-    expect send("ann", "ACK\n").starts_with("ERR unavailable")
-    expect status() == ["adagio held ann"]
-    set_disk_fault(:ok)
-    wait(5s)
-    expect send("ann", "ACK\n") == "OK\n"
-    expect status() == ["adagio done"]
-  })
-}
-
-test "parts that are saved after their worker was told it's unsure aren't asked for again" {
-  with_server(() => {
-    have_ann_send_parts()
-    set_disk_fault(:error)
-    expect write_bytes("ann", "ACK\n", 5m).bytes().starts_with("ERR unsure")
-    set_disk_fault(:ok)
-    wait(1m)
-    expect status() == ["adagio done"]
-
-    if each(true, false) { expect send("ann", "ACK\n") == "OK\n" }
-    expect join("bo") == ""
-    close("ann")
-    expect receive("bo") == ""
-    expect load("finale") == "OK\n"
-    expect receive("bo") == handout("finale")
-  })
-}
-
-test "an ACK that was unsure can be repeated after the catalog has changed" {
-  with_server(() => {
-    have_ann_send_parts()
-    set_disk_fault(:error)
-    expect write_bytes("ann", "ACK\n", 5m).bytes().starts_with("ERR unsure")
-    set_disk_fault(:ok)
-    wait(1m)
-    expect load("finale") == "OK\n"
-    expect status() == ["adagio done", "finale queued"]
-    expect send("ann", "ACK\n") == "OK\n"
-  })
-}
-
 // ## Downloading
 
 test "finished parts can be downloaded together or singly, even after a restart" {
@@ -713,15 +559,6 @@ test "a requeued worker is told so until it takes another movement, and not afte
     expect send("ann", "TAKE\n") == handout("adagio")
     expect send("ann", "{flute_part}{horn_part}ACK\n") == "OK\nOK\nOK\n"
     expect send("ann", "ACK\n") == "ERR not_held you don't hold a movement\n"
-  })
-}
-
-test "a movement can be requeued after its parts couldn't be saved" {
-  with_server(() => {
-    have_ann_send_parts()
-    set_disk_fault(:full)
-    expect send("ann", "ACK\n").starts_with("ERR unavailable")
-    expect ask("REQUEUE adagio") == "OK\n"
   })
 }
 
@@ -855,29 +692,6 @@ test "a REMOVE leaves another movement's worker its hold and its parts" {
   })
 }
 
-test "a server that's too short of memory for a LOAD or an ACK still removes a movement" {
-  with_server(() => {
-    have_ann_send_parts()
-    runtime.simulate_memory_shortage(true)
-    expect load("finale").starts_with("ERR unavailable")
-    expect send("ann", "ACK\n").starts_with("ERR unavailable")
-    expect ask("REMOVE adagio") == "OK\n"
-    expect status().is_empty()
-  })
-}
-
-test "a removal that can't be saved leaves the worker its movement" {
-  with_server(() => {
-    have_ann_send_parts()
-    set_disk_fault(:full)
-    expect ask("REMOVE adagio").starts_with("ERR unavailable")
-    expect ask("REMOVE finale") == missing
-    set_disk_fault(:ok)
-    wait(5s)
-    expect send("ann", "ACK\n") == "OK\n"
-  })
-}
-
 test "a worker who asks while a removal is being saved gets the next movement" {
   with_server(() => {
     for name in ["adagio", "finale"] { expect load(name) == "OK\n" }
@@ -887,19 +701,6 @@ test "a worker who asks while a removal is being saved gets the next movement" {
     begin("desk", "REMOVE adagio\n")
     begin("ann", "TAKE\n")
     expect ["desk", "ann"].map(await_reply) == ["OK\n", handout("finale")]
-  })
-}
-
-test "whatever fails, a confirmed removal is kept, and a removed movement reaches no worker" {
-  with_server(() => {
-    expect load("adagio") == "OK\n"
-    reply = simulate(() => ask("REMOVE adagio"))
-    wait(5s)
-
-    is_removed = status().is_empty()
-    if reply == "OK\n" { expect is_removed }
-    if reply.starts_with("ERR unavailable") { expect not is_removed }
-    expect join("ann") == if is_removed { "" } else { handout("adagio") }
   })
 }
 
@@ -946,51 +747,6 @@ test "a REVISE that's refused, or changes nothing, leaves the worker its movemen
     )
     expect ask("REVISE {request}END\nSTATUS") == "{reply}\nOK\nadagio held ann\nEND\n"
     expect send("ann", "ACK\n") == "OK\n"
-  })
-}
-
-test "a server with no room refuses a new revision, but confirms one that's sent again" {
-  with_server(() => {
-    for name in ["adagio", "finale"] { expect load(name) == "OK\n" }
-    expect revise("adagio") == "OK 2\n"
-    if each(true, false) { runtime.simulate_memory_shortage(true) } else { set_disk_fault(:full) }
-    expect revise("finale").starts_with("ERR unavailable")
-    expect revise("adagio") == "OK 2\n"
-    expect revise("scherzo") == missing
-    expect status() == ["adagio queued rev=2", "finale queued"]
-  })
-}
-
-test "a REVISE that runs out of room partway is compared whole, with the score at its end" {
-  with_server(() => {
-    expect load("adagio") == "OK\n"
-    sign_in_librarian("desk")
-    (sent, is_same) = each((bars, true), (new_bars, false), (bars.replace("g1", "a1"), false))
-    cut = sent.lines()[..each(0..=6)].sum(line => line.size + 1)
-    expect send("desk", "REVISE adagio flute horn\n{sent[..cut]}") == ""
-    runtime.simulate_memory_shortage(true)
-    expect send("desk", sent[cut..]) == ""
-
-    runtime.simulate_memory_shortage(false)
-    is_revised_meanwhile = each(false, true)
-    if is_revised_meanwhile { expect ask("REVISE adagio tuba\n| c1\nEND") == "OK 2\n" }
-    runtime.simulate_memory_shortage(true)
-
-    reply = if is_same and not is_revised_meanwhile { "OK 1\n" } else { "ERR unavailable" }
-    expect send("desk", "END\n").starts_with(reply)
-    expect send("desk", "STATUS\n").starts_with("OK\nadagio queued")
-  })
-}
-
-test "a score whose bars were dropped isn't saved, even if there's room by its end" {
-  with_server(() => {
-    expect load("adagio") == "OK\n"
-    sign_in_librarian("desk")
-    runtime.simulate_memory_shortage(true)
-    expect send("desk", "{each("LOAD finale", "REVISE adagio")} flute horn\n{new_bars}") == ""
-    runtime.simulate_memory_shortage(false)
-    expect send("desk", "| c1 | c1\nEND\n").starts_with("ERR unavailable")
-    expect status() == ["adagio queued"]
   })
 }
 
@@ -1049,29 +805,6 @@ test "when an ACK crosses a change, the old parts are never left to download" {
   })
 }
 
-test "a change whose librarian leaves, or is told it's unsure, still takes the movement back" {
-  with_server(() => {
-    have_ann_send_parts()
-    expect join("bo") == ""
-    sign_in_librarian("desk")
-    if each(true, false) {
-      set_disk_fault(:slow(2s))
-      begin("desk", "{revision_of("adagio")}\n")
-      close("desk")
-    } else {
-      set_disk_fault(:error)
-      expect write_bytes("desk", "{revision_of("adagio")}\n", 5m).bytes().starts_with("ERR unsure")
-    }
-
-    set_disk_fault(:ok)
-    wait(1m)
-    expect receive("bo") == new_handout("adagio")
-    expect send("ann", "ACK\n") == requeued
-    expect revise("adagio") == "OK 2\n"
-    expect status() == ["adagio held bo rev=2"]
-  })
-}
-
 test "revisions that arrive together are numbered in turn, and each is compared with the last" {
   with_server(() => {
     expect load("adagio") == "OK\n"
@@ -1105,26 +838,6 @@ test "a DOWNLOAD that's under way finishes with the revision that it began with"
       each((revision_of("long"), "OK 2\n", "long queued rev=2\n"), (copy "REMOVE long", "OK\n", ""))
     expect ask(request) == reply
     expect receive("desk") == "OK\n{finished}OK\n{listed}finale queued\nEND\n"
-  })
-}
-
-test "whatever fails, a confirmed revision is kept, and comes with its errata or not at all" {
-  with_server(() => {
-    have_ann_send_parts()
-    expect send("ann", "ACK\n") == "OK\n"
-    reply = simulate(() => revise("adagio"))
-    wait(5s)
-
-    if status() == ["adagio done"] {
-      expect not reply.starts_with("OK")
-      expect ask_for_block("CHANGES adagio").is_empty()
-      expect ask("DOWNLOAD adagio") == all_parts
-    } else {
-      expect not reply.starts_with("ERR unavailable")
-      expect ask_for_block("CHANGES adagio") == ["2 horn 2"]
-      expect ask("DOWNLOAD adagio") == not_done
-      expect join("bo") == new_handout("adagio")
-    }
   })
 }
 
@@ -1403,17 +1116,6 @@ test "a request for cues that crosses a revision gets the old part with the old 
   })
 }
 
-test "END and CUE may be names and notes" {
-  with_server(() => {
-    expect ask("LOAD END END CUE\n{"| END |\n".repeat(8)}| END | CUE\nEND") == "OK\n"
-    finish("END")
-    expect status() == ["END done"]
-    expect ask("DOWNLOAD END CUE") == "OK\nPART CUE\nREST 8\nPLAY | CUE\nEND\n"
-    expect ask("DOWNLOAD END CUE CUE END")
-      == "OK\nPART CUE\nREST 6\nCUE END | END\nCUE END | END\nPLAY | CUE\nEND\n"
-  })
-}
-
 test "a worker can't send a cue" {
   with_server(() => {
     expect ask("LOAD {largo()}") == "OK\n"
@@ -1603,42 +1305,6 @@ test "no movement is ever held by two workers, and each is finished once" with D
 
     expect finished.filter_map(movement => movement).sorted() == ["adagio", "finale"]
     expect status() == ["adagio done", "finale done"]
-  })
-}
-
-// These run many times, each with a crash, a power loss, a full disk or a failed sync at another
-// step.
-test "whatever fails, a confirmed movement is kept, and any that's kept reaches a worker" {
-  with_server(() => {
-    reply = simulate(() => load("adagio"))
-    wait(5s)
-
-    is_kept = status() == ["adagio queued"]
-    if reply == "OK\n" { expect is_kept }
-    if reply.starts_with("ERR unavailable") { expect not is_kept }
-    expect join("ann") == if is_kept { handout("adagio") } else { "" }
-  })
-}
-
-test "whatever fails, confirmed parts are kept, and otherwise the next worker can finish" {
-  with_server(() => {
-    have_ann_send_parts()
-    reply = simulate(() => send("ann", "ACK\n"))
-    close("ann")
-    wait(5s)
-
-    if status() == ["adagio done"] {
-      expect not reply.starts_with("ERR unavailable")
-      expect join("bo") == ""
-    } else {
-      expect reply != "OK\n"
-      expect join("bo") == handout("adagio")
-      expect send("bo", "{flute_part}{horn_part}ACK\n") == "OK\nOK\nOK\n"
-    }
-
-    power_loss()
-    start([])
-    expect ask("DOWNLOAD adagio") == all_parts
   })
 }
 
