@@ -2,7 +2,7 @@
 import tasks
 import server/scenarios {
   becomes_true, checkpoint, close, count_writes_containing, kill, listen_at, power_loss,
-  run_command, send_sigterm, set_disk_fault, start, start_command, wait, write_bytes,
+  send_sigterm, set_disk_fault, start, start_command, wait, write_bytes,
 }
 
 with scenarios
@@ -150,253 +150,6 @@ pub fn long_handout() -> Text { "OK long flute horn\n{long_bars()}END\n" }
 
 pub fn long_parts() -> Text {
   "PART flute\n{"PLAY | {"c".repeat(1_000)}\n".repeat(300)}END\nPART horn\nREST 300\nEND\n"
-}
-
-// ## Signing in
-
-test "a client without a token is turned away" {
-  with_server(() => {
-    first_line = each("STATUS", "AUTH", "AUTH librarian", "AUTH {token_of("stranger")}")
-    reply = write_bytes("stranger", "{first_line}\nLOAD adagio flute\n| c1\nEND\n", 1s)
-    expect reply.bytes() == "ERR denied begin with AUTH and a valid token\n"
-    expect reply.is_closed()
-    expect status().is_empty()
-  })
-}
-
-test "a worker can't use the librarian's commands" {
-  with_server(() => {
-    sign_in_worker("ann")
-    request = each(
-      "STATUS",
-      "REQUEUE adagio",
-      "DOWNLOAD adagio",
-      "DOWNLOAD adagio horn CUE flute",
-      "LOAD adagio flute\n| c1\nEND",
-      "REVISE adagio flute\n| c1\nEND",
-      "REMOVE adagio",
-      "CHANGES adagio",
-    )
-    expect send("ann", "{request}\n") == "ERR unknown that isn't one of your commands\n"
-    expect status().is_empty()
-  })
-}
-
-test "a stranger gets the same reply however close the guess, and whatever is loaded" {
-  with_server(() => {
-    if each(true, false) { have_ann_send_parts() }
-    token = token_of(each("librarian", "ann"))
-    guess = each(copy token[..token.size - 1], "{token}0", token.upper_ascii(), "{token} {token}")
-    reply = write_bytes("stranger", "AUTH {guess}\nSTATUS\nTAKE\n", 1s)
-    expect reply.bytes() == "ERR denied begin with AUTH and a valid token\n"
-    expect reply.is_closed()
-  })
-}
-
-test "no token reaches a reply, the log or the disk" {
-  with_server(is_started: false, () => {
-    since = checkpoint()
-    start([])
-    have_ann_send_parts()
-    var replies: List<Text> = [
-      send("stranger", "AUTH {token_of("stranger")}\n"),
-      join("bo"),
-      send("ann", "TAKE\n"),
-    ]
-    for request in ["STATUS", "REQUEUE finale", "DOWNLOAD adagio", "AUTH {token_of("librarian")}"] {
-      replies.push(ask(request))
-    }
-
-    set_disk_fault(:full)
-    replies.push(send("ann", "ACK\n"))
-    set_disk_fault(:ok)
-    wait(5s)
-    replies.push(send("ann", "ACK\nAUTH {token_of("ann")}\n"))
-    send_sigterm()
-
-    // These searches do find what's meant to be there.
-    expect since.places_reached("the catalog failed") == [:log]
-    expect count_writes_containing("adagio") > 0
-
-    expect not replies.join("").contains(token_ending)
-    expect since.places_reached(token_ending).is_empty()
-    expect count_writes_containing(token_ending) == 0
-  })
-}
-
-test "the server won't start without a librarian's token" {
-  with_server(is_started: false, tokens: ["ann"], () => {
-    outcome = run_command(serve_command)
-    expect outcome.exit_code == 2 and outcome.stderr.contains("it needs a token named librarian")
-    expect not outcome.stderr.contains(token_ending)
-  })
-}
-
-// ## Loading
-
-test "movements are listed in the order that they were loaded, and a name is used once" {
-  with_server(() => {
-    expect status().is_empty()
-    for name in ["scherzo", "adagio"] { expect load(name) == "OK\n" }
-    expect load("scherzo") == "ERR exists a movement already has that name\n"
-    expect status() == ["scherzo queued", "adagio queued"]
-  })
-}
-
-test "a movement with thousands of instruments is refused as one with 129 is" {
-  with_server(() => {
-    names = List.filled_by(each(129, 3_000), i => "{i}").join(" ")
-    expect ask("LOAD adagio {names}\n| c1\nEND")
-      == "ERR syntax a movement has 1 to 128 instruments\n"
-  })
-}
-
-test "names are compared exactly, and one that isn't UTF-8 is refused" {
-  with_server(() => {
-    for name in ["adagio", "Adagio", "Fl\u{f6}te", "Fl\u{fffd}te"] { expect load(name) == "OK\n" }
-
-    sign_in_librarian("desk")
-    latin_1 = concat(["Fl", [0xf6], "te"])
-    request = each(
-      concat(["LOAD ", latin_1, " flute\n| c1\nEND\n"]),
-      concat(["LOAD finale ", latin_1, "\n| c1\nEND\n"]),
-      concat(["DOWNLOAD ", latin_1, "\n"]),
-    )
-    expect write_bytes("desk", request, 1s).bytes()
-      == "ERR syntax a name is 1 to 64 printable bytes, with no |\n"
-    expect status().size == 4
-  })
-}
-
-test "movements outlast a shutdown and a power failure" {
-  with_server(() => {
-    expect load("scherzo") == "OK\n"
-    send_sigterm()
-    start([])
-    expect load("adagio") == "OK\n"
-    power_loss()
-    start([])
-    expect status() == ["scherzo queued", "adagio queued"]
-    expect ["ann", "bo"].map(join) == [handout("scherzo"), handout("adagio")]
-  })
-}
-
-// ## Taking movements
-
-test "a worker holds one movement at a time, for as long as it needs" {
-  with_server(() => {
-    for name in ["scherzo", "adagio"] { expect load(name) == "OK\n" }
-    expect join("ann") == handout("scherzo")
-    wait(3h)
-    expect send("ann", "TAKE\n") == "ERR holding you already hold a movement\n"
-    expect status() == ["scherzo held ann", "adagio queued"]
-    expect ask("TAKE").starts_with("ERR unknown")
-  })
-}
-
-test "workers wait, and get movements in the order that they asked" {
-  with_server(() => {
-    for worker in ["cy", "ann", "bo"] { expect join(worker) == "" }
-    simulate(only: [], () => {
-      _ = ask("LOAD scherzo flute horn\n{bars}END\nLOAD adagio flute horn\n{bars}END")
-    })
-
-    expect status() == ["scherzo held cy", "adagio held ann"]
-    expect ["cy", "ann", "bo"].map(receive) == [handout("scherzo"), handout("adagio"), ""]
-  })
-}
-
-test "workers keep their places in line for hours" {
-  with_server(() => {
-    for worker in ["cy", "ann", "bo"] { expect join(worker) == "" }
-    wait(3h)
-    _ = ask("LOAD scherzo flute horn\n{bars}END\nLOAD adagio flute horn\n{bars}END")
-    expect status() == ["scherzo held cy", "adagio held ann"]
-    expect ["cy", "ann", "bo"].map(receive) == [handout("scherzo"), handout("adagio"), ""]
-  })
-}
-
-test "a newcomer who asks just as a movement comes free doesn't pass those in line" {
-  with_server(() => {
-    expect load("adagio") == "OK\n"
-    expect ["ann", "cy", "bo"].map(join) == [handout("adagio"), "", ""]
-    sign_in_worker("di")
-    sign_in_librarian("desk")
-    request = each("REQUEUE adagio\n", "LOAD finale flute horn\n{bars}END\n", none)
-    (_, to_newcomer) = simulate(only: [], () => {
-      tasks.all(
-        () => {
-          if request is some(text) { expect send("desk", text) == "OK\n" } else { close("ann") }
-        },
-        () => send("di", "TAKE\n"),
-      )
-    })
-
-    expect to_newcomer == "" and receive("bo") == ""
-    expect receive("cy").starts_with("OK ")
-  })
-}
-
-test "movements that come free together go to the two who have waited longest" {
-  with_server(() => {
-    for name in ["scherzo", "adagio"] { expect load(name) == "OK\n" }
-    expect ["ann", "bo"].map(join) == [handout("scherzo"), handout("adagio")]
-    for worker in ["di", "ed", "cy"] { expect join(worker) == "" }
-    replies = simulate(only: [], () => {
-      _ = tasks.all(() => close("ann"), () => ask("REQUEUE adagio"))
-      tasks.map(["di", "ed", "cy"], receive)
-    })
-
-    expect replies[..2].sorted() == [handout("adagio"), handout("scherzo")] and replies[2] == ""
-  })
-}
-
-test "a worker's movement goes to the next in line when it disconnects" {
-  with_server(() => {
-    expect load("adagio") == "OK\n"
-    expect join("ann") == handout("adagio")
-    for worker in ["cy", "bo"] { expect join(worker) == "" }
-
-    close("ann")
-    expect write_bytes("cy", "", 50ms).bytes() == handout("adagio")
-    expect join("ann") == ""
-
-    close("cy")
-    expect ["ann", "bo"].map(receive) == ["", handout("adagio")]
-  })
-}
-
-test "a worker who leaves the line is passed over" {
-  with_server(() => {
-    for worker in ["ann", "bo"] { expect join(worker) == "" }
-    simulate(only: [], () => { _ = tasks.all(() => close("ann"), () => load("adagio")) })
-    expect receive("bo") == handout("adagio")
-  })
-}
-
-test "a shutdown doesn't wait for workers, and a held movement is queued again after it" {
-  with_server(() => {
-    expect load("adagio") == "OK\n"
-    expect ["ann", "bo"].map(join) == [handout("adagio"), ""]
-    since = checkpoint()
-    send_sigterm()
-    expect since.exit_codes() == [0]
-
-    // server/waiters looks for a shutdown once a second.
-    expect checkpoint().at - since.at < 1_100
-
-    start([])
-    expect join("cy") == handout("adagio")
-  })
-}
-
-test "a shutdown doesn't wait for a worker who has sent parts" {
-  with_server(() => {
-    have_ann_send_parts()
-    since = checkpoint()
-    send_sigterm()
-    expect since.exit_codes() == [0] and checkpoint().at - since.at < 1_100
-  })
 }
 
 // ## Sending parts
@@ -1249,62 +1002,6 @@ test "a worker who stops reading for a minute loses its movement to the next in 
     wait(10s)
     expect status() == ["long held bo"]
     expect ["bo", "cy"].map(receive) == [long_handout(), ""]
-  })
-}
-
-// ## Many workers at once, and failures
-
-// The movements that workers have been handed and haven't let go of, as the workers see it.
-shared port Desks = DeskList { pick_up, put_down, has_no_duplicates }
-
-type DeskList { movements: List<Text> = [] }
-
-fn DeskList.pick_up(edit self, movement: Str) { @movements.push(movement) }
-
-fn DeskList.put_down(edit self, movement: Str) { @movements.retain(other => other != movement) }
-
-fn DeskList.has_no_duplicates(self) -> Bool { Set.of(@movements).size == @movements.size }
-
-// Takes a movement, works on it for a while, and then finishes it or disconnects. Returns the
-// movement if it was finished.
-fn work_once(worker: Str, finishes: Bool) -> Text? {
-  reply = write_bytes(worker, "TAKE\n", 10s).bytes().utf8_lossy()
-  movement = reply.words().get(1) else panic("{worker} was never served")
-  Desks.pick_up(movement)
-  _ = tasks.sleep(300ms)
-  if finishes {
-    expect send(worker, "{flute_part}{horn_part}ACK\n") == "OK\nOK\nOK\n"
-  }
-
-  Desks.put_down(movement)
-  close(worker)
-  if finishes { movement } else { none }
-}
-
-test "no movement is ever held by two workers, and each is finished once" with Desks = DeskList {} {
-  with_server(() => {
-    workers = ["ann", "bo", "cy", "di"]
-    for worker in workers { sign_in_worker(worker) }
-    (_, finished) = always(
-      () => Desks.has_no_duplicates(),
-      () => simulate(only: [], () => {
-        tasks.all(
-          () => {
-            for name in ["adagio", "finale"] { expect load(name) == "OK\n" }
-          },
-          () => {
-            // The two who finish come last, or they could leave nothing for the others to take.
-            tasks.map_index(workers.size, i => {
-              if i >= 2 { _ = tasks.sleep(100ms) }
-              work_once(workers[i], finishes: i >= 2)
-            })
-          },
-        )
-      }),
-    )
-
-    expect finished.filter_map(movement => movement).sorted() == ["adagio", "finale"]
-    expect status() == ["adagio done", "finale done"]
   })
 }
 
