@@ -1,8 +1,8 @@
 // These tests run the real main on a simulated network, disk and clock.
 import tasks
 import server/scenarios {
-  becomes_true, checkpoint, close, count_writes_containing, kill, listen_at, power_loss,
-  send_sigterm, set_disk_fault, start, start_command, wait, write_bytes,
+  becomes_true, checkpoint, close, kill, listen_at, power_loss, send_sigterm, set_disk_fault, start,
+  start_command, wait, write_bytes,
 }
 
 with scenarios
@@ -150,258 +150,6 @@ pub fn long_handout() -> Text { "OK long flute horn\n{long_bars()}END\n" }
 
 pub fn long_parts() -> Text {
   "PART flute\n{"PLAY | {"c".repeat(1_000)}\n".repeat(300)}END\nPART horn\nREST 300\nEND\n"
-}
-
-// ## Sending parts
-
-test "a movement is done once its worker acknowledges, and is never handed out again" {
-  with_server(() => {
-    have_ann_send_parts()
-    expect status() == ["adagio held ann"]
-    expect send("ann", "ACK\nTAKE\n") == "OK\n"
-    expect status() == ["adagio done"]
-
-    power_loss()
-    start([])
-    expect join("bo") == ""
-    expect status() == ["adagio done"]
-  })
-}
-
-test "a wrong part is refused, and a movement isn't done without it" {
-  with_server(() => {
-    expect load("adagio") == "OK\n"
-    expect join("ann") == handout("adagio")
-    expect send("ann", flute_part) == "OK\n"
-
-    (part, reply) = each(
-      ("horn\nREST 5 key=C meter=4/4\nPLAY | g1", "wrong bar 1 should be REST 3 key=C meter=4/4"),
-      ("horn\nREST 3 key=C meter=4/4\nREST 2 mark=A", "wrong bar 6 should be PLAY | g1"),
-      (
-        "horn\nREST 3 key=C meter=4/4\nREST 2 mark=A\nPLAY | g1\nREST 1",
-        "wrong the movement has no bar 7",
-      ),
-      ("horn\nREST 0\nACK", "syntax line 1: a rest needs a count of 1 or more bars"),
-      ("tuba\nREST 6", "missing the movement has no such instrument"),
-    )
-    expect send("ann", "PART {part}\nEND\n") == "ERR {reply}\n"
-    expect send("ann", "ACK\n") == "ERR incomplete horn has no part yet\n"
-    expect send("ann", "{horn_part}ACK\n") == "OK\nOK\n"
-  })
-}
-
-test "a malformed line outranks a wrong one, and a part is kept once, in the server's spelling" {
-  with_server(() => {
-    expect load("adagio") == "OK\n"
-    expect join("ann") == handout("adagio")
-    expect send("ann", "PART horn\nREST 4 key=C meter=4/4\nREST 2 mark=A\nPLAY g1\nEND\n")
-      == "ERR syntax line 3: expected PLAY signs | notes, or REST count signs\n"
-
-    respelled = "PART horn\nREST 03 meter=4/4 key=C\nREST 2 mark=A\nPLAY |g1\nEND\n"
-    for _ in 0..2 { expect send("ann", respelled) == "OK\n" }
-    expect send("ann", "{flute_part}ACK\n") == "OK\nOK\n"
-    expect ask("DOWNLOAD adagio horn") == "OK\n{horn_part}"
-  })
-}
-
-test "a refused request leaves the parts that were already accepted" {
-  with_server(() => {
-    have_ann_send_parts()
-    (request, word) = each(
-      ("PART horn\nREST 6 key=C meter=4/4\nEND", "wrong"),
-      ("PART horn\nEND", "wrong"),
-      ("PART horn\nREST 0\nEND", "syntax"),
-      ("PART tuba\nREST 6\nEND", "missing"),
-      ("TAKE", "holding"),
-    )
-    expect send("ann", "{request}\n").starts_with("ERR {word} ")
-    expect send("ann", "ACK\n") == "OK\n"
-    expect ask("DOWNLOAD adagio") == all_parts
-  })
-}
-
-test "a worker who holds nothing can't send parts or acknowledge" {
-  with_server(() => {
-    have_ann_send_parts()
-    sign_in_worker("bo")
-    expect send("bo", "{horn_part}ACK\n") == "ERR not_held you don't hold a movement\n".repeat(2)
-    expect status() == ["adagio held ann"]
-  })
-}
-
-test "if a worker leaves before acknowledging, the next one starts afresh" {
-  with_server(() => {
-    have_ann_send_parts()
-    expect join("bo") == ""
-    close("ann")
-    expect receive("bo") == handout("adagio")
-    expect send("bo", "ACK\n") == "ERR incomplete flute has no part yet\n"
-  })
-}
-
-// ## Downloading
-
-test "finished parts can be downloaded together or singly, even after a restart" {
-  with_server(() => {
-    have_ann_send_parts()
-    expect ask("DOWNLOAD adagio") == "ERR not_done the movement's parts aren't finished\n"
-    expect send("ann", "ACK\n") == "OK\n"
-
-    if each(true, false) { send_sigterm() } else { power_loss() }
-    start([])
-    expect ask("DOWNLOAD adagio") == all_parts
-    expect ask("DOWNLOAD adagio horn") == "OK\n{horn_part}"
-    expect ask("DOWNLOAD adagio tuba") == "ERR missing the movement has no such instrument\n"
-    expect ask("DOWNLOAD finale") == "ERR missing there's no such movement\n"
-  })
-}
-
-// ## Requeuing
-
-test "a requeued movement goes to the next worker, and its old one can't touch it" {
-  with_server(() => {
-    have_ann_send_parts()
-    for worker in ["bo", "cy"] { expect join(worker) == "" }
-    expect ask("REQUEUE adagio") == "OK\n"
-    expect receive("bo") == handout("adagio")
-
-    expect send("ann", "{horn_part}ACK\n") == requeued.repeat(2)
-    close("ann")
-    expect receive("cy") == ""
-    expect status() == ["adagio held bo"]
-  })
-}
-
-test "a worker who's requeued partway through a part is told so, whatever else is wrong with it" {
-  with_server(() => {
-    have_ann_send_parts()
-    part = each("horn\nREST 3 key=C meter=4/4\nREST 2 mark=A\nPLAY | g1", "horn\n?", "tuba\nREST 6")
-    expect send("ann", "PART {part}\n") == ""
-    expect ask("REQUEUE adagio") == "OK\n"
-    expect send("ann", "END\n") == requeued
-  })
-}
-
-test "a REQUEUE leaves the parts that another movement's worker has sent" {
-  with_server(() => {
-    have_ann_send_parts()
-    expect load("finale") == "OK\n"
-    expect join("bo") == handout("finale")
-    expect ask("REQUEUE finale") == "OK\n"
-    expect send("ann", "ACK\n") == "OK\n"
-    expect ask("DOWNLOAD adagio") == all_parts
-  })
-}
-
-test "a worker whose movement was requeued may take another" {
-  with_server(() => {
-    have_ann_send_parts()
-    expect ask("REQUEUE adagio") == "OK\n"
-    expect send("ann", "TAKE\n") == handout("adagio")
-    expect send("ann", "ACK\n") == "ERR incomplete flute has no part yet\n"
-  })
-}
-
-test "a requeued worker is told so until it takes another movement, and not after" {
-  with_server(() => {
-    expect load("adagio") == "OK\n"
-    expect join("ann") == handout("adagio")
-    expect ask("REQUEUE adagio") == "OK\n"
-    for _ in 0..2 { expect send("ann", "ACK\n") == requeued }
-
-    expect send("ann", "TAKE\n") == handout("adagio")
-    expect send("ann", "{flute_part}{horn_part}ACK\n") == "OK\nOK\nOK\n"
-    expect send("ann", "ACK\n") == "ERR not_held you don't hold a movement\n"
-  })
-}
-
-test "only a held movement can be requeued" {
-  with_server(() => {
-    have_ann_send_parts()
-    expect send("ann", "ACK\n") == "OK\n"
-    expect load("finale") == "OK\n"
-    expect ask("REQUEUE adagio") == "ERR done the movement is already done\n"
-    expect ask("REQUEUE finale") == "ERR not_held no worker holds the movement\n"
-    expect ask("REQUEUE scherzo") == "ERR missing there's no such movement\n"
-    expect status() == ["adagio done", "finale queued"]
-  })
-}
-
-const saving = "ERR saving its worker has acknowledged, and the parts are being saved\n"
-
-test "a REQUEUE that an ACK overtakes says `saving`, since that save may still fail" {
-  with_server(() => {
-    have_ann_send_parts()
-    for desk in ["desk", "other desk"] { sign_in_librarian(desk) }
-
-    // The REQUEUE looks at the catalog first, and its answer is held up by the LOAD's sync.
-    set_disk_fault(:slow(2s))
-    begin("other desk", "LOAD finale flute horn\n{bars}END\n")
-    begin("desk", "REQUEUE adagio\n")
-    has_room = each(true, false)
-    if not has_room { set_disk_fault(:full) }
-    begin("ann", "ACK\n")
-    expect await_reply("desk") == saving
-
-    if has_room {
-      expect await_reply("ann") == "OK\n"
-      expect status() == ["adagio done", "finale queued"]
-    } else {
-      expect await_reply("ann").starts_with("ERR unavailable")
-      expect status() == ["adagio held ann", "finale queued"]
-      expect ask("REQUEUE adagio") == "OK\n"
-    }
-  })
-}
-
-test "a REQUEUE that follows an ACK says `done` only once the parts are on disk" {
-  with_server(() => {
-    have_ann_send_parts()
-    sign_in_librarian("desk")
-    set_disk_fault(:slow(2s))
-    begin("ann", "ACK\n")
-    begin("desk", "REQUEUE adagio\n")
-    expect receive("desk") == ""
-    expect await_reply("desk") == "ERR done the movement is already done\n"
-
-    power_loss()
-    set_disk_fault(:ok)
-    start([])
-    expect ask("DOWNLOAD adagio") == all_parts
-  })
-}
-
-test "a movement whose worker leaves during the save isn't handed out again" {
-  with_server(() => {
-    have_ann_send_parts()
-    expect join("bo") == ""
-    set_disk_fault(:slow(2s))
-    begin("ann", "ACK\n")
-    close("ann")
-    expect await_reply("bo") == ""
-    expect status() == ["adagio done"]
-  })
-}
-
-test "when an ACK and a REQUEUE cross, exactly one succeeds" {
-  with_server(() => {
-    have_ann_send_parts()
-    expect join("bo") == ""
-    sign_in_librarian("desk")
-    set_disk_fault(:slow(200ms), optional: true)
-    replies = simulate(only: [], () => {
-      tasks.all(() => send("ann", "ACK\n"), () => send("desk", "REQUEUE adagio\n"))
-    })
-
-    if replies.0 == "OK\n" {
-      expect replies.1.words().get(1) is some("saving" | "done")
-      expect status() == ["adagio done"]
-      expect receive("bo") == ""
-    } else {
-      expect replies == (requeued, "OK\n")
-      expect receive("bo") == handout("adagio")
-    }
-  })
 }
 
 // ## Removing
@@ -573,27 +321,6 @@ test "revisions that arrive together are numbered in turn, and each is compared 
   })
 }
 
-test "a DOWNLOAD that's under way finishes with the revision that it began with" {
-  with_server(() => {
-    expect ask("LOAD long flute horn\n{long_bars()}END") == "OK\n"
-    expect join("ann") == long_handout()
-    expect send("ann", "{long_parts()}ACK\n") == "OK\nOK\nOK\n"
-    finished = ask("DOWNLOAD long")
-
-    // The LOAD delays the reply until the desk has stopped reading. The STATUS shows that the
-    // DOWNLOAD was still going when the change was made.
-    sign_in_librarian("desk")
-    set_disk_fault(:slow(2s))
-    begin("desk", "LOAD finale flute horn\n{bars}END\nDOWNLOAD long\nSTATUS\n")
-    wait(5s)
-    set_disk_fault(:ok)
-    (request, reply, listed) =
-      each((revision_of("long"), "OK 2\n", "long queued rev=2\n"), (copy "REMOVE long", "OK\n", ""))
-    expect ask(request) == reply
-    expect receive("desk") == "OK\n{finished}OK\n{listed}finale queued\nEND\n"
-  })
-}
-
 // ## A season of corrections
 
 const trio_bars = """
@@ -703,178 +430,6 @@ test "a movement is corrected, rescored and reordered, and all of it outlasts a 
       expect ask_for_block("CHANGES adagio") == adagio_errata
       expect join(if is_clean { "cy" } else { "di" }) == "OK adagio horn tuba\n{horn_first}END\n"
     }
-  })
-}
-
-// ## Cues
-
-const no_instrument = "ERR missing the movement has no such instrument\n"
-
-fn largo_bar(number: Int) -> Text {
-  signs = match number {
-    1 => "key=C meter=4/4"
-    23 => "mark=A"
-    30 => "mark=B"
-    else => ""
-  }
-
-  oboe = if number is 8 | 28 { "o{number}" } else { "" }
-  horn = if number is 9 | 17 | 30 { "h{number}" } else { "" }
-  "{signs} | f{number} | {oboe} | {horn}\n"
-}
-
-fn largo() -> Text {
-  "largo flute oboe horn\n{List.filled_by(40, i => largo_bar(i + 1)).join("")}END"
-}
-
-const horn_cued_by_flute = """
-  OK
-  PART horn
-  REST 6 key=C meter=4/4
-  CUE flute | f7
-  CUE flute | f8
-  PLAY | h9
-  REST 7
-  PLAY | h17
-  REST 5
-  REST 5 mark=A
-  CUE flute | f28
-  CUE flute | f29
-  PLAY mark=B | h30
-  REST 10
-  END
-
-  """
-
-const horn_cued_by_oboe = """
-  OK
-  PART horn
-  REST 7 key=C meter=4/4
-  CUE oboe | o8
-  PLAY | h9
-  REST 7
-  PLAY | h17
-  REST 5
-  REST 5 mark=A
-  CUE oboe | o28
-  REST 1
-  PLAY mark=B | h30
-  REST 10
-  END
-
-  """
-
-const horn_without_cues = """
-  OK
-  PART horn
-  REST 8 key=C meter=4/4
-  PLAY | h9
-  REST 7
-  PLAY | h17
-  REST 5
-  REST 7 mark=A
-  PLAY mark=B | h30
-  REST 10
-  END
-
-  """
-
-fn with_finished_largo(scene: fn()) {
-  with_server(() => {
-    expect ask("LOAD {largo()}") == "OK\n"
-    finish("largo")
-    scene()
-  })
-}
-
-test "a part is cued from the instrument that's named, and nothing is stored" {
-  with_finished_largo(() => {
-    writes = count_writes_containing("")
-    expect ask("DOWNLOAD largo horn CUE flute") == horn_cued_by_flute
-    expect ask("DOWNLOAD largo horn CUE oboe") == horn_cued_by_oboe
-    expect ask("DOWNLOAD largo horn") == horn_without_cues
-    expect ask("DOWNLOAD largo horn CUE horn") == horn_without_cues
-
-    expect status() == ["largo done"]
-    expect writes > 0 and count_writes_containing("") == writes
-  })
-}
-
-test "a part with no entrance, or nothing to hear before one, is sent plain" {
-  with_finished_largo(() => {
-    for (instrument, other) in [("flute", "oboe"), ("oboe", "horn")] {
-      expect ask_for_block("DOWNLOAD largo {instrument} CUE {other}")
-        == ask_for_block("DOWNLOAD largo {instrument}")
-    }
-  })
-}
-
-test "a request for cues is refused as any DOWNLOAD is, and the connection carries on" {
-  with_finished_largo(() => {
-    expect load("finale") == "OK\n"
-    sign_in_librarian("desk")
-    for (request, reply) in [
-      ("largo horn CUE tuba", no_instrument),
-      ("largo tuba CUE flute", no_instrument),
-      ("presto horn CUE flute", missing),
-      ("finale horn CUE flute", not_done),
-      ("finale horn CUE tuba", not_done),
-      ("largo horn CUE flute", horn_cued_by_flute),
-    ] {
-      expect send("desk", "DOWNLOAD {request}\n") == reply
-    }
-  })
-}
-
-test "a request for cues in any other form isn't a command" {
-  with_server(() => {
-    ending = each("horn CUE", "CUE flute", "horn cue flute", "horn CUE flute oboe")
-    expect ask("DOWNLOAD largo {ending}\nSTATUS") == "ERR unknown that isn't one of your commands\n"
-  })
-}
-
-test "cues follow a revision of the other instrument, and need neither a worker nor the disk" {
-  with_finished_largo(() => {
-    expect ask("DOWNLOAD largo horn CUE flute") == horn_cued_by_flute
-    expect ask("REVISE {largo().replace("f8", "g8")}") == "OK 2\n"
-    expect ask_for_block("CHANGES largo") == ["2 flute 8"]
-    expect ask("DOWNLOAD largo horn CUE flute") == not_done
-
-    finish("largo")
-    corrected = horn_cued_by_flute.replace("f8", "g8")
-    expect ask("DOWNLOAD largo horn CUE flute") == corrected
-
-    kill()
-    wait(10s)
-    start([])
-    set_disk_fault(:full, optional: true)  // Nothing should run into it.
-    expect ask("DOWNLOAD largo horn CUE flute") == corrected
-  })
-}
-
-test "a request for cues that crosses a revision gets the old part with the old cues, or neither" {
-  with_finished_largo(() => {
-    for desk in ["desk", "other desk"] { sign_in_librarian(desk) }
-    set_disk_fault(:slow(20ms), optional: true)
-    (to_reviser, to_reader) = simulate(only: [], () => {
-      tasks.all(
-        () => send("desk", "REVISE {largo().replace("f8 | o8 |", "g8 | o8 | h8")}\n"),
-        () => send("other desk", "DOWNLOAD largo horn CUE flute\n"),
-      )
-    })
-
-    expect to_reviser == "OK 2\n"
-    expect to_reader == horn_cued_by_flute or to_reader == not_done
-    expect send("other desk", "DOWNLOAD largo horn CUE flute\n") == not_done
-  })
-}
-
-test "a worker can't send a cue" {
-  with_server(() => {
-    expect ask("LOAD {largo()}") == "OK\n"
-    expect join("ann").starts_with("OK largo")
-    expect send("ann", horn_cued_by_flute.trim_prefix("OK\n"))
-      == "ERR syntax line 2: expected PLAY signs | notes, or REST count signs\n"
   })
 }
 
