@@ -12,7 +12,7 @@ import sys
 import time
 
 sys.path.insert(0, os.path.join(os.path.dirname(os.path.abspath(__file__)), "..", "test"))
-from harness import LIBRARIAN_TOKEN, WORKER_TOKEN, Client, launch, load, start_server
+from harness import LIBRARIAN_TOKEN, WORKER_TOKEN, Client, launch, start_server
 
 LIMIT = 240
 SO_ATTACH_FILTER, BPF_RETURN = 26, 6
@@ -53,13 +53,13 @@ start_server()
 librarian = Client(LIBRARIAN_TOKEN)
 slow, holder, waiter = (Client(WORKER_TOKEN) for _ in range(3))
 for name, worker in [("slow", slow), ("held", holder)]:
-    assert load(librarian, name, BARS) == "OK"
+    assert librarian.send_score(f"LOAD {name}", BARS) == "OK"
     assert worker.ask("TAKE").startswith(f"OK {name}")
 
 silence(holder.socket)
 waiter.send("TAKE")
 silence(waiter.socket)
-assert load(librarian, "sent", BARS) == "OK"
+assert librarian.send_score("LOAD sent", BARS) == "OK"
 servers = [silence_a_workers_server(is_sent_a_part) for is_sent_a_part in [False, True]]
 
 time.sleep(LIMIT)

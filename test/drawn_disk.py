@@ -10,7 +10,7 @@ import sys
 
 from harness import (
     FILLER, LIBRARIAN_TOKEN, WORKER_TOKEN, Client, SmallServer, cue_request, draw_bars,
-    expected_cued_download, expected_download, load, plain, revise,
+    expected_cued_download, expected_download, plain,
 )
 
 
@@ -82,9 +82,9 @@ def run(seed):
     if change == "REMOVE":
         reply = server.librarian.ask(f"REMOVE {rng.choice(names)}")
     elif change == "REVISE":
-        reply = revise(server.librarian, "copy-1", plain(1, 1))
+        reply = server.librarian.send_score("REVISE copy-1", plain(1, 1))
     else:
-        reply = load(server.librarian, "encore", plain(1, 1))
+        reply = server.librarian.send_score("LOAD encore", plain(1, 1))
 
     assert reply.startswith("ERR unavailable"), reply
     assert len(Client(LIBRARIAN_TOKEN).ask_for_block("STATUS")) == len(server.movements)

@@ -1,10 +1,8 @@
 #!/usr/bin/env python3
 """Scores that are replaced or removed give their memory back."""
-import time
-
 from harness import (
     LIBRARIAN_TOKEN, MAX_INSTRUMENTS, Client, SmallServer, cue_request, expected_cued_download,
-    expected_download, instruments, most_cues, plain, revise, start_worker,
+    expected_download, instruments, most_cues, plain, start_worker,
 )
 
 
@@ -13,7 +11,7 @@ def check_a_full_server_takes_200_corrections():
     bars = plain(500, 30)
     server.fill_with_finished(bars)
     assert not server.offer_revision("copy-0", plain(500, 30, "d4"))
-    assert revise(server.librarian, "copy-0", bars) == "OK 1"
+    assert server.librarian.send_score("REVISE copy-0", bars) == "OK 1"
     for name in list(server.movements)[:10]:
         server.remove(name)
 
@@ -23,13 +21,10 @@ def check_a_full_server_takes_200_corrections():
         player = revision % 30
         bars = [list(bar) for bar in bars]
         bars[revision - 1][player + 1] = "d4"
-        assert revise(server.librarian, name, bars) == f"OK {revision}"
+        assert server.librarian.send_score(f"REVISE {name}", bars) == f"OK {revision}"
         errata.append(f"{revision} {instruments(bars)[player]} {revision}")
-
-        deadline = time.monotonic() + 30
-        while server.librarian.ask_for_block("STATUS")[-1] != f"{name} done rev={revision}":
-            assert time.monotonic() < deadline, "the worker didn't finish"
-            time.sleep(0.005)
+        status = server.librarian.wait_until_done(server.movements, pause=0.005)
+        assert status[-1] == f"{name} done rev={revision}"
 
     worker.kill()
     server.movements[name] = bars

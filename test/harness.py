@@ -83,6 +83,27 @@ class Client:
         assert self.ask(request) == "OK"
         return self.read_block()
 
+    def send_score(self, request, bars, is_slow=False):
+        """Sends a request such as `LOAD adagio`, with this score, and returns the reply."""
+        heading, *lines = score_request(request, bars)
+        return self.ask_slowly(heading, lines) if is_slow else self.ask(heading, *lines, "END")
+
+    def wait_until_done(self, names, apart_from=(), pause=0.02):
+        """Returns the last STATUS. Each one has to list just these movements, in order."""
+        left, deadline = None, None
+        while True:
+            status = self.ask_for_block("STATUS")
+            states = [line.split()[:2] for line in status]
+            assert [name for name, _ in states] == list(names)
+            was_left, left = left, {name for name, state in states if state != "done"} - set(apart_from)
+            if not left:
+                return status
+
+            if left != was_left:
+                deadline = time.monotonic() + 30
+            assert time.monotonic() < deadline, f"{len(left)} movements can't be finished"
+            time.sleep(pause)
+
     def close(self):
         self.replies.close()
         self.socket.close()
@@ -116,18 +137,9 @@ def draw_bars(rng, least, most):
             return [[signs, *[notes] * players]] * bar_count
 
 
-def begin_load(librarian, name, bars):
-    librarian.send(" ".join(["LOAD", name, *instruments(bars)]), *("|".join(bar) for bar in bars))
-
-
-def load(librarian, name, bars):
-    begin_load(librarian, name, bars)
-    return librarian.ask("END")
-
-
-def revise(librarian, name, bars):
-    heading = " ".join(["REVISE", name, *instruments(bars)])
-    return librarian.ask(heading, *("|".join(bar) for bar in bars), "END")
+def score_request(request, bars):
+    """The lines of a LOAD or a REVISE, up to its END."""
+    return [" ".join([request, *instruments(bars)]), *("|".join(bar) for bar in bars)]
 
 
 def expected_download(bars):
@@ -190,13 +202,6 @@ def largest_movements():
     return {"tutti": tutti, "solo": solo, "duet": most_cues("c" * 15_000)}
 
 
-def wait_until_done(librarian, names, ending=""):
-    deadline = time.monotonic() + 120
-    while librarian.ask_for_block("STATUS") != [f"{name} done{ending}" for name in names]:
-        assert time.monotonic() < deadline, "the workers didn't finish"
-        time.sleep(0.1)
-
-
 class SmallServer:
     """A server with little memory, and the movements that it has accepted."""
 
@@ -244,10 +249,10 @@ class SmallServer:
 
     def offer(self, bars):
         name = next(self.names)
-        return self.note_reply(name, bars, load(self.librarian, name, bars))
+        return self.note_reply(name, bars, self.librarian.send_score(f"LOAD {name}", bars))
 
     def offer_revision(self, name, bars):
-        reply = revise(self.librarian, name, bars)
+        reply = self.librarian.send_score(f"REVISE {name}", bars)
         return self.note_reply(name, bars, reply.rstrip("0123456789 "))
 
     def remove(self, name):
@@ -258,7 +263,7 @@ class SmallServer:
         """Ends that many LOADs at the same moment, and returns how many were accepted."""
         desks = {next(self.names): Client(LIBRARIAN_TOKEN) for _ in range(count)}
         for name, desk in desks.items():
-            begin_load(desk, name, bars)
+            desk.send(*score_request(f"LOAD {name}", bars))
 
         self.process.send_signal(signal.SIGSTOP)
         for desk in desks.values():
@@ -268,6 +273,11 @@ class SmallServer:
         accepted = sum(self.note_reply(name, bars, desk.read_line()) for name, desk in desks.items())
         for desk in desks.values():
             desk.close()
+
+        # They took their turns in any order.
+        listed = [line.split()[0] for line in self.librarian.ask_for_block("STATUS")]
+        assert sorted(listed) == sorted(self.movements)
+        self.movements = {name: self.movements[name] for name in listed}
         return accepted
 
     def fill(self, bars):
@@ -327,16 +337,7 @@ class SmallServer:
     def finish(self):
         """Runs a worker until every movement is done, apart from those of hung workers."""
         worker = start_worker()
-        left, deadline = None, None
-        while left != set():
-            status = [line.split() for line in self.librarian.ask_for_block("STATUS")]
-            assert sorted(words[0] for words in status) == sorted(self.movements)
-            was_left, left = left, {words[0] for words in status if words[1] != "done"} - set(self.hung)
-            if left != was_left:
-                deadline = time.monotonic() + 30
-            assert time.monotonic() < deadline, f"{len(left)} movements can't be finished"
-            time.sleep(0.02)
-
+        self.librarian.wait_until_done(self.movements, apart_from=self.hung)
         worker.kill()
         worker.wait()
 

@@ -1,5 +1,8 @@
 #!/usr/bin/env python3
-"""A score that's too large for the memory left is answered, and known if it's sent again."""
+"""A score that's too large for the memory left is answered, and known if it's sent again.
+
+Most requests are sent on a new connection, as the runtime is strictest with those.
+"""
 import shutil
 
 from harness import (
@@ -11,24 +14,18 @@ with open(PROGRAM, "rb") as program:
     IS_DEVELOPMENT_BUILD = b"so this development build" in program.read()
 
 
-def send_score(request, bars, librarian=None):
-    """It's sent on a new connection by default, as the runtime is strictest with those."""
-    librarian = librarian or Client(LIBRARIAN_TOKEN)
-    return librarian.ask_slowly(" ".join([request, *instruments(bars)]), ["|".join(bar) for bar in bars])
-
-
 def check_refusals(bar_count):
     librarian, block = Client(LIBRARIAN_TOKEN), plain(bar_count, 16, "c" * 200)
     status = librarian.ask_for_block("STATUS")
-    assert send_score("LOAD big", block, librarian).startswith("ERR unavailable")
-    assert send_score("REVISE copy-0", block, librarian).startswith("ERR unavailable")
-    assert send_score("LOAD copy-0", block, librarian).startswith("ERR exists")
-    assert send_score("REVISE no", block, librarian).startswith("ERR missing")
+    assert librarian.send_score("LOAD big", block, is_slow=True).startswith("ERR unavailable")
+    assert librarian.send_score("REVISE copy-0", block, is_slow=True).startswith("ERR unavailable")
+    assert librarian.send_score("LOAD copy-0", block, is_slow=True).startswith("ERR exists")
+    assert librarian.send_score("REVISE no", block, is_slow=True).startswith("ERR missing")
     assert librarian.ask_for_block("STATUS") == status
 
     for request in ["LOAD big", "REVISE copy-0"]:
         too_long = plain(257, 1, "c" * 65_534)
-        assert send_score(request, too_long).startswith("ERR too_long")
+        assert Client(LIBRARIAN_TOKEN).send_score(request, too_long, is_slow=True).startswith("ERR too_long")
 
 
 def check_a_large_block(memory, bar_count, least_taken=1):
@@ -54,11 +51,11 @@ def check_a_padded_score_can_be_sent_again():
     padded = plain(5_000, 16, "c4 d4".ljust(200))
     assert server.offer(padded)
     server.fill_with_finished(FILLER)
-    assert send_score("LOAD copy-0", padded).startswith("ERR exists")
-    assert send_score("REVISE copy-0", padded) == "OK 1"
+    assert Client(LIBRARIAN_TOKEN).send_score("LOAD copy-0", padded, is_slow=True).startswith("ERR exists")
+    assert Client(LIBRARIAN_TOKEN).send_score("REVISE copy-0", padded, is_slow=True) == "OK 1"
 
     changed = [*padded[:-1], [*padded[-1][:-1], "e4 d4".ljust(200)]]
-    assert send_score("REVISE copy-0", changed).startswith("ERR unavailable")
+    assert Client(LIBRARIAN_TOKEN).send_score("REVISE copy-0", changed, is_slow=True).startswith("ERR unavailable")
     server.stop()
 
 
@@ -69,9 +66,9 @@ def check_a_score_can_be_sent_again_to_the_smallest_server():
     assert server.offer(bars)
     server.fill_with_finished(plain(10, 10, "c4 d4"))
     for _ in range(4):
-        assert send_score("LOAD copy-0", bars).startswith("ERR exists")
+        assert Client(LIBRARIAN_TOKEN).send_score("LOAD copy-0", bars, is_slow=True).startswith("ERR exists")
     for _ in range(4):
-        assert send_score("REVISE copy-0", bars) == "OK 1"
+        assert Client(LIBRARIAN_TOKEN).send_score("REVISE copy-0", bars, is_slow=True) == "OK 1"
     server.stop()
 
 

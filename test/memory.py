@@ -1,41 +1,28 @@
 #!/usr/bin/env python3
 """Fills the built server's memory, which a simulation has no limit on."""
-from harness import (
-    LIBRARIAN_TOKEN, MAX_INSTRUMENTS, Client, largest_movements, load, start_server, start_worker,
-    wait_until_done,
-)
+from harness import MAX_INSTRUMENTS, SmallServer, largest_movements, start_worker
 
 
 def check_full_memory(bars):
     """A server that fills up refuses the next movement, and can still take a snapshot."""
-    server = start_server("small", STET_MEMORY="450M")
+    server = SmallServer("small", "450M")
     worker = start_worker()
-    librarian = Client(LIBRARIAN_TOKEN)
-    names = []
-    while (reply := load(librarian, f"copy-{len(names)}", bars)) == "OK":
-        names.append(f"copy-{len(names)}")
-        wait_until_done(librarian, names)
+    while server.offer(bars):
+        assert server.librarian.wait_until_done(server.movements) == [f"{name} done" for name in server.movements]
 
-    assert names and reply.startswith("ERR unavailable"), reply
+    assert server.movements
     worker.kill()
-    server.terminate()
-    assert server.wait(60) == 0
+    server.stop()
 
 
 def check_a_backlog_can_be_finished(folder, bars):
     """Movements that are loaded before any worker comes all have room for their parts."""
-    server = start_server(folder, STET_MEMORY="450M")
-    librarian = Client(LIBRARIAN_TOKEN)
-    names = []
-    while (reply := load(librarian, f"copy-{len(names)}", bars)) == "OK":
-        names.append(f"copy-{len(names)}")
-
-    assert len(names) >= 5 and reply.startswith("ERR unavailable"), (len(names), reply)
-    worker = start_worker()
-    wait_until_done(librarian, names)
-    worker.kill()
-    server.terminate()
-    assert server.wait(60) == 0
+    server = SmallServer(folder, "450M")
+    server.fill(bars)
+    assert len(server.movements) >= 5
+    server.finish()
+    assert server.librarian.ask_for_block("STATUS") == [f"{name} done" for name in server.movements]
+    server.stop()
 
 
 def main():

@@ -12,8 +12,8 @@ def check_a_download_straight_after_a_crash(memory, bar_count):
         server = SmallServer("crashed", memory)
         assert server.offer(bars)
         worker = start_worker()
-        while server.librarian.ask_for_block("STATUS") != ["copy-0 done"]:
-            assert worker.poll() is None
+        assert server.librarian.wait_until_done(server.movements, pause=0) == ["copy-0 done"]
+        assert worker.poll() is None
 
         server.restart(is_clean=False)
         worker.kill()

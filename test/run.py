@@ -4,8 +4,7 @@ import subprocess
 
 from harness import (
     LIBRARIAN_TOKEN, MAX_BARS, WORKER_TOKEN, Client, cue_request, expected_cued_download,
-    expected_download, instruments, largest_movements, load, revise, start_server, start_worker,
-    wait_until_done,
+    expected_download, instruments, largest_movements, start_server, start_worker,
 )
 
 
@@ -17,7 +16,7 @@ def check_a_long_line_of_workers(librarian, bars):
         workers[-1].send("TAKE")
         librarian.ask_for_block("STATUS")  # By the time of this reply, the worker is in line.
 
-    assert load(librarian, "tacet", bars) == "OK"
+    assert librarian.send_score("LOAD tacet", bars) == "OK"
     for worker in workers:
         assert worker.read_line().startswith("OK tacet")
         worker.close()
@@ -30,12 +29,12 @@ def check_the_largest_revisions(librarian, movements):
         changed = [[bar[0], *("x" * max(len(notes), 1) for notes in bar[1:])] for bar in bars]
         movements[name] = [changed[i] if i % 2 else bar for i, bar in enumerate(bars)]
         for _ in range(2):
-            assert revise(librarian, name, movements[name]) == "OK 2"
+            assert librarian.send_score(f"REVISE {name}", movements[name]) == "OK 2"
 
         numbers = " ".join(map(str, range(2, len(bars) + 1, 2)))
         errata[name] = [f"2 {instrument} {numbers}" for instrument in instruments(bars)]
 
-    wait_until_done(librarian, movements, " rev=2")
+    assert librarian.wait_until_done(movements) == [f"{name} done rev=2" for name in movements]
     return errata
 
 
@@ -61,17 +60,18 @@ def main():
     check_a_long_line_of_workers(librarian, movements["tacet"])
 
     for name in ["tutti", "solo", "duet"]:
-        assert load(librarian, name, movements[name]) == "OK"
-    assert load(Client(LIBRARIAN_TOKEN), "over", movements["solo"] + [["", ""]]).startswith("ERR too_long")
+        assert librarian.send_score(f"LOAD {name}", movements[name]) == "OK"
+
+    too_long = movements["solo"] + [["", ""]]
+    assert Client(LIBRARIAN_TOKEN).send_score("LOAD over", too_long).startswith("ERR too_long")
 
     for _ in range(2):
         start_worker()
 
-    wait_until_done(librarian, movements)
+    assert librarian.wait_until_done(movements) == [f"{name} done" for name in movements]
     server = check_restarts(server, movements, {name: [] for name in movements})
 
-    too_long = movements["solo"] + [["", ""]]
-    assert revise(Client(LIBRARIAN_TOKEN), "solo", too_long).startswith("ERR too_long")
+    assert Client(LIBRARIAN_TOKEN).send_score("REVISE solo", too_long).startswith("ERR too_long")
     errata = check_the_largest_revisions(Client(LIBRARIAN_TOKEN), movements)
     server = check_restarts(server, movements, errata)
 
