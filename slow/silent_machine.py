@@ -12,7 +12,7 @@ import sys
 import time
 
 sys.path.insert(0, os.path.join(os.path.dirname(os.path.abspath(__file__)), "..", "test"))
-from harness import LIBRARIAN_TOKEN, WORKER_TOKEN, Client, launch, start_server
+from program import WORKER_TOKEN, Client, Server, launch
 
 LIMIT = 240
 SO_ATTACH_FILTER, BPF_RETURN = 26, 6
@@ -49,8 +49,7 @@ def has_come_back(listener):
         return False
 
 
-start_server()
-librarian = Client(LIBRARIAN_TOKEN)
+librarian = Server().librarian
 slow, holder, waiter = (Client(WORKER_TOKEN) for _ in range(3))
 for name, worker in [("slow", slow), ("held", holder)]:
     assert librarian.send_score(f"LOAD {name}", BARS) == "OK"

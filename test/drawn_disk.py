@@ -8,10 +8,10 @@ import random
 import shutil
 import sys
 
-from harness import (
-    FILLER, LIBRARIAN_TOKEN, WORKER_TOKEN, Client, SmallServer, cue_request, draw_bars,
-    expected_cued_download, expected_download, plain,
-)
+from plain_parts import expected_cued_download, expected_download
+from program import LIBRARIAN_TOKEN, WORKER_TOKEN, Client
+from scores import FILLER, cue_request, draw_bars, plain
+from small_server import SmallServer, remove_fillers
 
 
 # Each of these begins a job, and returns a function that ends it.
@@ -56,6 +56,13 @@ def send_parts(server, name):
     return acknowledge
 
 
+def make_room_for(server, bars):
+    """Removes the newest fillers until the score is accepted, and returns its name."""
+    while not (name := server.offer(bars)):
+        remove_fillers(server, 1)
+    return name
+
+
 def run(seed):
     rng = random.Random(seed)
     reading = rng.choice([download, download_with_cues])
@@ -67,7 +74,7 @@ def run(seed):
     server = SmallServer("drawn", "100M")
     assert server.offer(draw_bars(rng, 5_000_000, 6_000_000))
     server.fill_with_finished(FILLER)
-    names = ["copy-0", *(server.make_room_for(draw_bars(rng, 3_000_000, 4_000_000)) for _ in range(2))]
+    names = ["copy-0", *(make_room_for(server, draw_bars(rng, 3_000_000, 4_000_000)) for _ in range(2))]
     if restart:
         server.restart(is_clean=restart == "stop")
 
@@ -75,8 +82,8 @@ def run(seed):
 
     # This leaves room for a filler, and less to spare than any of those movements takes.
     server.fill(FILLER)
-    server.make_room_for(FILLER)
-    server.remove_fillers(4)
+    make_room_for(server, FILLER)
+    remove_fillers(server, 4)
 
     server.set_disk_full(True)
     if change == "REMOVE":
@@ -90,7 +97,7 @@ def run(seed):
     assert len(Client(LIBRARIAN_TOKEN).ask_for_block("STATUS")) == len(server.movements)
     server.set_disk_full(False)
 
-    assert server.offer_for(20, FILLER), "the server has less room than it had"
+    assert server.offer(FILLER, patience=20), "the server has less room than it had"
     for end in endings:
         end()
 

@@ -9,10 +9,10 @@ import shutil
 import sys
 import time
 
-from harness import (
-    LIBRARIAN_TOKEN, MAX_LINE, WORKER_TOKEN, Client, SmallServer, cue_request, draw_bars,
-    expected_cued_download, expected_download, instruments,
-)
+from plain_parts import expected_cued_download, expected_download
+from program import LIBRARIAN_TOKEN, WORKER_TOKEN, Client
+from scores import MAX_LINE, cue_request, draw_bars, instruments
+from small_server import SmallServer
 
 
 def check_it_can_be_used(server, kilobytes):

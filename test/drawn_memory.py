@@ -8,7 +8,8 @@ import random
 import shutil
 import sys
 
-from harness import MAX_BARS, SmallServer, draw_bars
+from scores import MAX_BARS, draw_bars
+from small_server import SmallServer, requeue_after_hangs
 
 
 def fill(server, bars):
@@ -21,7 +22,7 @@ def finish(server, _bars):
 
 def requeue(server, _bars):
     for _ in range(2):
-        server.requeue_after_hangs()
+        requeue_after_hangs(server)
 
 
 def revise(server, bars):

@@ -9,10 +9,10 @@ import random
 import shutil
 import sys
 
-from harness import (
-    LIBRARIAN_TOKEN, MAX_BARS, MAX_BLOCK, MAX_LINE, Client, SmallServer, cue_request, draw_size,
-    expected_cued_download, expected_download, most_cues, plain,
-)
+from plain_parts import expected_cued_download, expected_download
+from program import LIBRARIAN_TOKEN, Client
+from scores import MAX_BARS, MAX_BLOCK, MAX_LINE, cue_request, draw_size, most_cues, plain
+from small_server import SmallServer
 
 
 def load_the_largest(rng, server, megabytes):

@@ -8,10 +8,10 @@ import random
 import shutil
 import sys
 
-from harness import (
-    LIBRARIAN_TOKEN, MAX_BLOCK, MAX_LINE, WORKER_TOKEN, Client, SmallServer, draw_bars, draw_size,
-    expected_download, instruments, plain,
-)
+from plain_parts import expected_download
+from program import LIBRARIAN_TOKEN, WORKER_TOKEN, Client
+from scores import MAX_BLOCK, MAX_LINE, draw_bars, draw_size, instruments, plain
+from small_server import SmallServer
 
 MAX_REQUEST, MAX_BLOCK_LINES = 16 << 10, 100_000
 
@@ -103,7 +103,7 @@ def run(seed):
     print(f"seed {seed}: {megabytes}M", flush=True)
     server = SmallServer("drawn", f"{megabytes}M")
     for _ in range(2):
-        assert server.offer_for(10, draw_bars(rng, megabytes * 20_000, megabytes * 30_000))
+        assert server.offer(draw_bars(rng, megabytes * 20_000, megabytes * 30_000), patience=10)
 
     # Both stay unfinished, so there's always one to take.
     for _ in range(2):

@@ -1,9 +1,9 @@
 #!/usr/bin/env python3
 """Scores that are replaced or removed give their memory back."""
-from harness import (
-    LIBRARIAN_TOKEN, MAX_INSTRUMENTS, Client, SmallServer, cue_request, expected_cued_download,
-    expected_download, instruments, most_cues, plain, start_worker,
-)
+from plain_parts import expected_cued_download, expected_download
+from program import LIBRARIAN_TOKEN, Client, start_worker
+from scores import MAX_INSTRUMENTS, cue_request, instruments, most_cues, plain
+from small_server import SmallServer
 
 
 def check_a_full_server_takes_200_corrections():

@@ -2,7 +2,10 @@
 """A moment of full disk costs a busy server nothing, however full its memory is."""
 import time
 
-from harness import FILLER, LIBRARIAN_TOKEN, Client, SmallServer, expected_download, plain
+from plain_parts import expected_download
+from program import LIBRARIAN_TOKEN, Client
+from scores import FILLER, plain
+from small_server import SmallServer
 
 
 def fail_on_a_full_disk(server, client, request, seconds):
@@ -18,7 +21,7 @@ def check_workers_who_hold_movements():
     server = SmallServer("held", "256M")
     bars = plain(50, 1, "c" * 60_000)
     for _ in range(24):
-        assert server.offer_for(10, bars)
+        assert server.offer(bars, patience=10)
 
     for _ in range(24):
         server.have_a_worker_hang(has_sent_parts=True)

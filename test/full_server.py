@@ -1,6 +1,10 @@
 #!/usr/bin/env python3
 """Particular ways of filling a small server, after which everything has to be there to be had."""
-from harness import MAX_INSTRUMENTS, SmallServer, most_cues, plain
+import signal
+
+from program import LIBRARIAN_TOKEN, Client
+from scores import MAX_INSTRUMENTS, most_cues, plain, score_request
+from small_server import SmallServer, requeue_after_hangs
 
 LONG_SOLO = [["", "c" * 65_000]] * 250
 
@@ -50,9 +54,31 @@ def check_many_short_movements():
     server.stop()
 
 
+def offer_together(server, bars, count):
+    """Ends that many LOADs at the same moment, and returns how many were accepted."""
+    desks = {next(server.names): Client(LIBRARIAN_TOKEN) for _ in range(count)}
+    for name, desk in desks.items():
+        desk.send(*score_request(f"LOAD {name}", bars))
+
+    server.process.send_signal(signal.SIGSTOP)
+    for desk in desks.values():
+        desk.send("END")
+
+    server.process.send_signal(signal.SIGCONT)
+    accepted = sum(server.note_reply(name, bars, desk.read_line()) for name, desk in desks.items())
+    for desk in desks.values():
+        desk.close()
+
+    # They took their turns in any order.
+    listed = [line.split()[0] for line in server.librarian.ask_for_block("STATUS")]
+    assert sorted(listed) == sorted(server.movements)
+    server.movements = {name: server.movements[name] for name in listed}
+    return accepted
+
+
 def check_loads_that_arrive_together():
     server = SmallServer("together")
-    assert server.offer_together(plain(1_000, 30), count=40) >= 5
+    assert offer_together(server, plain(1_000, 30), count=40) >= 5
     server.check_everything_can_be_had()
     server.stop()
 
@@ -61,7 +87,7 @@ def check_requeued_workers_who_stay_connected():
     server = SmallServer("requeued")
     server.fill(plain(1_000, 30))
     for _ in range(2):
-        server.requeue_after_hangs()
+        requeue_after_hangs(server)
 
     server.check_everything_can_be_had()
     assert all(worker.ask("ACK").startswith("ERR requeued") for worker in server.requeued)

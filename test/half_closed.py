@@ -5,10 +5,9 @@ A scene can only close a connection whole, so this needs real sockets.
 """
 import socket
 
-from harness import BO_TOKEN, LIBRARIAN_TOKEN, WORKER_TOKEN, Client, start_server
+from program import BO_TOKEN, WORKER_TOKEN, Client, Server
 
-start_server()
-librarian = Client(LIBRARIAN_TOKEN)
+librarian = Server().librarian
 for name in ["a", "b"]:
     assert librarian.ask(f"LOAD {name} oboe", "| a1", "END") == "OK"
 

@@ -5,9 +5,9 @@ Most requests are sent on a new connection, as the runtime is strictest with tho
 """
 import shutil
 
-from harness import (
-    FILLER, LIBRARIAN_TOKEN, MAX_LINE, PROGRAM, Client, SmallServer, instruments, plain,
-)
+from program import LIBRARIAN_TOKEN, PROGRAM, Client
+from scores import FILLER, MAX_LINE, instruments, plain
+from small_server import SmallServer
 
 # Without --thorough, `stet test` makes a development build, in which a score takes a quarter more.
 with open(PROGRAM, "rb") as program:
@@ -31,7 +31,7 @@ def check_refusals(bar_count):
 def check_a_large_block(memory, bar_count, least_taken=1):
     server = SmallServer(memory, memory)
     while len(server.movements) < least_taken:
-        assert server.offer_for(10, FILLER), f"it took only {len(server.movements)}"
+        assert server.offer(FILLER, patience=10), f"it took only {len(server.movements)}"
         server.fill_with_finished(FILLER)
 
     check_refusals(bar_count)

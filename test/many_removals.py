@@ -1,6 +1,6 @@
 #!/usr/bin/env python3
 """Thousands of short movements leave next to nothing behind, even on the smallest server."""
-from harness import SmallServer
+from small_server import SmallServer
 
 
 def count_what_fits(server, bars):

@@ -1,6 +1,8 @@
 #!/usr/bin/env python3
 """Fills the built server's memory, which a simulation has no limit on."""
-from harness import MAX_INSTRUMENTS, SmallServer, largest_movements, start_worker
+from program import start_worker
+from scores import MAX_INSTRUMENTS, largest_movements
+from small_server import SmallServer
 
 
 def check_full_memory(bars):

@@ -2,7 +2,10 @@
 """A server that says it's listening can be used from that moment."""
 import shutil
 
-from harness import FILLER, SmallServer, expected_download, plain, start_worker
+from plain_parts import expected_download
+from program import start_worker
+from scores import FILLER, plain
+from small_server import SmallServer, remove_fillers
 
 
 def check_a_download_straight_after_a_crash(memory, bar_count):
@@ -30,7 +33,7 @@ def check_a_lower_limit():
     for memory, is_clean in [("150M", True), ("180M", False), ("200M", True), ("220M", False)]:
         if server.try_to_start(memory):
             assert server.librarian.ask_for_block("STATUS") == [f"{name} done" for name in server.movements]
-            server.remove_fillers(1)
+            remove_fillers(server, 1)
             server.stop(is_clean)
 
     for is_clean in [False, True]:

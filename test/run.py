@@ -1,11 +1,8 @@
 #!/usr/bin/env python3
 """Runs the built server and worker, for what a simulation can't show: real sockets and sizes."""
-import subprocess
-
-from harness import (
-    LIBRARIAN_TOKEN, MAX_BARS, WORKER_TOKEN, Client, cue_request, expected_cued_download,
-    expected_download, instruments, largest_movements, start_server, start_worker,
-)
+from plain_parts import expected_cued_download, expected_download
+from program import LIBRARIAN_TOKEN, WORKER_TOKEN, Client, Server, start_worker
+from scores import MAX_BARS, cue_request, instruments, largest_movements
 
 
 def check_a_long_line_of_workers(librarian, bars):
@@ -40,23 +37,19 @@ def check_the_largest_revisions(librarian, movements):
 
 def check_restarts(server, movements, errata):
     # A kill leaves a log to replay, and a clean stop leaves a snapshot.
-    for stop, exit_code in [(subprocess.Popen.kill, -9), (subprocess.Popen.terminate, 0)]:
-        stop(server)
-        assert server.wait(60) == exit_code
-        server = start_server()
-        librarian = Client(LIBRARIAN_TOKEN)
+    for is_clean in [False, True]:
+        server.restart(is_clean)
+        librarian = server.librarian
         for name, bars in movements.items():
             assert librarian.ask_for_block(f"DOWNLOAD {name}") == expected_download(bars), name
             assert librarian.ask_for_block(cue_request(name, bars)) == expected_cued_download(bars), name
             assert librarian.ask_for_block(f"CHANGES {name}") == errata[name], name
 
-    return server
-
 
 def main():
     movements = {"tacet": [["", ""]] * MAX_BARS, **largest_movements()}
-    server = start_server()
-    librarian = Client(LIBRARIAN_TOKEN)
+    server = Server()
+    librarian = server.librarian
     check_a_long_line_of_workers(librarian, movements["tacet"])
 
     for name in ["tutti", "solo", "duet"]:
@@ -69,19 +62,18 @@ def main():
         start_worker()
 
     assert librarian.wait_until_done(movements) == [f"{name} done" for name in movements]
-    server = check_restarts(server, movements, {name: [] for name in movements})
+    check_restarts(server, movements, {name: [] for name in movements})
 
     assert Client(LIBRARIAN_TOKEN).send_score("REVISE solo", too_long).startswith("ERR too_long")
     errata = check_the_largest_revisions(Client(LIBRARIAN_TOKEN), movements)
-    server = check_restarts(server, movements, errata)
+    check_restarts(server, movements, errata)
 
     librarian = Client(LIBRARIAN_TOKEN)
     for name in movements:
         assert librarian.ask(f"REMOVE {name}") == "OK"
 
     assert librarian.ask_for_block("STATUS") == []
-    server.terminate()
-    assert server.wait(60) == 0
+    server.stop()
 
 
 main()
