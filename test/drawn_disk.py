@@ -5,7 +5,6 @@ Each run leaves clients partway through drawn jobs on a nearly full server, and 
 change fail for lack of disk. To try other runs, pass their seeds as arguments.
 """
 import random
-import shutil
 import sys
 
 from plain_parts import expected_cued_download, expected_download
@@ -71,39 +70,38 @@ def run(seed):
     change = rng.choice(["LOAD", "REVISE", "REMOVE"])
     print(f"seed {seed}:", *(job.__name__ for job in jobs), restart, change, flush=True)
 
-    server = SmallServer("drawn", "100M")
-    assert server.offer(draw_bars(rng, 5_000_000, 6_000_000))
-    server.fill_with_finished(FILLER)
-    names = ["copy-0", *(make_room_for(server, draw_bars(rng, 3_000_000, 4_000_000)) for _ in range(2))]
-    if restart:
-        server.restart(is_clean=restart == "stop")
+    with SmallServer("100M") as server:
+        assert (first := server.offer(draw_bars(rng, 5_000_000, 6_000_000)))
+        server.fill_with_finished(FILLER)
+        names = [first, *(make_room_for(server, draw_bars(rng, 3_000_000, 4_000_000)) for _ in range(2))]
+        if restart:
+            server.restart(is_clean=restart == "stop")
 
-    endings = [job(server, name) for job, name in zip(jobs, names)]
+        endings = [job(server, name) for job, name in zip(jobs, names)]
 
-    # This leaves room for a filler, and less to spare than any of those movements takes.
-    server.fill(FILLER)
-    make_room_for(server, FILLER)
-    remove_fillers(server, 4)
+        # This leaves room for a filler, and less to spare than any of those movements takes.
+        server.fill(FILLER)
+        make_room_for(server, FILLER)
+        remove_fillers(server, 4)
 
-    server.set_disk_full(True)
-    if change == "REMOVE":
-        reply = server.librarian.ask(f"REMOVE {rng.choice(names)}")
-    elif change == "REVISE":
-        reply = server.librarian.send_score("REVISE copy-1", plain(1, 1))
-    else:
-        reply = server.librarian.send_score("LOAD encore", plain(1, 1))
+        server.set_disk_full(True)
+        if change == "REMOVE":
+            reply = server.librarian.ask(f"REMOVE {rng.choice(names)}")
+        elif change == "REVISE":
+            first_filler = list(server.movements)[1]
+            reply = server.librarian.send_score(f"REVISE {first_filler}", plain(1, 1))
+        else:
+            reply = server.librarian.send_score("LOAD encore", plain(1, 1))
 
-    assert reply.startswith("ERR unavailable"), reply
-    assert len(Client(LIBRARIAN_TOKEN).ask_for_block("STATUS")) == len(server.movements)
-    server.set_disk_full(False)
+        assert reply.startswith("ERR unavailable"), reply
+        assert len(Client(LIBRARIAN_TOKEN).ask_for_block("STATUS")) == len(server.movements)
+        server.set_disk_full(False)
 
-    assert server.offer(FILLER, patience=20), "the server has less room than it had"
-    for end in endings:
-        end()
+        assert server.offer(FILLER, patience=20), "the server has less room than it had"
+        for end in endings:
+            end()
 
-    server.check_everything_can_be_had()
-    server.stop()
-    shutil.rmtree(server.folder)
+        server.check_everything_can_be_had()
 
 
 for seed in sys.argv[1:] or range(6):

@@ -5,7 +5,6 @@ Each run fills a server with drawn movements, and searches for the lowest limit 
 To try other runs, pass their seeds as arguments.
 """
 import random
-import shutil
 import sys
 import time
 
@@ -55,39 +54,37 @@ def run(seed):
     has_backlog = seed % 2 == 1
     print(f"seed {seed}: {megabytes}M", "with a backlog" if has_backlog else "", flush=True)
 
-    server = SmallServer("drawn", f"{megabytes}M")
-    assert server.offer(draw_bars(rng, megabytes * 2_000, megabytes * 50_000))
-    if has_backlog:
-        server.fill(draw_bars(rng, megabytes * 5_000, megabytes * 20_000))
-    else:
-        server.fill_with_finished(draw_bars(rng, megabytes * 100, megabytes * 10_000))
-
-    # It always starts with the limit under which it accepted its data.
-    server.restart(is_clean=rng.random() < 0.5)
-    server.stop(is_clean=rng.random() < 0.5)
-
-    too_low, enough = 15 << 10, megabytes << 10
-    while enough - too_low > 256:
-        kilobytes = (too_low + enough) // 2
-        if server.try_to_start(f"{kilobytes}K"):
-            enough = kilobytes
-            assert len(server.librarian.ask_for_block("STATUS")) == len(server.movements)
-            server.stop(is_clean=rng.random() < 0.5)
+    with SmallServer(f"{megabytes}M") as server:
+        assert server.offer(draw_bars(rng, megabytes * 2_000, megabytes * 50_000))
+        if has_backlog:
+            server.fill(draw_bars(rng, megabytes * 5_000, megabytes * 20_000))
         else:
-            too_low = kilobytes
+            server.fill_with_finished(draw_bars(rng, megabytes * 100, megabytes * 10_000))
 
-    # The memory in use varies a little from one start to the next.
-    while not server.try_to_start(f"{enough}K"):
-        enough += 128
+        # It always starts with the limit under which it accepted its data.
+        server.restart(is_clean=rng.random() < 0.5)
+        server.stop(is_clean=rng.random() < 0.5)
 
-    print(f"started with {enough}K", flush=True)
-    check_it_can_be_used(server, enough)
-    server.stop(is_clean=rng.random() < 0.5)
+        too_low, enough = 15 << 10, megabytes << 10
+        while enough - too_low > 256:
+            kilobytes = (too_low + enough) // 2
+            if server.try_to_start(f"{kilobytes}K"):
+                enough = kilobytes
+                assert len(server.librarian.ask_for_block("STATUS")) == len(server.movements)
+                server.stop(is_clean=rng.random() < 0.5)
+            else:
+                too_low = kilobytes
 
-    server.start()
-    server.check_everything_can_be_had()
-    server.stop()
-    shutil.rmtree(server.folder)
+        # The memory in use varies a little from one start to the next.
+        while not server.try_to_start(f"{enough}K"):
+            enough += 128
+
+        print(f"started with {enough}K", flush=True)
+        check_it_can_be_used(server, enough)
+        server.stop(is_clean=rng.random() < 0.5)
+
+        server.start()
+        server.check_everything_can_be_had()
 
 
 for seed in sys.argv[1:] or range(4):

@@ -5,7 +5,6 @@ Each run gives a small server one large movement, and fills it with smaller ones
 The shapes are drawn too. To try other runs, pass their seeds as arguments.
 """
 import random
-import shutil
 import sys
 
 from scores import MAX_BARS, draw_bars
@@ -61,18 +60,16 @@ def run(seed):
 
     print(f"seed {seed}: {len(bars)} bars of {len(bars[0]) - 1},", *(s.__name__ for s in steps), flush=True)
 
-    server = SmallServer("drawn", "130M")
-    assert server.offer(large)
-    if has_slow_worker:
-        server.have_a_worker_hang()
+    with SmallServer("130M") as server:
+        assert server.offer(large)
+        if has_slow_worker:
+            server.have_a_worker_hang()
 
-    for step in steps:
-        step(server, bars)
+        for step in steps:
+            step(server, bars)
 
-    assert len(server.movements) >= 3, "it should have had room for several"
-    server.check_everything_can_be_had()
-    server.stop()
-    shutil.rmtree(server.folder)
+        assert len(server.movements) >= 3, "it should have had room for several"
+        server.check_everything_can_be_had()
 
 
 for seed in sys.argv[1:] or range(8):

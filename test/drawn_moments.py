@@ -6,7 +6,6 @@ comes straight after a change or a crash, when a snapshot may be using the memor
 try other runs, pass their seeds as arguments.
 """
 import random
-import shutil
 import sys
 
 from plain_parts import expected_cued_download, expected_download
@@ -23,36 +22,35 @@ def load_the_largest(rng, server, megabytes):
         line = draw_size(rng, size // MAX_BARS + 10, MAX_LINE)
         bars = plain(size // line, players, "c" * (line // players - 2))
 
-    while not server.offer(bars):
+    while not (name := server.offer(bars)):
         bars = bars[:len(bars) * 19 // 20]
-    return list(server.movements)[0], bars
+    return name, bars
 
 
 def run(seed):
     rng = random.Random(seed)
     megabytes = rng.choice([24, 32, 64, 96])
-    server = SmallServer("drawn", f"{megabytes}M")
-    name, bars = load_the_largest(rng, server, megabytes)
-    print(f"seed {seed}: {len(bars)} bars of {len(bars[0]) - 1} at {megabytes}M", flush=True)
-    downloads = [
-        (f"DOWNLOAD {name}", expected_download(bars)),
-        (cue_request(name, bars), expected_cued_download(bars)),
-    ]
-    rng.shuffle(downloads)
+    with SmallServer(f"{megabytes}M") as server:
+        name, bars = load_the_largest(rng, server, megabytes)
+        print(f"seed {seed}: {len(bars)} bars of {len(bars[0]) - 1} at {megabytes}M", flush=True)
+        downloads = [
+            (f"DOWNLOAD {name}", expected_download(bars)),
+            (cue_request(name, bars), expected_cued_download(bars)),
+        ]
+        rng.shuffle(downloads)
 
-    if rng.random() < 0.5:
-        server.restart(is_clean=False)
+        if rng.random() < 0.5:
+            server.restart(is_clean=False)
 
-    server.have_a_worker_hang(has_sent_parts=True)
-    assert server.hung[name].ask("ACK") == "OK"
-    if rng.random() < 0.5:
-        server.restart(is_clean=False)
+        server.have_a_worker_hang(has_sent_parts=True)
+        assert server.hung[name].ask("ACK") == "OK"
+        if rng.random() < 0.5:
+            server.restart(is_clean=False)
 
-    for request, expected in downloads:
-        assert Client(LIBRARIAN_TOKEN).ask_for_block(request) == expected
+        for request, expected in downloads:
+            assert Client(LIBRARIAN_TOKEN).ask_for_block(request) == expected
 
-    server.stop(is_clean=False)
-    shutil.rmtree(server.folder)
+        server.stop(is_clean=False)
 
 
 for seed in sys.argv[1:] or range(20):

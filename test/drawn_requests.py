@@ -5,7 +5,6 @@ Each run fills a small server, and sends it drawn blocks, each on a new connecti
 runs, pass their seeds as arguments.
 """
 import random
-import shutil
 import sys
 
 from plain_parts import expected_download
@@ -32,7 +31,7 @@ def draw_junk(rng, start, max_line, max_block):
 
 
 def send_a_score(rng, server, revisions):
-    bars = server.movements["copy-0"]
+    name, bars = next(iter(server.movements.items()))
     names, lines, changed = instruments(bars), written(rng, bars), None
     kind = rng.choice(["same", "same", "changed", "shorter", "junk", "junk", "names"])
     if kind == "changed":
@@ -50,20 +49,20 @@ def send_a_score(rng, server, revisions):
     elif kind == "names":
         names = ["a"] * (MAX_REQUEST // 2 - 10)
 
-    request = rng.choice(["LOAD copy-0", "REVISE no", "LOAD a|b", *["REVISE copy-0"] * 4])
+    request = rng.choice([f"LOAD {name}", "REVISE no", "LOAD a|b", *[f"REVISE {name}"] * 4])
     print(request, kind, len(lines), len(lines[0]) if lines else 0, flush=True)
     librarian = Client(LIBRARIAN_TOKEN)
     reply = librarian.ask_slowly(" ".join([request, *names]), lines)
     word = reply.split()[1]
-    if request == "LOAD copy-0":
+    if request == f"LOAD {name}":
         assert word == "exists", reply
     elif request == "REVISE no":
         assert word == "missing", reply
-    elif request == "REVISE copy-0" and kind == "same":
+    elif request == f"REVISE {name}" and kind == "same":
         assert reply == f"OK {len(revisions) + 1}", reply
-    elif request == "REVISE copy-0" and changed and word != "unavailable":
+    elif request == f"REVISE {name}" and changed and word != "unavailable":
         revisions.append(changed)
-        server.movements["copy-0"] = changed
+        server.movements[name] = changed
         assert reply == f"OK {len(revisions) + 1}", reply
     else:
         assert word in ["unavailable", "syntax"], reply
@@ -101,25 +100,23 @@ def run(seed):
     rng = random.Random(seed)
     megabytes = [16, 16, 24, 48][seed % 4]
     print(f"seed {seed}: {megabytes}M", flush=True)
-    server = SmallServer("drawn", f"{megabytes}M")
-    for _ in range(2):
-        assert server.offer(draw_bars(rng, megabytes * 20_000, megabytes * 30_000), patience=10)
+    with SmallServer(f"{megabytes}M") as server:
+        for _ in range(2):
+            assert server.offer(draw_bars(rng, megabytes * 20_000, megabytes * 30_000), patience=10)
 
-    # Both stay unfinished, so there's always one to take.
-    for _ in range(2):
-        server.have_a_worker_hang()
+        # Both stay unfinished, so there's always one to take.
+        for _ in range(2):
+            server.have_a_worker_hang()
 
-    server.fill_with_finished(draw_bars(rng, megabytes * 1_000, megabytes * 4_000))
-    while server.hung:
-        server.hung.popitem()[1].close()
+        server.fill_with_finished(draw_bars(rng, megabytes * 1_000, megabytes * 4_000))
+        while server.hung:
+            server.hung.popitem()[1].close()
 
-    revisions = []
-    for _ in range(24):
-        rng.choice([send_a_score, send_a_part])(rng, server, revisions)
+        revisions = []
+        for _ in range(24):
+            rng.choice([send_a_score, send_a_part])(rng, server, revisions)
 
-    server.check_everything_can_be_had()
-    server.stop()
-    shutil.rmtree(server.folder)
+        server.check_everything_can_be_had()
 
 
 for seed in sys.argv[1:] or range(4):

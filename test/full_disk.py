@@ -18,40 +18,37 @@ def fail_on_a_full_disk(server, client, request, seconds):
 
 
 def check_workers_who_hold_movements():
-    server = SmallServer("held", "256M")
-    bars = plain(50, 1, "c" * 60_000)
-    for _ in range(24):
-        assert server.offer(bars, patience=10)
+    with SmallServer("256M") as server:
+        bars = plain(50, 1, "c" * 60_000)
+        for _ in range(24):
+            assert server.offer(bars, patience=10)
 
-    for _ in range(24):
-        server.have_a_worker_hang(has_sent_parts=True)
+        for _ in range(24):
+            server.have_a_worker_hang(has_sent_parts=True)
 
-    names = list(server.movements)
-    fail_on_a_full_disk(server, server.hung[names[0]], "ACK", seconds=3)
+        names = list(server.movements)
+        fail_on_a_full_disk(server, server.hung[names[0]], "ACK", seconds=3)
 
-    librarian = Client(LIBRARIAN_TOKEN)
-    assert librarian.ask_for_block("STATUS") == [f"{name} held ann" for name in names]
-    assert librarian.ask(f"REQUEUE {names[1]}") == "OK"
-    assert librarian.ask(f"REMOVE {names[2]}") == "OK"
-    for name in names[3:]:
-        assert server.hung[name].ask("ACK") == "OK"
-
-    server.stop()
+        librarian = Client(LIBRARIAN_TOKEN)
+        assert librarian.ask_for_block("STATUS") == [f"{name} held ann" for name in names]
+        assert librarian.ask(f"REQUEUE {names[1]}") == "OK"
+        assert librarian.ask(f"REMOVE {names[2]}") == "OK"
+        for name in names[3:]:
+            assert server.hung[name].ask("ACK") == "OK"
 
 
 def check_a_paused_download():
-    server = SmallServer("paused", "420M")
-    big = plain(5_000, 128, "c" * 23)
-    assert server.offer(big)
-    server.finish()
-    server.fill_with_finished(FILLER)
-    reader = Client(LIBRARIAN_TOKEN)
-    assert reader.ask("DOWNLOAD copy-0") == "OK"
+    with SmallServer("420M") as server:
+        big = plain(5_000, 128, "c" * 23)
+        assert (big_name := server.offer(big))
+        server.finish()
+        server.fill_with_finished(FILLER)
+        reader = Client(LIBRARIAN_TOKEN)
+        assert reader.ask(f"DOWNLOAD {big_name}") == "OK"
 
-    fail_on_a_full_disk(server, server.librarian, "REMOVE copy-0", seconds=5)
-    assert server.librarian.ask_for_block("STATUS") == [f"{name} done" for name in server.movements]
-    assert reader.read_block() == expected_download(big)
-    server.stop()
+        fail_on_a_full_disk(server, server.librarian, f"REMOVE {big_name}", seconds=5)
+        assert server.librarian.ask_for_block("STATUS") == [f"{name} done" for name in server.movements]
+        assert reader.read_block() == expected_download(big)
 
 
 check_workers_who_hold_movements()

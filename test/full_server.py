@@ -10,48 +10,44 @@ LONG_SOLO = [["", "c" * 65_000]] * 250
 
 
 def check_a_full_server_can_restart():
-    server = SmallServer("restarted")
-    server.fill(plain(513, 30))
-    server.finish()
-    server.fill(plain(513, 30))
-    server.restart()
-    server.check_everything_can_be_had()
-    server.stop()
+    with SmallServer("120M") as server:
+        server.fill(plain(513, 30))
+        server.finish()
+        server.fill(plain(513, 30))
+        server.restart()
+        server.check_everything_can_be_had()
 
 
 def check_a_large_part_outlasts_small_movements(is_held):
     """Small movements use up the room, after the large one is done or while a worker is slow."""
-    server = SmallServer(f"solo-{is_held}", "150M")
-    assert server.offer(LONG_SOLO)
-    if is_held:
-        server.have_a_worker_hang()
+    with SmallServer("150M") as server:
+        assert server.offer(LONG_SOLO)
+        if is_held:
+            server.have_a_worker_hang()
 
-    for _ in range(4):
-        server.fill(plain(300, 30))
-        server.finish()
+        for _ in range(4):
+            server.fill(plain(300, 30))
+            server.finish()
 
-    server.check_everything_can_be_had()
-    server.stop()
+        server.check_everything_can_be_had()
 
 
 def check_cues_outlast_small_movements(notes, memory):
     """With its cues, a part can be far larger than it is as stored."""
-    server = SmallServer(f"cues-{memory}", memory)
-    assert server.offer(most_cues(notes))
-    for _ in range(4):
-        server.fill(plain(100, 30))
-        server.finish()
+    with SmallServer(memory) as server:
+        assert server.offer(most_cues(notes))
+        for _ in range(4):
+            server.fill(plain(100, 30))
+            server.finish()
 
-    server.check_everything_can_be_had()
-    server.stop()
+        server.check_everything_can_be_had()
 
 
 def check_many_short_movements():
-    server = SmallServer("short", "40M")
-    server.fill([["mark=A key=D meter=4/4", *["c1"] * MAX_INSTRUMENTS]])
-    assert len(server.movements) >= 200
-    server.check_everything_can_be_had()
-    server.stop()
+    with SmallServer("40M") as server:
+        server.fill([["mark=A key=D meter=4/4", *["c1"] * MAX_INSTRUMENTS]])
+        assert len(server.movements) >= 200
+        server.check_everything_can_be_had()
 
 
 def offer_together(server, bars, count):
@@ -77,21 +73,19 @@ def offer_together(server, bars, count):
 
 
 def check_loads_that_arrive_together():
-    server = SmallServer("together")
-    assert offer_together(server, plain(1_000, 30), count=40) >= 5
-    server.check_everything_can_be_had()
-    server.stop()
+    with SmallServer("120M") as server:
+        assert offer_together(server, plain(1_000, 30), count=40) >= 5
+        server.check_everything_can_be_had()
 
 
 def check_requeued_workers_who_stay_connected():
-    server = SmallServer("requeued")
-    server.fill(plain(1_000, 30))
-    for _ in range(2):
-        requeue_after_hangs(server)
+    with SmallServer("120M") as server:
+        server.fill(plain(1_000, 30))
+        for _ in range(2):
+            requeue_after_hangs(server)
 
-    server.check_everything_can_be_had()
-    assert all(worker.ask("ACK").startswith("ERR requeued") for worker in server.requeued)
-    server.stop()
+        server.check_everything_can_be_had()
+        assert all(worker.ask("ACK").startswith("ERR requeued") for worker in server.requeued)
 
 
 check_a_full_server_can_restart()

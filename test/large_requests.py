@@ -3,8 +3,6 @@
 
 Most requests are sent on a new connection, as the runtime is strictest with those.
 """
-import shutil
-
 from program import LIBRARIAN_TOKEN, PROGRAM, Client
 from scores import FILLER, MAX_LINE, instruments, plain
 from small_server import SmallServer
@@ -14,79 +12,74 @@ with open(PROGRAM, "rb") as program:
     IS_DEVELOPMENT_BUILD = b"so this development build" in program.read()
 
 
-def check_refusals(bar_count):
+def check_refusals(server, bar_count):
+    name = next(iter(server.movements))
     librarian, block = Client(LIBRARIAN_TOKEN), plain(bar_count, 16, "c" * 200)
     status = librarian.ask_for_block("STATUS")
     assert librarian.send_score("LOAD big", block, is_slow=True).startswith("ERR unavailable")
-    assert librarian.send_score("REVISE copy-0", block, is_slow=True).startswith("ERR unavailable")
-    assert librarian.send_score("LOAD copy-0", block, is_slow=True).startswith("ERR exists")
+    assert librarian.send_score(f"REVISE {name}", block, is_slow=True).startswith("ERR unavailable")
+    assert librarian.send_score(f"LOAD {name}", block, is_slow=True).startswith("ERR exists")
     assert librarian.send_score("REVISE no", block, is_slow=True).startswith("ERR missing")
     assert librarian.ask_for_block("STATUS") == status
 
-    for request in ["LOAD big", "REVISE copy-0"]:
+    for request in ["LOAD big", f"REVISE {name}"]:
         too_long = plain(257, 1, "c" * 65_534)
         assert Client(LIBRARIAN_TOKEN).send_score(request, too_long, is_slow=True).startswith("ERR too_long")
 
 
 def check_a_large_block(memory, bar_count, least_taken=1):
-    server = SmallServer(memory, memory)
-    while len(server.movements) < least_taken:
-        assert server.offer(FILLER, patience=10), f"it took only {len(server.movements)}"
-        server.fill_with_finished(FILLER)
+    with SmallServer(memory) as server:
+        while len(server.movements) < least_taken:
+            assert server.offer(FILLER, patience=10), f"it took only {len(server.movements)}"
+            server.fill_with_finished(FILLER)
 
-    check_refusals(bar_count)
-    server.stop()
-    shutil.rmtree(server.folder)
+        check_refusals(server, bar_count)
 
 
 def check_a_block_as_large_as_the_server():
-    server = SmallServer("tiny", "16M")
-    assert server.offer(plain(1, 1))
-    check_refusals(5_000)
-    server.stop()
+    with SmallServer("16M") as server:
+        assert server.offer(plain(1, 1))
+        check_refusals(server, 5_000)
 
 
 def check_a_padded_score_can_be_sent_again():
-    server = SmallServer("padded", "256M")
-    padded = plain(5_000, 16, "c4 d4".ljust(200))
-    assert server.offer(padded)
-    server.fill_with_finished(FILLER)
-    assert Client(LIBRARIAN_TOKEN).send_score("LOAD copy-0", padded, is_slow=True).startswith("ERR exists")
-    assert Client(LIBRARIAN_TOKEN).send_score("REVISE copy-0", padded, is_slow=True) == "OK 1"
+    with SmallServer("256M") as server:
+        padded = plain(5_000, 16, "c4 d4".ljust(200))
+        assert (name := server.offer(padded))
+        server.fill_with_finished(FILLER)
+        assert Client(LIBRARIAN_TOKEN).send_score(f"LOAD {name}", padded, is_slow=True).startswith("ERR exists")
+        assert Client(LIBRARIAN_TOKEN).send_score(f"REVISE {name}", padded, is_slow=True) == "OK 1"
 
-    changed = [*padded[:-1], [*padded[-1][:-1], "e4 d4".ljust(200)]]
-    assert Client(LIBRARIAN_TOKEN).send_score("REVISE copy-0", changed, is_slow=True).startswith("ERR unavailable")
-    server.stop()
+        changed = [*padded[:-1], [*padded[-1][:-1], "e4 d4".ljust(200)]]
+        assert Client(LIBRARIAN_TOKEN).send_score(f"REVISE {name}", changed, is_slow=True).startswith("ERR unavailable")
 
 
 def check_a_score_can_be_sent_again_to_the_smallest_server():
-    server = SmallServer("smallest", "16M")
-    signs = " ".join(f"{kind}={'A' * 17}" for kind in ["mark", "key", "meter"])
-    bars = [[signs, *["c" * 33] * 9]] * 513
-    assert server.offer(bars)
-    server.fill_with_finished(plain(10, 10, "c4 d4"))
-    for _ in range(4):
-        assert Client(LIBRARIAN_TOKEN).send_score("LOAD copy-0", bars, is_slow=True).startswith("ERR exists")
-    for _ in range(4):
-        assert Client(LIBRARIAN_TOKEN).send_score("REVISE copy-0", bars, is_slow=True) == "OK 1"
-    server.stop()
+    with SmallServer("16M") as server:
+        signs = " ".join(f"{kind}={'A' * 17}" for kind in ["mark", "key", "meter"])
+        bars = [[signs, *["c" * 33] * 9]] * 513
+        assert (name := server.offer(bars))
+        server.fill_with_finished(plain(10, 10, "c4 d4"))
+        for _ in range(4):
+            assert Client(LIBRARIAN_TOKEN).send_score(f"LOAD {name}", bars, is_slow=True).startswith("ERR exists")
+        for _ in range(4):
+            assert Client(LIBRARIAN_TOKEN).send_score(f"REVISE {name}", bars, is_slow=True) == "OK 1"
 
 
 def check_lines_of_many_pieces():
     """A list of a line's words or cells would be many times the size of the line."""
-    server = SmallServer("pieces", "16M")
-    bars = plain(2, 1, "c" * 65_000)
-    assert server.offer(bars)
-    server.have_a_worker_hang()
-    server.fill_with_finished(plain(10, 10))
-    for bar in [[""] * MAX_LINE, ["a " * (MAX_LINE // 2 - 1), ""]]:
-        lines = ["|".join(bar)] * 8
-        reply = Client(LIBRARIAN_TOKEN).ask_slowly(f"REVISE copy-0 {instruments(bars)[0]}", lines)
-        assert reply.startswith("ERR unavailable")
+    with SmallServer("16M") as server:
+        bars = plain(2, 1, "c" * 65_000)
+        assert (name := server.offer(bars))
+        server.have_a_worker_hang()
+        server.fill_with_finished(plain(10, 10))
+        for bar in [[""] * MAX_LINE, ["a " * (MAX_LINE // 2 - 1), ""]]:
+            lines = ["|".join(bar)] * 8
+            reply = Client(LIBRARIAN_TOKEN).ask_slowly(f"REVISE {name} {instruments(bars)[0]}", lines)
+            assert reply.startswith("ERR unavailable")
 
-    lines = ["PLAY " + "a " * (MAX_LINE - 4) + "|c"] * 8
-    assert server.hung["copy-0"].ask_slowly(f"PART {instruments(bars)[0]}", lines).startswith("ERR syntax")
-    server.stop()
+        lines = ["PLAY " + "a " * (MAX_LINE - 4) + "|c"] * 8
+        assert server.hung[name].ask_slowly(f"PART {instruments(bars)[0]}", lines).startswith("ERR syntax")
 
 
 check_a_large_block("256M", 5_000, least_taken=250 if IS_DEVELOPMENT_BUILD else 320)

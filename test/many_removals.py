@@ -15,12 +15,11 @@ def count_what_fits(server, bars):
     return len(names)
 
 
-server = SmallServer("short", "16M")
-longer = [["", *["c4"] * 30]] * 20
-before = count_what_fits(server, longer)
-assert count_what_fits(server, [["", "c4"]]) > 5_000
+with SmallServer("16M") as server:
+    longer = [["", *["c4"] * 30]] * 20
+    before = count_what_fits(server, longer)
+    assert count_what_fits(server, [["", "c4"]]) > 5_000
 
-# The catalog's empty slots would cost a quarter, if it kept them.
-after = count_what_fits(server, longer)
-assert after >= 0.85 * before, (before, after)
-server.stop()
+    # The catalog's empty slots would cost a quarter, if it kept them.
+    after = count_what_fits(server, longer)
+    assert after >= 0.85 * before, (before, after)

@@ -7,34 +7,32 @@ from small_server import SmallServer
 
 def check_full_memory(bars):
     """A server that fills up refuses the next movement, and can still take a snapshot."""
-    server = SmallServer("small", "450M")
-    worker = start_worker()
-    while server.offer(bars):
-        assert server.librarian.wait_until_done(server.movements) == [f"{name} done" for name in server.movements]
+    with SmallServer("450M") as server:
+        worker = start_worker()
+        while server.offer(bars):
+            assert server.librarian.wait_until_done(server.movements) == [f"{name} done" for name in server.movements]
 
-    assert server.movements
-    worker.kill()
-    server.stop()
+        assert server.movements
+        worker.kill()
 
 
-def check_a_backlog_can_be_finished(folder, bars):
+def check_a_backlog_can_be_finished(bars):
     """Movements that are loaded before any worker comes all have room for their parts."""
-    server = SmallServer(folder, "450M")
-    server.fill(bars)
-    assert len(server.movements) >= 5
-    server.finish()
-    assert server.librarian.ask_for_block("STATUS") == [f"{name} done" for name in server.movements]
-    server.stop()
+    with SmallServer("450M") as server:
+        server.fill(bars)
+        assert len(server.movements) >= 5
+        server.finish()
+        assert server.librarian.ask_for_block("STATUS") == [f"{name} done" for name in server.movements]
 
 
 def main():
     tutti = largest_movements()["tutti"]
     check_full_memory(tutti)
-    check_a_backlog_can_be_finished("backlog", tutti[:1_000])
+    check_a_backlog_can_be_finished(tutti[:1_000])
 
     # Every part has a copy of every sign.
     long_signs = f"mark={'A' * 64} key={'D' * 64}"
-    check_a_backlog_can_be_finished("signs", [[long_signs, *["c4"] * MAX_INSTRUMENTS]] * 600)
+    check_a_backlog_can_be_finished([[long_signs, *["c4"] * MAX_INSTRUMENTS]] * 600)
 
 
 main()

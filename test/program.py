@@ -2,6 +2,7 @@
 import atexit
 import os
 import resource
+import shutil
 import socket
 import subprocess
 import tempfile
@@ -96,11 +97,23 @@ class Client:
 
 
 class Server:
-    """The server's process, on a data folder of its own, with a librarian who has signed in."""
+    """The server's process, on a data folder of its own, with a librarian who has signed in.
 
-    def __init__(self, folder="data", memory=None):
-        self.folder, self.memory = folder, memory
+    At the end of a `with`, it has to stop cleanly unless it has been stopped, and its folder goes.
+    """
+
+    def __init__(self, memory=None):
+        self.folder, self.memory = tempfile.mkdtemp(dir="."), memory
         self.start()
+
+    def __enter__(self):
+        return self
+
+    def __exit__(self, failure, *_):
+        if failure is None:
+            if self.librarian:
+                self.stop()
+            shutil.rmtree(self.folder)
 
     def start(self):
         assert self.launch(self.memory), "the server didn't start"
@@ -129,6 +142,7 @@ class Server:
     def stop(self, is_clean=True):
         self.process.terminate() if is_clean else self.process.kill()
         assert self.process.wait(60) == (0 if is_clean else -9)
+        self.librarian = None
 
     def restart(self, is_clean=True):
         self.stop(is_clean)

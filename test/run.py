@@ -48,32 +48,31 @@ def check_restarts(server, movements, errata):
 
 def main():
     movements = {"tacet": [["", ""]] * MAX_BARS, **largest_movements()}
-    server = Server()
-    librarian = server.librarian
-    check_a_long_line_of_workers(librarian, movements["tacet"])
+    with Server() as server:
+        librarian = server.librarian
+        check_a_long_line_of_workers(librarian, movements["tacet"])
 
-    for name in ["tutti", "solo", "duet"]:
-        assert librarian.send_score(f"LOAD {name}", movements[name]) == "OK"
+        for name in ["tutti", "solo", "duet"]:
+            assert librarian.send_score(f"LOAD {name}", movements[name]) == "OK"
 
-    too_long = movements["solo"] + [["", ""]]
-    assert Client(LIBRARIAN_TOKEN).send_score("LOAD over", too_long).startswith("ERR too_long")
+        too_long = movements["solo"] + [["", ""]]
+        assert Client(LIBRARIAN_TOKEN).send_score("LOAD over", too_long).startswith("ERR too_long")
 
-    for _ in range(2):
-        start_worker()
+        for _ in range(2):
+            start_worker()
 
-    assert librarian.wait_until_done(movements) == [f"{name} done" for name in movements]
-    check_restarts(server, movements, {name: [] for name in movements})
+        assert librarian.wait_until_done(movements) == [f"{name} done" for name in movements]
+        check_restarts(server, movements, {name: [] for name in movements})
 
-    assert Client(LIBRARIAN_TOKEN).send_score("REVISE solo", too_long).startswith("ERR too_long")
-    errata = check_the_largest_revisions(Client(LIBRARIAN_TOKEN), movements)
-    check_restarts(server, movements, errata)
+        assert Client(LIBRARIAN_TOKEN).send_score("REVISE solo", too_long).startswith("ERR too_long")
+        errata = check_the_largest_revisions(Client(LIBRARIAN_TOKEN), movements)
+        check_restarts(server, movements, errata)
 
-    librarian = Client(LIBRARIAN_TOKEN)
-    for name in movements:
-        assert librarian.ask(f"REMOVE {name}") == "OK"
+        librarian = Client(LIBRARIAN_TOKEN)
+        for name in movements:
+            assert librarian.ask(f"REMOVE {name}") == "OK"
 
-    assert librarian.ask_for_block("STATUS") == []
-    server.stop()
+        assert librarian.ask_for_block("STATUS") == []
 
 
 main()

@@ -4,14 +4,14 @@ import time
 
 from plain_parts import expected_cued_download, expected_download
 from program import WORKER_TOKEN, Client, Server, start_worker
-from scores import FILLER, cue_request, plain
+from scores import FILLER, cue_request
 
 
 class SmallServer(Server):
-    def __init__(self, folder, memory="120M"):
+    def __init__(self, memory):
         self.movements = {}  # the bars of each that it has accepted, in its order
         self.names = (f"copy-{number}" for number in itertools.count())
-        super().__init__(folder, memory)
+        super().__init__(memory)
 
     def launch(self, memory, log=None):
         self.hung = {}  # each movement that a hung worker holds, and that worker
@@ -82,8 +82,8 @@ class SmallServer(Server):
         for name, bars in self.movements.items():
             if id(bars) not in expected:
                 expected[id(bars)] = expected_download(bars), expected_cued_download(bars)
-            plain, cued = expected[id(bars)]
-            assert self.librarian.ask_for_block(f"DOWNLOAD {name}") == plain, name
+            whole, cued = expected[id(bars)]
+            assert self.librarian.ask_for_block(f"DOWNLOAD {name}") == whole, name
             assert self.librarian.ask_for_block(cue_request(name, bars)) == cued, name
 
 
