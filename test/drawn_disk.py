@@ -2,14 +2,12 @@
 """Once a full disk has room again, a server has the memory that it had before, and all goes on.
 
 Each run leaves clients partway through drawn jobs on a nearly full server, and then has a drawn
-change fail for lack of disk. To try other runs, pass their seeds as arguments.
+change fail for lack of disk.
 """
-import random
-import sys
-
 from plain_parts import expected_cued_download, expected_download
 from program import LIBRARIAN_TOKEN, WORKER_TOKEN, Client
 from scores import FILLER, cue_request, draw_bars, plain
+from seeds import run_each_seed
 from small_server import SmallServer, remove_fillers
 
 
@@ -62,13 +60,12 @@ def make_room_for(server, bars):
     return name
 
 
-def run(seed):
-    rng = random.Random(seed)
+def run(_seed, rng):
     reading = rng.choice([download, download_with_cues])
     jobs = [reading, *rng.sample([take, hold, send_parts], 2)]
     restart = rng.choice([None, "stop", "kill"])
     change = rng.choice(["LOAD", "REVISE", "REMOVE"])
-    print(f"seed {seed}:", *(job.__name__ for job in jobs), restart, change, flush=True)
+    print(*(job.__name__ for job in jobs), restart, change, flush=True)
 
     with SmallServer("100M") as server:
         assert (first := server.offer(draw_bars(rng, 5_000_000, 6_000_000)))
@@ -104,5 +101,4 @@ def run(seed):
         server.check_everything_can_be_had()
 
 
-for seed in sys.argv[1:] or range(6):
-    run(int(seed))
+run_each_seed(run, 6)

@@ -2,15 +2,13 @@
 """Under any limit, a server either refuses to start or can be used, and it loses nothing.
 
 Each run fills a server with drawn movements, and searches for the lowest limit that it starts with.
-To try other runs, pass their seeds as arguments.
 """
-import random
-import sys
 import time
 
 from plain_parts import expected_cued_download, expected_download
 from program import LIBRARIAN_TOKEN, WORKER_TOKEN, Client
 from scores import MAX_LINE, cue_request, draw_bars, instruments
+from seeds import run_each_seed
 from small_server import SmallServer
 
 
@@ -48,11 +46,10 @@ def check_it_can_be_used(server, kilobytes):
     assert Client(LIBRARIAN_TOKEN).ask(f"REMOVE {last}") == "OK"
 
 
-def run(seed):
-    rng = random.Random(seed)
+def run(seed, rng):
     megabytes = rng.choice([32, 48, 96])
     has_backlog = seed % 2 == 1
-    print(f"seed {seed}: {megabytes}M", "with a backlog" if has_backlog else "", flush=True)
+    print(f"{megabytes}M", "with a backlog" if has_backlog else "", flush=True)
 
     with SmallServer(f"{megabytes}M") as server:
         assert server.offer(draw_bars(rng, megabytes * 2_000, megabytes * 50_000))
@@ -87,5 +84,4 @@ def run(seed):
         server.check_everything_can_be_had()
 
 
-for seed in sys.argv[1:] or range(4):
-    run(int(seed))
+run_each_seed(run, 4)

@@ -2,12 +2,10 @@
 """Whatever a server has accepted can be finished, listed and downloaded, however full it gets.
 
 Each run gives a small server one large movement, and fills it with smaller ones by drawn steps.
-The shapes are drawn too. To try other runs, pass their seeds as arguments.
+The shapes are drawn too.
 """
-import random
-import sys
-
 from scores import MAX_BARS, draw_bars
+from seeds import run_each_seed
 from small_server import SmallServer, requeue_after_hangs
 
 
@@ -45,8 +43,7 @@ def crash(server, _bars):
     server.restart(is_clean=False)
 
 
-def run(seed):
-    rng = random.Random(seed)
+def run(_seed, rng):
     bars = draw_bars(rng, 150_000, 3_000_000)
     steps = []
     for _ in range(2):
@@ -58,7 +55,7 @@ def run(seed):
     for step in [revise, remove, revise]:
         steps.insert(rng.randrange(steps.index(requeue) + 1, len(steps) + 1), step)
 
-    print(f"seed {seed}: {len(bars)} bars of {len(bars[0]) - 1},", *(s.__name__ for s in steps), flush=True)
+    print(f"{len(bars)} bars of {len(bars[0]) - 1},", *(s.__name__ for s in steps), flush=True)
 
     with SmallServer("130M") as server:
         assert server.offer(large)
@@ -72,5 +69,4 @@ def run(seed):
         server.check_everything_can_be_had()
 
 
-for seed in sys.argv[1:] or range(8):
-    run(int(seed))
+run_each_seed(run, 8)

@@ -2,15 +2,12 @@
 """A lone request is answered in full at any moment, whatever the server is doing behind the scenes.
 
 Each run gives a server the largest movement of a drawn shape that it will take. Each request then
-comes straight after a change or a crash, when a snapshot may be using the memory that's spare. To
-try other runs, pass their seeds as arguments.
+comes straight after a change or a crash, when a snapshot may be using the memory that's spare.
 """
-import random
-import sys
-
 from plain_parts import expected_cued_download, expected_download
 from program import LIBRARIAN_TOKEN, Client
 from scores import MAX_BARS, MAX_BLOCK, MAX_LINE, cue_request, draw_size, most_cues, plain
+from seeds import run_each_seed
 from small_server import SmallServer
 
 
@@ -27,12 +24,11 @@ def load_the_largest(rng, server, megabytes):
     return name, bars
 
 
-def run(seed):
-    rng = random.Random(seed)
+def run(_seed, rng):
     megabytes = rng.choice([24, 32, 64, 96])
     with SmallServer(f"{megabytes}M") as server:
         name, bars = load_the_largest(rng, server, megabytes)
-        print(f"seed {seed}: {len(bars)} bars of {len(bars[0]) - 1} at {megabytes}M", flush=True)
+        print(f"{len(bars)} bars of {len(bars[0]) - 1} at {megabytes}M", flush=True)
         downloads = [
             (f"DOWNLOAD {name}", expected_download(bars)),
             (cue_request(name, bars), expected_cued_download(bars)),
@@ -53,5 +49,4 @@ def run(seed):
         server.stop(is_clean=False)
 
 
-for seed in sys.argv[1:] or range(20):
-    run(int(seed))
+run_each_seed(run, 20)

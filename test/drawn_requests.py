@@ -1,15 +1,12 @@
 #!/usr/bin/env python3
 """However full a server is, it answers any request that comes alone and is within the limits.
 
-Each run fills a small server, and sends it drawn blocks, each on a new connection. To try other
-runs, pass their seeds as arguments.
+Each run fills a small server, and sends it drawn blocks, each on a new connection.
 """
-import random
-import sys
-
 from plain_parts import expected_download
 from program import LIBRARIAN_TOKEN, WORKER_TOKEN, Client
 from scores import MAX_BLOCK, MAX_LINE, draw_bars, draw_size, instruments, plain
+from seeds import run_each_seed
 from small_server import SmallServer
 
 MAX_REQUEST, MAX_BLOCK_LINES = 16 << 10, 100_000
@@ -96,10 +93,9 @@ def send_a_part(rng, server, _revisions):
     worker.close()
 
 
-def run(seed):
-    rng = random.Random(seed)
+def run(seed, rng):
     megabytes = [16, 16, 24, 48][seed % 4]
-    print(f"seed {seed}: {megabytes}M", flush=True)
+    print(f"{megabytes}M", flush=True)
     with SmallServer(f"{megabytes}M") as server:
         for _ in range(2):
             assert server.offer(draw_bars(rng, megabytes * 20_000, megabytes * 30_000), patience=10)
@@ -119,5 +115,4 @@ def run(seed):
         server.check_everything_can_be_had()
 
 
-for seed in sys.argv[1:] or range(4):
-    run(int(seed))
+run_each_seed(run, 4)
