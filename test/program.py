@@ -31,6 +31,16 @@ def launch(arguments, stderr=None, **variables):
     return processes[-1]
 
 
+def is_development_build():
+    """`stet test` makes one unless it's given --thorough, and doesn't tell its scripts which it made.
+
+    Only such a build skips the slow test of Score's `where`, and it has a note that says so, with
+    these words. If they ever change, every build is taken for a full one, which asks more of it.
+    """
+    with open(PROGRAM, "rb") as program:
+        return b"so this development build" in program.read()
+
+
 def start_worker():
     return launch(["work", "--server", ADDRESS], WORKER_TOKEN=WORKER_TOKEN)
 

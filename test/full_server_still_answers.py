@@ -3,13 +3,9 @@
 
 Most requests are sent on a new connection, as the runtime is strictest with those.
 """
-from program import LIBRARIAN_TOKEN, PROGRAM, Client
+from program import LIBRARIAN_TOKEN, Client, is_development_build
 from scores import FILLER, MAX_LINE, instruments, plain
 from small_server import SmallServer
-
-# Without --thorough, `stet test` makes a development build, in which a score takes a quarter more.
-with open(PROGRAM, "rb") as program:
-    IS_DEVELOPMENT_BUILD = b"so this development build" in program.read()
 
 
 def check_refusals(server, bar_count):
@@ -24,7 +20,8 @@ def check_refusals(server, bar_count):
 
     for request in ["LOAD big", f"REVISE {name}"]:
         too_long = plain(257, 1, "c" * 65_534)
-        assert Client(LIBRARIAN_TOKEN).send_score(request, too_long, is_slow=True).startswith("ERR too_long")
+        reply = Client(LIBRARIAN_TOKEN).send_score(request, too_long, is_slow=True)
+        assert reply.startswith("ERR too_long"), reply
 
 
 def check_a_large_block(memory, bar_count, least_taken=1):
@@ -47,11 +44,14 @@ def check_a_padded_score_can_be_sent_again():
         padded = plain(5_000, 16, "c4 d4".ljust(200))
         assert (name := server.offer(padded))
         server.fill_with_finished(FILLER)
-        assert Client(LIBRARIAN_TOKEN).send_score(f"LOAD {name}", padded, is_slow=True).startswith("ERR exists")
-        assert Client(LIBRARIAN_TOKEN).send_score(f"REVISE {name}", padded, is_slow=True) == "OK 1"
+        reply = Client(LIBRARIAN_TOKEN).send_score(f"LOAD {name}", padded, is_slow=True)
+        assert reply.startswith("ERR exists"), reply
+        reply = Client(LIBRARIAN_TOKEN).send_score(f"REVISE {name}", padded, is_slow=True)
+        assert reply == "OK 1", reply
 
         changed = [*padded[:-1], [*padded[-1][:-1], "e4 d4".ljust(200)]]
-        assert Client(LIBRARIAN_TOKEN).send_score(f"REVISE {name}", changed, is_slow=True).startswith("ERR unavailable")
+        reply = Client(LIBRARIAN_TOKEN).send_score(f"REVISE {name}", changed, is_slow=True)
+        assert reply.startswith("ERR unavailable"), reply
 
 
 def check_a_score_can_be_sent_again_to_the_smallest_server():
@@ -61,9 +61,11 @@ def check_a_score_can_be_sent_again_to_the_smallest_server():
         assert (name := server.offer(bars))
         server.fill_with_finished(plain(10, 10, "c4 d4"))
         for _ in range(4):
-            assert Client(LIBRARIAN_TOKEN).send_score(f"LOAD {name}", bars, is_slow=True).startswith("ERR exists")
+            reply = Client(LIBRARIAN_TOKEN).send_score(f"LOAD {name}", bars, is_slow=True)
+            assert reply.startswith("ERR exists"), reply
         for _ in range(4):
-            assert Client(LIBRARIAN_TOKEN).send_score(f"REVISE {name}", bars, is_slow=True) == "OK 1"
+            reply = Client(LIBRARIAN_TOKEN).send_score(f"REVISE {name}", bars, is_slow=True)
+            assert reply == "OK 1", reply
 
 
 def check_lines_of_many_pieces():
@@ -82,7 +84,9 @@ def check_lines_of_many_pieces():
         assert server.hung[name].ask_slowly(f"PART {instruments(bars)[0]}", lines).startswith("ERR syntax")
 
 
-check_a_large_block("256M", 5_000, least_taken=250 if IS_DEVELOPMENT_BUILD else 320)
+# A score takes about a quarter more memory in a development build.
+least_taken = 250 if is_development_build() else 320
+check_a_large_block("256M", 5_000, least_taken)
 check_a_large_block("120M", 2_500)
 check_a_large_block("40M", 1_250)
 check_a_block_as_large_as_the_server()

@@ -1,5 +1,5 @@
 #!/usr/bin/env python3
-"""Particular ways of filling a small server, after which everything has to be there to be had."""
+"""Whatever a server has accepted can be finished and downloaded, after these ways of filling it."""
 import signal
 
 from program import LIBRARIAN_TOKEN, Client

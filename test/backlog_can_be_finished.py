@@ -1,16 +1,17 @@
 #!/usr/bin/env python3
-"""Fills the built server's memory, which a simulation has no limit on."""
+"""A server refuses a movement before it runs out of room for the parts of those that it has."""
 from program import start_worker
 from scores import MAX_INSTRUMENTS, largest_movements
 from small_server import SmallServer
 
 
-def check_full_memory(bars):
+def check_a_server_whose_worker_keeps_up(bars):
     """A server that fills up refuses the next movement, and can still take a snapshot."""
     with SmallServer("450M") as server:
         worker = start_worker()
         while server.offer(bars):
-            assert server.librarian.wait_until_done(server.movements) == [f"{name} done" for name in server.movements]
+            status = server.librarian.wait_until_done(server.movements)
+            assert status == [f"{name} done" for name in server.movements]
 
         assert server.movements
         worker.kill()
@@ -27,7 +28,7 @@ def check_a_backlog_can_be_finished(bars):
 
 def main():
     tutti = largest_movements()["tutti"]
-    check_full_memory(tutti)
+    check_a_server_whose_worker_keeps_up(tutti)
     check_a_backlog_can_be_finished(tutti[:1_000])
 
     # Every part has a copy of every sign.
