@@ -1,10 +1,13 @@
 // How lines and blocks are read, and the limits on their size.
 import server/scenarios { write_bytes }
 import /src/main {
-  ask, bars, finish, horn_part, load, send, sign_in_librarian, status, token_of, with_server,
+  ask, bars, finish, horn_part, load, send, sign_in_librarian, sign_in_worker, status, token_of,
+  with_server,
 }
 
 with scenarios
+
+const too_long = "ERR too_long that line or block is too large\n"
 
 test "a bad movement is refused whole, and the connection carries on" {
   with_server(() => {
@@ -43,8 +46,7 @@ test "a movement that's cut off isn't loaded" {
 test "a line that isn't a command, or is too long, closes the connection" {
   with_server(() => {
     expect ask("HELLO\nSTATUS") == "ERR unknown that isn't one of your commands\n"
-    expect ask("LOAD adagio flute\n|{"c".repeat(64 << 10)}\nEND\nSTATUS")
-      == "ERR too_long that line or block is too large\n"
+    expect ask("LOAD adagio flute\n|{"c".repeat(64 << 10)}\nEND\nSTATUS") == too_long
   })
 }
 
@@ -53,7 +55,26 @@ test "a request's line may have 16,384 bytes, and no more" {
     sign_in_librarian("desk")
     expect send("desk", "{"STATUS".pad_end(16_384)}\n") == "OK\nEND\n"
     reply = write_bytes("desk", "{"STATUS".pad_end(16_385)}\n", 1s)
-    expect reply.bytes() == "ERR too_long that line or block is too large\n" and reply.is_closed()
+    expect reply.bytes() == too_long and reply.is_closed()
+  })
+}
+
+test "the line with AUTH may have 1,024 bytes, and no more" {
+  with_server(() => {
+    line = "AUTH {token_of("ann")}"
+    expect send("ann", "{line.pad_end(1_024)}\n") == "OK worker\n"
+    expect send("bo", "{line.pad_end(1_025)}\n") == too_long
+  })
+}
+
+test "a part may have 128 KiB in a line and 32 MiB in all, and no more" {
+  with_server(() => {
+    sign_in_worker("ann")
+    longest = "c".repeat(128 << 10)
+    fullest = "{longest[1..]}\n".repeat(256)
+    (fits, too_large) = each(("{longest}\n", "c{longest}\n"), (fullest, "\n{fullest}"))
+    expect send("ann", "PART horn\n{fits}END\n").starts_with("ERR not_held")
+    expect send("ann", "PART horn\n{too_large}END\n") == too_long
   })
 }
 
@@ -67,7 +88,7 @@ test "too many bars are a mistake of syntax, until the block has over 100,000 li
 
     expect send("desk", "STATUS\n") == "OK\nEND\n"
     reply = write_bytes("desk", "LOAD m oboe\n{"|\n".repeat(100_001)}END\n", 1s)
-    expect reply.bytes() == "ERR too_long that line or block is too large\n" and reply.is_closed()
+    expect reply.bytes() == too_long and reply.is_closed()
   })
 }
 
