@@ -87,7 +87,7 @@ Lines are UTF-8. Yours may end with LF or CR LF, and the server's end with LF. A
 ### Downloading parts
 **A DOWNLOAD without `END` is incomplete,** so check for that line before you print a part. If it's missing, send the request again.
 
-Cues help a player to come in after a long rest. An *entrance* is a bar in which the player has notes, straight after 8 or more in which they have none. Each of the two bars before an entrance comes out of the rest and is sent as a cue, unless the other instrument has no notes in it. So an instrument that's cued from itself gets its plain part. Cues are worked out for each DOWNLOAD, and workers never send them.
+Cues help a player to come in after a long rest. An *entrance* is a bar in which the player has notes, straight after 8 or more in which they have none, whatever signs or cues those bars show. Each of the two bars before an entrance comes out of the rest and is sent as a cue, unless the other instrument has no notes in it. So an instrument that's cued from itself gets its plain part. Cues are worked out for each DOWNLOAD, and workers never send them.
 
 ### Correcting or removing a score
 A LOAD makes revision 1. A REVISE replaces the whole score, and may change its instruments and length. The movement is queued again in its old place, and has no parts until a worker has finished it. If the score is as it stands, nothing changes and the reply has the present number, so a REVISE whose reply was lost can be sent again. But **sending it again undoes any other revision that was made in between.**
