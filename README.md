@@ -59,7 +59,7 @@ END
 
 For real work, give `--data` a folder that you keep, and talk to the server with any TCP client. In TOKENS, the token named `librarian` is the librarian's, and any others are workers'. For workers on other machines, listen on an address that they can reach. Nothing is encrypted, so use a network that you trust, or a tunnel.
 
-Stop the server with SIGTERM before you start a new build on the same data. A build from before the REVISE command was added can't open data that this one has saved.
+Stop the server with SIGTERM before you start a new build on the same data. If it crashed, start the old build once more and stop that, since another build won't open what a crash left. A build from before the REVISE command was added can't open data that this one has saved.
 
 ## The protocol
 Lines are UTF-8. Yours may end with LF or CR LF, and the server's end with LF. A *block* is any number of lines and then `END`. A connection begins with `AUTH token`, and gets `OK librarian` or `OK worker`.
